@@ -1,0 +1,123 @@
+// The yarns of an order, and where each of them goes.
+import json { Json }
+import ./repeats { is_palindrome }
+
+pub const max_yarns = 12
+pub const max_stripes = 60
+
+pub type Name = Text where it.char_count() <= 60, "Keep it to 60 characters."
+pub type Rgb = Int where 0 <= it <= 0xffffff
+pub type StripeEnds = Int where 1 <= it <= 2000, "Enter a whole number of ends from 1 to 2000."
+
+// The metric count, Nm, which is how many meters of the yarn weigh a gram.
+pub type Count = Decimal(1) where 0.5 <= it <= 200, "Enter a count from Nm 0.5 to 200."
+
+pub data Yarn is Json { name: Name, rgb: Rgb, count: Count }
+
+// `yarn` is a position in the list of yarns. The id lets a stripe be followed as it's moved.
+pub data Stripe is Json { id: Size, yarn: Size, ends: StripeEnds }
+
+pub data Colors is Json {
+  yarns: List<Yarn>,
+  stripes: List<Stripe>,
+  selvedge: Size,
+  weft: Size,
+  is_symmetrical: Bool,
+}
+  where 1 <= stripes.size <= max_stripes
+    and yarns.size <= max_yarns
+    and selvedge < yarns.size
+    and weft < yarns.size
+    and stripes.all(stripe => stripe.yarn < yarns.size)
+
+// The stripes of one repeat. A symmetrical one turns at its last stripe, so A B C gives A B C B A.
+pub fn Colors.repeat_stripes(self) -> List<Stripe> {
+  if not @is_symmetrical { return @stripes }
+  @stripes + @stripes[..@stripes.size - 1].reversed()
+}
+
+// The yarn of each thread in one repeat.
+pub fn Colors.repeat(self) -> List<Size> {
+  claim result.size > 0 and every yarn in result { yarn < @yarns.size }
+  claim if @is_symmetrical {
+    is_palindrome(result)
+  } else {
+    result.size == @stripes.sum(it => it.ends)
+  }
+
+  if not @is_symmetrical { return threads_of(@stripes) }
+  middle = @stripes[@stripes.size - 1]
+  side = threads_of(@stripes[..@stripes.size - 1])
+  side + List.filled(middle.ends, middle.yarn) + side.reversed()
+}
+
+fn threads_of(stripes: [Stripe]) -> List<Size> {
+  claim result.size == stripes.sum(stripe => stripe.ends)
+  claim every yarn in result {
+    any stripe in stripes { stripe.yarn == yarn }
+  }
+
+  var threads = List<Size>()
+  for stripe in stripes { threads.grow_by(stripe.ends, stripe.yarn) }
+  threads
+}
+
+pub fn Colors.uses(self, yarn: Size) -> Bool {
+  @selvedge == yarn or @weft == yarn or @stripes.any(stripe => stripe.yarn == yarn)
+}
+
+// Does nothing if the list is full.
+pub fn Colors.add_yarn(edit self, yarn: Yarn) {
+  if @yarns.size < max_yarns { @yarns.push(yarn) }
+}
+
+// Does nothing if the yarn is in use.
+pub fn Colors.remove_yarn(edit self, yarn: Size) {
+  // The later yarns move up, and yet no part of the cloth changes color.
+  claim @yarns[@weft] == old @yarns[@weft] and @yarns[@selvedge] == old @yarns[@selvedge]
+  claim @stripes.size == old @stripes.size
+  claim every i, stripe in @stripes { @yarns[stripe.yarn] == (old @yarns)[(old @stripes)[i].yarn] }
+
+  if yarn >= @yarns.size or @uses(yarn) { return }
+
+  // allow(slow-guard): there are at most 60 stripes to look at.
+  self = Colors {
+    yarns: @yarns[..yarn] + @yarns[yarn + 1..],
+    stripes: @stripes.map(stripe => Stripe { ..stripe, yarn: moved_up(stripe.yarn, yarn) }),
+    selvedge: moved_up(@selvedge, yarn),
+    weft: moved_up(@weft, yarn),
+    is_symmetrical: @is_symmetrical,
+  }
+}
+
+fn moved_up(position: Size, removed: Size) -> Size {
+  if position > removed { position - 1 } else { position }
+}
+
+// Adds a stripe like the last one, in the next yarn so that it shows.
+pub fn Colors.add_stripe(edit self) {
+  if @stripes.size == max_stripes { return }
+  last = @stripes[@stripes.size - 1]
+  id = 1 + (@stripes.map(stripe => stripe.id).max() else 0)
+  @stripes.push(Stripe { id, yarn: (last.yarn + 1) % @yarns.size, ends: last.ends })
+}
+
+// Does nothing to the only stripe.
+pub fn Colors.remove_stripe(edit self, id: Size) {
+  position = @stripes.find_where(stripe => stripe.id == id) else return
+  if @stripes.size > 1 { _ = @stripes.remove(position) }
+}
+
+// Puts this stripe in place of the one that has its id.
+pub fn Colors.set_stripe(edit self, stripe: Stripe) {
+  position = @stripes.find_where(other => other.id == stripe.id) else return
+  if stripe.yarn < @yarns.size { @stripes[position] = stripe }
+}
+
+pub fn Colors.move_stripe(edit self, id: Size, to: Size) {
+  from = @stripes.find_where(stripe => stripe.id == id) else return
+  var stripes = @stripes
+  moved = stripes.remove(from)
+  stripes.insert(min(to, stripes.size), moved)
+  @stripes = stripes
+}

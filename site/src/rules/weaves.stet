@@ -1,0 +1,60 @@
+// Weaves: which frame each thread of a repeat is drawn through, and when each frame lifts.
+import json { Json }
+
+pub const max_weave_frames = 24
+pub const max_weave_ends = 400
+
+// Frames are counted from 0 here, and from 1 wherever a person sees them.
+pub type Threading = List<Size>
+  where 1 <= it.size <= max_weave_ends and it.all(frame => frame < max_weave_frames)
+
+// `lifts` has a word for each pick, with an x for each frame that's up.
+pub table Weave | label: Str       | usual_threading: Str              | lifts: Str {
+  plain         | "Plain weave"    | "1 2 3 4"                         | "x.x. .x.x"
+  twill         | "2/2 twill"      | "1 2 3 4"                         | "xx.. .xx. ..xx x..x"
+  prunelle      | "2/1 twill"      | "1 2 3"                           | "xx. .xx x.x"
+  herringbone   | "Herringbone"    | "1 2 3 4 1 2 3 4 2 1 4 3 2 1 4 3" | "xx.. .xx. ..xx x..x"
+  chevron       | "Chevron"        | "1 2 3 4 1 2 3 2 1 4 3 2"         | "xx.. .xx. ..xx x..x"
+  diamond       | "Diamond"        | "1 2 3 4 3 2"                     | "xx.. .xx. ..xx x..x ..xx .xx."
+  hopsack       | "Hopsack"        | "1 2 3 4"                         | "xx.. xx.. ..xx ..xx"
+  satin         | "Five-end satin" | "1 2 3 4 5"                       | ".xxxx xx.xx xxxx. x.xxx xxx.x"
+  wide_twill    | "4/4 twill"      | "1 2 3 4 5 6 7 8"                 | "xxxx.... .xxxx... ..xxxx.. ...xxxx. ....xxxx x....xxx xx....xx xxx....x"
+}
+
+pub Weave is Json
+
+pub fn Weave.threading(self) -> Threading {
+  read_threading(@usual_threading) else panic("a weave's own threading doesn't read")
+}
+
+// Whether a thread on this frame passes over this pick. A threading may use more frames than the
+// weave needs, to spread the load. The pattern of lifts then starts again on the extra ones.
+pub fn Weave.is_lifted(self, frame: Size, pick: Size) -> Bool {
+  picks = @lifts.words().list()
+  row = picks[pick % picks.size]
+  row[frame % row.size] == 'x'
+}
+
+// Reads frame numbers with spaces, commas or dashes between them, such as "1 2 3 4 3 2".
+pub fn read_threading(text: Str) -> Threading? {
+  var frames = List<Size>()
+  for word in text.replace(",", " ").replace("-", " ").words() {
+    number = try word.parse_digits(10)
+    if not (1 <= number <= max_weave_frames) { return none }
+    frames.push(number - 1)
+  }
+
+  Threading.of(frames)
+}
+
+pub fn threading_text(threading: Threading) -> Text {
+  threading.map(frame => "{frame + 1}").join(" ")
+}
+
+// How many frames the loom needs for this threading, counting any that it skips.
+pub fn frames_needed(threading: Threading) -> Size {
+  claim every frame in threading { frame < result }
+  claim threading.has(result - 1)
+
+  1 + (threading.max() else panic("a threading is never empty"))
+}
