@@ -1,0 +1,63 @@
+// Orders for the tests of the rules, with numbers that can be followed by hand.
+import ./colors { Colors, Stripe, Yarn }
+import ./measures { Density, Shrinkage, Width }
+import ./order { Order }
+
+// 10 cm at 20% shrinkage is 12.5 cm on the loom, and 25 ends. That's 3 for each selvedge, and 19
+// for a 5-end stripe repeat and a 4-end twill.
+pub fn ribbon() -> Order {
+  Order {
+    name: "Ribbon",
+    width: 10,
+    length: 90,
+    width_shrinkage: 20,
+    length_shrinkage: 10,
+    ends_per_cm: 2,
+    picks_per_cm: 3,
+    colors: Colors {
+      yarns: [
+        Yarn { name: "Red", rgb: 0xff0000, count: 10 },
+        Yarn { name: "Blue", rgb: 0x0000ff, count: 7 },
+        Yarn { name: "White", rgb: 0xffffff, count: 20 },
+      ],
+      stripes: [Stripe { id: 1, yarn: 0, ends: 3 }, Stripe { id: 2, yarn: 1, ends: 2 }],
+      selvedge: 2,
+      weft: 1,
+      is_symmetrical: false,
+    },
+    weave: :twill,
+    threading: [0, 1, 2, 3],
+    selvedge_ends: 3,
+  }
+}
+
+type Few = Int where 1 <= it <= 9
+type Tenths = Int where 10 <= it <= 400
+
+// What a generated test varies. Its cloths are small, so that a slow model can keep up.
+pub data Variation {
+  width: Tenths,
+  density: Few,
+  shrinkage: Few,
+  stripes: (Few, Few, Few),
+  is_symmetrical: Bool,
+  threading: (Few, Few?, Few?, Few?),
+  selvedge: Few,
+}
+
+pub fn Variation.order(self) -> Order {
+  (first, second, third, fourth) = @threading
+  var order = ribbon()
+  order.width = Width.units(@width * 10)
+  order.ends_per_cm = Density.units(@density * 7 + 3)
+  order.width_shrinkage = Shrinkage.units(@shrinkage * 45 - 45)
+  order.selvedge_ends = @selvedge - 1
+  order.threading = [some(first), second, third, fourth].filter_map(it => it.map(n => n - 1))
+  order.colors.is_symmetrical = @is_symmetrical
+  order.colors.stripes = [
+    Stripe { id: 1, yarn: 0, ends: @stripes.0 },
+    Stripe { id: 2, yarn: 1, ends: @stripes.1 },
+    Stripe { id: 3, yarn: 2, ends: @stripes.2 },
+  ]
+  order
+}

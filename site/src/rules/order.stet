@@ -1,0 +1,28 @@
+// What a designer fills in. Every figure on the page is worked out from this and a loom.
+import json { Json }
+import ./colors { Colors, Name }
+import ./measures { Density, Length, Shrinkage, Width }
+import ./weaves { Threading, Weave }
+
+pub type SelvedgeEnds = Int where 0 <= it <= 200, "Enter a whole number of ends from 0 to 200."
+
+// The width and the length are those of the finished cloth, and the width includes the selvedges.
+// Both densities are those on the loom.
+pub data Order is Json {
+  name: Name,
+  width: Width,
+  length: Length,
+  width_shrinkage: Shrinkage,
+  length_shrinkage: Shrinkage,
+  ends_per_cm: Density,
+  picks_per_cm: Density,
+  colors: Colors,
+  weave: Weave,
+  threading: Threading,
+  selvedge_ends: SelvedgeEnds,  // On each side.
+}
+
+pub fn Order.choose_weave(edit self, weave: Weave) {
+  @weave = weave
+  @threading = weave.threading()
+}

@@ -1,0 +1,86 @@
+// An order's warp, thread by thread, with its counts by color and by frame.
+import ./measures
+import ./order { Order }
+import ./repeats { Layout, is_palindrome }
+import ./weaves
+
+// `yarns` and `frames` have an item for every end from left to right, selvedges included.
+pub type Warp {
+  pub readonly yarns: List<Size>,
+  pub readonly frames: List<Size>,
+  pub readonly by_yarn: List<Size>,
+  pub readonly by_frame: List<Size>,
+  pub readonly stripes: Layout,
+  pub readonly weave: Layout,
+}
+  // The counts by color and by frame each add up to the number of ends.
+  claim @frames.size == @yarns.size
+  claim @by_yarn.sum() == @yarns.size and @by_frame.sum() == @yarns.size
+  // Each count is the true one, and no end is left out of them.
+  claim every yarn, count in @by_yarn { count == @yarns.count(it => it == yarn) }
+  claim every frame, count in @by_frame { count == @frames.count(it => it == frame) }
+  claim every frame in @frames { frame < @by_frame.size }
+
+pub fn Warp.ends(self) -> Size { @yarns.size }
+
+pub fn Warp.is_balanced(self) -> Bool { @stripes.is_whole() and @weave.is_whole() }
+
+// The ends that the order's width calls for between its selvedges.
+pub fn room_for_pattern(order: Order) -> Size {
+  ends = measures.ends_for(order.width, order.ends_per_cm, order.width_shrinkage)
+  max(0, ends - 2 * order.selvedge_ends)
+}
+
+pub fn Warp.new(order: Order) -> Warp {
+  spec edge = order.selvedge_ends
+  spec room = room_for_pattern(order)
+
+  // A pattern that's marked symmetrical has the same colors from either side.
+  claim if order.colors.is_symmetrical { is_palindrome(result.yarns) }
+
+  // The warp is the two selvedges and the pattern, which loses an end only for symmetry's sake.
+  claim result.ends() == edge + result.stripes.ends() + edge
+  claim room - Int(order.colors.is_symmetrical) <= result.stripes.ends() <= room
+  claim result.weave.ends() == result.stripes.ends()
+  claim result.stripes.size == order.colors.repeat().size
+  claim result.weave.size == order.threading.size
+  claim result.by_yarn.size == order.colors.yarns.size
+
+  // Each end has the yarn and the frame that were ordered for its place.
+  claim every i in 0..edge {
+    result.yarns[i] == order.colors.selvedge
+      and result.yarns[result.ends() - 1 - i] == order.colors.selvedge
+  }
+
+  claim every i in 0..result.stripes.ends() {
+    result.yarns[edge + i] == order.colors.repeat()[result.stripes.place_of(i)]
+      and result.frames[edge + i] == order.threading[result.weave.place_of(i)]
+  }
+
+  repeat = order.colors.repeat()
+  stripes = if order.colors.is_symmetrical {
+    repeats.centered(repeat.size, room_for_pattern(order))
+  } else {
+    repeats.from_left(repeat.size, room_for_pattern(order))
+  }
+
+  weave = repeats.from_left(order.threading.size, stripes.ends())
+
+  // The selvedges are in plain weave, on two frames of their own behind the others.
+  weave_frames = weaves.frames_needed(order.threading)
+  frames_used = if order.selvedge_ends > 0 { weave_frames + 2 } else { weave_frames }
+  edge_yarns = List.filled(order.selvedge_ends, order.colors.selvedge)
+  edge_frames: List<Size> = List.filled_by(order.selvedge_ends, i => weave_frames + i % 2)
+
+  yarns = between_selvedges(edge_yarns, stripes.spread(repeat))
+  frames = between_selvedges(edge_frames, weave.spread(order.threading))
+  by_yarn = repeats.tally(yarns, order.colors.yarns.size)
+  by_frame = repeats.tally(frames, frames_used)
+  Warp { yarns, frames, by_yarn, by_frame, stripes, weave }
+}
+
+fn between_selvedges(left_selvedge: [Size], pattern: [Size]) -> List<Size> {
+  claim if is_palindrome(pattern) { is_palindrome(result) }
+
+  left_selvedge + pattern + left_selvedge.reversed()
+}
