@@ -1,5 +1,6 @@
 // Orders for the tests of the rules, with numbers that can be followed by hand.
 import ./colors { Colors, Stripe, Yarn }
+import ./loom { Loom }
 import ./measures { Density, Shrinkage, Width }
 import ./order { Order }
 
@@ -29,6 +30,11 @@ pub fn ribbon() -> Order {
     threading: [0, 1, 2, 3],
     selvedge_ends: 3,
   }
+}
+
+// The ribbon fills this loom's reed and every one of its heddles.
+pub fn snug_loom() -> Loom {
+  Loom { name: "Snug", reed_width: 12.5, heddles: [5, 5, 5, 4, 4, 2], beam_kg: 0.3, waste: 2 }
 }
 
 type Few = Int where 1 <= it <= 9

@@ -1,0 +1,25 @@
+// What a loom can take.
+import json { Json }
+import ./colors { Name }
+import ./measures { Width }
+
+pub const max_frames = 32
+
+pub type Heddles = Int where 1 <= it <= 20_000, "Enter a whole number of heddles from 1 to 20000."
+pub type BeamLoad = Decimal(1) where 0.1 <= it <= 5000, "Enter a weight from 0.1 to 5000 kg."
+pub type Waste = Decimal(2) where 0 <= it <= 50, "Enter a length from 0 to 50 m."
+
+pub data Loom is Json {
+  name: Name,
+  reed_width: Width,
+  heddles: List<Heddles>,  // For each frame, from the front. A heddle carries one end.
+  beam_kg: BeamLoad,
+  waste: Waste,  // The meters of warp that are tied on and can't be woven.
+} where 1 <= heddles.size <= max_frames
+
+// How many ends a frame can carry. One that the loom doesn't have can carry none.
+pub fn Loom.capacity(self, frame: Size) -> Size {
+  if frame < @heddles.size { @heddles[frame] } else { 0 }
+}
+
+pub fn Loom.beam_grams(self) -> Int { @beam_kg.units * 100 }

@@ -1,0 +1,35 @@
+import ./examples { ribbon, snug_loom }
+
+fn failed(order: Order, loom: Loom) -> List<Check> {
+  plan = Plan(order, loom)
+  checks = Check.all.filter(check => not plan.passes(check))
+  expect plan.fits() == checks.is_empty()
+  checks
+}
+
+test "the warp takes in the loom's waste, and the weft doesn't" {
+  plan = Plan(ribbon(), snug_loom())
+  expect plan.woven_length() == 100 and plan.warp_length() == 102
+  expect plan.weights() == [
+    Weight { warp_grams: 123, weft_grams: 0 },    // 12 ends × 102 m ÷ 10
+    Weight { warp_grams: 102, weft_grams: 536 },  // 7 × 102 ÷ 7, and 30,000 picks × 0.125 m ÷ 7
+    Weight { warp_grams: 31, weft_grams: 0 },     // 6 × 102 ÷ 20
+  ]
+}
+
+test "a loom that's exactly large enough will do" {
+  expect failed(ribbon(), snug_loom()).is_empty()
+}
+
+test "each of a loom's limits is checked" {
+  loom = snug_loom()
+  expect failed(ribbon(), Loom { ..loom, reed_width: 12.49 }) == [:reed]
+  expect failed(ribbon(), Loom { ..loom, heddles: [5, 5, 5, 4, 4, 1] }) == [:heddles]
+  expect failed(ribbon(), Loom { ..loom, heddles: [9, 9, 9, 9, 9] }) == [:frames, :heddles]
+  expect failed(ribbon(), Loom { ..loom, beam_kg: 0.2 }) == [:beam]
+}
+
+test "a cloth that's all selvedge isn't woven" {
+  order = Order { ..ribbon(), width: 1 }
+  expect failed(order, snug_loom()) == [:pattern]
+}
