@@ -1,0 +1,17 @@
+// How figures are written on the page.
+
+// Leaves off the zeros after the point, so 150.00 is "150" and 2.50 is "2.5".
+pub fn short<D: Decimal>(number: D) -> Text {
+  var text = number.text()
+  if not text.has('.') { return text }
+  while text.ends_with("0") { text.truncate(text.size - 1) }
+  text.strip_suffix(".") else text
+}
+
+pub fn cm<D: Decimal>(width: D) -> Text { "{short(width)} cm" }
+
+pub fn meters<D: Decimal>(length: D) -> Text { "{short(length)} m" }
+
+pub fn ends(count: Int) -> Text {
+  "{count.with_commas()} {if count == 1 { "end" } else { "ends" }}"
+}
