@@ -14,7 +14,8 @@
 }
 
 body { background: var(--paper); font-variant-numeric: tabular-nums }
-h2 { font-size: 1.25rem; font-weight: 600; letter-spacing: 0 }
+h1, h2, h3, p { margin: 0 }
+h2 { font: 600 1.25rem / 1.3 var(--font-heading); letter-spacing: 0 }
 .hint { color: var(--muted-foreground); font-size: 0.8125rem; line-height: 1.4 }
 
 /* The frame. On a wide screen, the form and the report scroll separately. */
@@ -51,7 +52,9 @@ input:invalid { color: var(--bad) }
 
 /* The report. */
 
+.sheet { display: grid; grid-template-columns: minmax(0, 1fr); align-content: start; gap: 0.75rem; padding: 1rem 1.25rem; background: var(--sheet); border: 1px solid var(--rule); border-radius: 8px }
 .workings { display: grid; grid-template-columns: repeat(auto-fit, minmax(8.5rem, 1fr)); gap: 0.75rem 1rem }
 .workings > div { display: block }
+.workings dd { margin: 0 }
 .workings dt { color: var(--muted-foreground); font-size: 0.8125rem }
 .figure { font: 600 1.5rem / 1.25 var(--font-heading) }

@@ -1,6 +1,7 @@
 // A mill's order form, which checks a striped cloth against a loom before any thread is wound.
 import ./desk
 import ./form/size { SizeFields }
+import ./report/overview { Overview }
 import ./report/workings { Workings }
 
 view Page() {
@@ -14,7 +15,10 @@ view Page() {
         <SizeFields/>
       </form>
       <div class="report">
-        <Workings plan={desk.plan}/>
+        <section class="sheet" aria-label="The cloth on the loom">
+          <Overview plan={desk.plan}/>
+          <Workings plan={desk.plan}/>
+        </section>
       </div>
     </main>
   </div>

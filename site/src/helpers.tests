@@ -1,4 +1,17 @@
-import test_tabs { BrowserTab, css }
+import json
+import test_tabs { BrowserTab, css, open_tab }
+import ./desk { Desk }
+import ./rules/examples { ribbon, snug_loom }
+import ./rules/loom { Loom }
+import ./rules/order { Order }
+
+// Opens the page on an order whose 25 ends can be counted by hand.
+pub fn open_ribbon(order: Order = ribbon(), loom: Loom = snug_loom()) -> BrowserTab {
+  tab = open_tab("/")
+  tab.store(:local, "desk", json.encode(Desk { order, looms: [loom], chosen_loom: 0 }))
+  tab.reload()
+  tab
+}
 
 // Types in a field and leaves it by Enter, which is when the order changes.
 pub fn enter(tab: BrowserTab, label: Str, text: Str) {

@@ -1,28 +1,31 @@
 // What the page starts with. The looms, the shades and the cloths are all made up.
-import ./rules/colors { Colors, Count, Rgb, Stripe, StripeEnds, Yarn }
+import colors { Color }
+import ./rules/colorway { Colorway, Count, Stripe, StripeEnds, Yarn }
 import ./rules/loom { Loom }
 import ./rules/order { Order }
 import ./rules/weaves { Weave }
 
-pub table Shade | label: Str    | rgb: Rgb {
-  ecru          | "Ecru"        | 0xeee4cf
-  camel         | "Cammello"    | 0xc29a68
-  ochre         | "Ocra"        | 0xd9a23a
-  terracotta    | "Terracotta"  | 0xc4673f
-  madder        | "Robbia"      | 0xa3322f
-  wine          | "Barolo"      | 0x642437
-  rose          | "Rosa antico" | 0xd3a09a
-  sage          | "Salvia"      | 0x9aab8b
-  forest        | "Bosco"       | 0x35604c
-  sky           | "Celeste"     | 0x93b4cc
-  indigo        | "Indaco"      | 0x3c5a8c
-  midnight      | "Blu notte"   | 0x222f50
-  pearl         | "Perla"       | 0xb5b3ae
-  charcoal      | "Antracite"   | 0x3b3c41
-  brown         | "Castagna"    | 0x5c4030
+pub table Shade | label: Str    | hex: Str {
+  ecru          | "Ecru"        | "#eee4cf"
+  camel         | "Cammello"    | "#c29a68"
+  ochre         | "Ocra"        | "#d9a23a"
+  terracotta    | "Terracotta"  | "#c4673f"
+  madder        | "Robbia"      | "#a3322f"
+  wine          | "Barolo"      | "#642437"
+  rose          | "Rosa antico" | "#d3a09a"
+  sage          | "Salvia"      | "#9aab8b"
+  forest        | "Bosco"       | "#35604c"
+  sky           | "Celeste"     | "#93b4cc"
+  indigo        | "Indaco"      | "#3c5a8c"
+  midnight      | "Blu notte"   | "#222f50"
+  pearl         | "Perla"       | "#b5b3ae"
+  charcoal      | "Antracite"   | "#3b3c41"
+  brown         | "Castagna"    | "#5c4030"
 }
 
-pub fn Shade.yarn(self, count: Count) -> Yarn { Yarn { name: @label, rgb: @rgb, count } }
+pub fn Shade.color(self) -> Color { colors.parse(@hex) else panic("a shade isn't a color") }
+
+pub fn Shade.yarn(self, count: Count) -> Yarn { Yarn { name: @label, color: @color(), count } }
 
 pub fn looms() -> List<Loom> {
   [
@@ -66,7 +69,7 @@ pub fn blazer() -> Order {
     length_shrinkage: 10,
     ends_per_cm: 16,
     picks_per_cm: 15,
-    colors: Colors {
+    colors: Colorway {
       yarns: yarns([:midnight, :ecru, :madder, :ochre], count: 14),
       stripes: stripes([(0, 36), (1, 4), (0, 6), (2, 18), (3, 4), (1, 8)]),
       selvedge: 1,

@@ -1,5 +1,6 @@
 // Orders for the tests of the rules, with numbers that can be followed by hand.
-import ./colors { Colors, Stripe, Yarn }
+import colors { rgb }
+import ./colorway { Colorway, Stripe, Yarn }
 import ./loom { Loom }
 import ./measures { Density, Shrinkage, Width }
 import ./order { Order }
@@ -15,11 +16,11 @@ pub fn ribbon() -> Order {
     length_shrinkage: 10,
     ends_per_cm: 2,
     picks_per_cm: 3,
-    colors: Colors {
+    colors: Colorway {
       yarns: [
-        Yarn { name: "Red", rgb: 0xff0000, count: 10 },
-        Yarn { name: "Blue", rgb: 0x0000ff, count: 7 },
-        Yarn { name: "White", rgb: 0xffffff, count: 20 },
+        Yarn { name: "Red", color: rgb(255, 0, 0), count: 10 },
+        Yarn { name: "Blue", color: rgb(0, 0, 255), count: 7 },
+        Yarn { name: "White", color: rgb(255, 255, 255), count: 20 },
       ],
       stripes: [Stripe { id: 1, yarn: 0, ends: 3 }, Stripe { id: 2, yarn: 1, ends: 2 }],
       selvedge: 2,

@@ -1,6 +1,6 @@
 // What a loom can take.
 import json { Json }
-import ./colors { Name }
+import ./colorway { Name }
 import ./measures { Width }
 
 pub const max_frames = 32

@@ -1,6 +1,6 @@
 // What a designer fills in. Every figure on the page is worked out from this and a loom.
 import json { Json }
-import ./colors { Colors, Name }
+import ./colorway { Colorway, Name }
 import ./measures { Density, Length, Shrinkage, Width }
 import ./weaves { Threading, Weave }
 
@@ -16,7 +16,7 @@ pub data Order is Json {
   length_shrinkage: Shrinkage,
   ends_per_cm: Density,
   picks_per_cm: Density,
-  colors: Colors,
+  colors: Colorway,
   weave: Weave,
   threading: Threading,
   selvedge_ends: SelvedgeEnds,  // On each side.

@@ -1,5 +1,5 @@
 // How much of each yarn an order takes. Every weight is rounded up to a whole gram.
-import ./colors { Count }
+import ./colorway { Count }
 import ./measures { Centimeters, Density, Meters }
 
 pub data Weight { warp_grams: Int, weft_grams: Int }

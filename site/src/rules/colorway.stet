@@ -1,4 +1,5 @@
 // The yarns of an order, and where each of them goes.
+import colors { Color }
 import json { Json }
 import ./repeats { is_palindrome }
 
@@ -6,18 +7,17 @@ pub const max_yarns = 12
 pub const max_stripes = 60
 
 pub type Name = Text where it.char_count() <= 60, "Keep it to 60 characters."
-pub type Rgb = Int where 0 <= it <= 0xffffff
 pub type StripeEnds = Int where 1 <= it <= 2000, "Enter a whole number of ends from 1 to 2000."
 
 // The metric count, Nm, which is how many meters of the yarn weigh a gram.
 pub type Count = Decimal(1) where 0.5 <= it <= 200, "Enter a count from Nm 0.5 to 200."
 
-pub data Yarn is Json { name: Name, rgb: Rgb, count: Count }
+pub data Yarn is Json { name: Name, color: Color, count: Count }
 
 // `yarn` is a position in the list of yarns. The id lets a stripe be followed as it's moved.
 pub data Stripe is Json { id: Size, yarn: Size, ends: StripeEnds }
 
-pub data Colors is Json {
+pub data Colorway is Json {
   yarns: List<Yarn>,
   stripes: List<Stripe>,
   selvedge: Size,
@@ -31,13 +31,13 @@ pub data Colors is Json {
     and stripes.all(stripe => stripe.yarn < yarns.size)
 
 // The stripes of one repeat. A symmetrical one turns at its last stripe, so A B C gives A B C B A.
-pub fn Colors.repeat_stripes(self) -> List<Stripe> {
+pub fn Colorway.repeat_stripes(self) -> List<Stripe> {
   if not @is_symmetrical { return @stripes }
   @stripes + @stripes[..@stripes.size - 1].reversed()
 }
 
 // The yarn of each thread in one repeat.
-pub fn Colors.repeat(self) -> List<Size> {
+pub fn Colorway.repeat(self) -> List<Size> {
   claim result.size > 0 and every yarn in result { yarn < @yarns.size }
   claim if @is_symmetrical {
     is_palindrome(result)
@@ -62,17 +62,17 @@ fn threads_of(stripes: [Stripe]) -> List<Size> {
   threads
 }
 
-pub fn Colors.uses(self, yarn: Size) -> Bool {
+pub fn Colorway.uses(self, yarn: Size) -> Bool {
   @selvedge == yarn or @weft == yarn or @stripes.any(stripe => stripe.yarn == yarn)
 }
 
 // Does nothing if the list is full.
-pub fn Colors.add_yarn(edit self, yarn: Yarn) {
+pub fn Colorway.add_yarn(edit self, yarn: Yarn) {
   if @yarns.size < max_yarns { @yarns.push(yarn) }
 }
 
 // Does nothing if the yarn is in use.
-pub fn Colors.remove_yarn(edit self, yarn: Size) {
+pub fn Colorway.remove_yarn(edit self, yarn: Size) {
   // The later yarns move up, and yet no part of the cloth changes color.
   claim @yarns[@weft] == old @yarns[@weft] and @yarns[@selvedge] == old @yarns[@selvedge]
   claim @stripes.size == old @stripes.size
@@ -81,7 +81,7 @@ pub fn Colors.remove_yarn(edit self, yarn: Size) {
   if yarn >= @yarns.size or @uses(yarn) { return }
 
   // allow(slow-guard): there are at most 60 stripes to look at.
-  self = Colors {
+  self = Colorway {
     yarns: @yarns[..yarn] + @yarns[yarn + 1..],
     stripes: @stripes.map(stripe => Stripe { ..stripe, yarn: moved_up(stripe.yarn, yarn) }),
     selvedge: moved_up(@selvedge, yarn),
@@ -95,7 +95,7 @@ fn moved_up(position: Size, removed: Size) -> Size {
 }
 
 // Adds a stripe like the last one, in the next yarn so that it shows.
-pub fn Colors.add_stripe(edit self) {
+pub fn Colorway.add_stripe(edit self) {
   if @stripes.size == max_stripes { return }
   last = @stripes[@stripes.size - 1]
   id = 1 + (@stripes.map(stripe => stripe.id).max() else 0)
@@ -103,18 +103,18 @@ pub fn Colors.add_stripe(edit self) {
 }
 
 // Does nothing to the only stripe.
-pub fn Colors.remove_stripe(edit self, id: Size) {
+pub fn Colorway.remove_stripe(edit self, id: Size) {
   position = @stripes.find_where(stripe => stripe.id == id) else return
   if @stripes.size > 1 { _ = @stripes.remove(position) }
 }
 
 // Puts this stripe in place of the one that has its id.
-pub fn Colors.set_stripe(edit self, stripe: Stripe) {
+pub fn Colorway.set_stripe(edit self, stripe: Stripe) {
   position = @stripes.find_where(other => other.id == stripe.id) else return
   if stripe.yarn < @yarns.size { @stripes[position] = stripe }
 }
 
-pub fn Colors.move_stripe(edit self, id: Size, to: Size) {
+pub fn Colorway.move_stripe(edit self, id: Size, to: Size) {
   from = @stripes.find_where(stripe => stripe.id == id) else return
   var stripes = @stripes
   moved = stripes.remove(from)

@@ -1,0 +1,31 @@
+import test_tabs { BrowserTab, css }
+import ../helpers { enter, open_ribbon }
+import ../rules/examples { snug_loom }
+import ../rules/loom { Loom }
+
+with test_tabs
+
+fn band_starts(tab: BrowserTab, color: Str) -> List<Text> {
+  path = tab.attribute(css(".bands[fill='{color}ff']"), "d") else ""
+  path.split('M').list()[1..].map(band => band.cut(' ').0)
+}
+
+fn style(tab: BrowserTab, selector: Str) -> Text { tab.attribute(css(selector), "style") else "" }
+
+test "each stripe is drawn in its yarn's color, from the end where it starts" {
+  tab = open_ribbon()
+  expect band_starts(tab, "#ffffff") == ["0", "22"]
+  expect band_starts(tab, "#ff0000") == ["3", "8", "13", "18"]
+  expect band_starts(tab, "#0000ff") == ["6", "11", "16", "21"]
+}
+
+test "the reed, the warp and the finished cloth are to one scale" {
+  tab = open_ribbon(loom: Loom { ..snug_loom(), reed_width: 25 })
+  expect tab.texts(css(".dimension")) == ["Snug, 25 cm reed", "10 cm finished"]
+  expect style(tab, ".warp").contains(" 50%") and style(tab, ".finished-width").contains(" 40%")
+  expect tab.count(css(".too-wide")) == 0
+
+  enter(tab, "Finished width cm", "80")
+  expect style(tab, ".warp").contains(" 100%") and style(tab, ".reed").contains(" 25%")
+  expect tab.count(css(".too-wide")) == 1
+}
