@@ -50,6 +50,21 @@ h2 { font: 600 1.25rem / 1.3 var(--font-heading); letter-spacing: 0 }
 input:invalid { color: var(--bad) }
 .input:has(:invalid), input:invalid:not(.input *) { outline: 2px solid var(--bad); outline-offset: -1px }
 
+.order header, .sheet > header { display: flex; flex-wrap: wrap; align-items: center; justify-content: space-between; gap: 0.25rem 1rem; margin: 0 }
+.add { justify-self: start }
+.swatch { display: inline-block; flex: none; width: 1rem; height: 1rem; border-radius: 4px; box-shadow: inset 0 0 0 1px #8886; vertical-align: -0.2em; print-color-adjust: exact }
+.repeat-bar { display: flex; height: 2.5rem; overflow: hidden; border-radius: 4px; box-shadow: 0 0 0 1px #8886; print-color-adjust: exact }
+
+.stripes, .yarns { display: grid; gap: 0.375rem; margin: 0; padding: 0; list-style: none }
+.stripes > li { padding: 0; border: 0; background: var(--sheet) }
+.stripe, .yarn { display: grid; flex: 1; align-items: center; gap: 0.375rem; margin: 0 }
+.stripe { grid-template-columns: minmax(0, 1fr) 6rem auto }
+.yarn { grid-template-columns: 2rem minmax(0, 1fr) 6rem auto }
+.yarn [type="color"] { width: 2rem; padding: 2px }
+.yarn-select { position: relative; display: grid; align-items: center }
+.yarn-select .swatch { position: absolute; left: 0.5rem; pointer-events: none }
+.yarn-select select { width: 100%; min-width: 0; padding-left: 2rem }
+
 /* The report. */
 
 .sheet { display: grid; grid-template-columns: minmax(0, 1fr); align-content: start; gap: 0.75rem; padding: 1rem 1.25rem; background: var(--sheet); border: 1px solid var(--rule); border-radius: 8px }

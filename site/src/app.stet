@@ -1,6 +1,8 @@
 // A mill's order form, which checks a striped cloth against a loom before any thread is wound.
 import ./desk
 import ./form/size { SizeFields }
+import ./form/stripes { StripeFields }
+import ./form/yarns { YarnFields }
 import ./report/overview { Overview }
 import ./report/workings { Workings }
 
@@ -13,6 +15,8 @@ view Page() {
     <main class="workbench">
       <form id="order" class="order" aria-label="Order">
         <SizeFields/>
+        <StripeFields/>
+        <YarnFields/>
       </form>
       <div class="report">
         <section class="sheet" aria-label="The cloth on the loom">

@@ -1,6 +1,7 @@
 // The order that's being worked on and the mill's looms, which are kept in the browser.
 import json { Json }
 import storage
+import ./rules/colorway { Colorway }
 import ./rules/loom { Loom }
 import ./rules/order { Order }
 import ./rules/plan { Plan }
@@ -21,4 +22,8 @@ fn change(make_change: pure fn(edit Desk)) { @saved.change(desk => make_change(e
 
 pub fn change_order(make_change: pure fn(edit Order)) {
   change(desk => make_change(edit desk.order))
+}
+
+pub fn change_colors(make_change: pure fn(edit Colorway)) {
+  change(desk => make_change(edit desk.order.colors))
 }

@@ -1,4 +1,5 @@
 // How figures are written on the page.
+import ./rules/colorway { Colorway }
 
 // Leaves off the zeros after the point, so 150.00 is "150" and 2.50 is "2.5".
 pub fn short<D: Decimal>(number: D) -> Text {
@@ -14,4 +15,10 @@ pub fn meters<D: Decimal>(length: D) -> Text { "{short(length)} m" }
 
 pub fn ends(count: Int) -> Text {
   "{count.with_commas()} {if count == 1 { "end" } else { "ends" }}"
+}
+
+// A yarn whose name has been rubbed out is known by its place in the list.
+pub fn yarn_name(colorway: Colorway, yarn: Size) -> Text {
+  name = colorway.yarns[yarn].name
+  if name.is_blank() { "Yarn {yarn + 1}" } else { name }
 }

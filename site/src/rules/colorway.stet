@@ -71,6 +71,10 @@ pub fn Colorway.add_yarn(edit self, yarn: Yarn) {
   if @yarns.size < max_yarns { @yarns.push(yarn) }
 }
 
+pub fn Colorway.set_yarn(edit self, position: Size, yarn: Yarn) {
+  if position < @yarns.size { @yarns[position] = yarn }
+}
+
 // Does nothing if the yarn is in use.
 pub fn Colorway.remove_yarn(edit self, yarn: Size) {
   // The later yarns move up, and yet no part of the cloth changes color.
