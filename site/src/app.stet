@@ -2,6 +2,7 @@
 import ./desk
 import ./form/size { SizeFields }
 import ./form/stripes { StripeFields }
+import ./form/weave { WeaveFields }
 import ./form/yarns { YarnFields }
 import ./report/overview { Overview }
 import ./report/workings { Workings }
@@ -17,6 +18,7 @@ view Page() {
         <SizeFields/>
         <StripeFields/>
         <YarnFields/>
+        <WeaveFields/>
       </form>
       <div class="report">
         <section class="sheet" aria-label="The cloth on the loom">

@@ -75,6 +75,14 @@ pub fn Colorway.set_yarn(edit self, position: Size, yarn: Yarn) {
   if position < @yarns.size { @yarns[position] = yarn }
 }
 
+pub fn Colorway.set_selvedge(edit self, yarn: Size) {
+  if yarn < @yarns.size { @selvedge = yarn }
+}
+
+pub fn Colorway.set_weft(edit self, yarn: Size) {
+  if yarn < @yarns.size { @weft = yarn }
+}
+
 // Does nothing if the yarn is in use.
 pub fn Colorway.remove_yarn(edit self, yarn: Size) {
   // The later yarns move up, and yet no part of the cloth changes color.
