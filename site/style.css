@@ -73,3 +73,12 @@ input:invalid { color: var(--bad) }
 .workings dd { margin: 0 }
 .workings dt { color: var(--muted-foreground); font-size: 0.8125rem }
 .figure { font: 600 1.5rem / 1.25 var(--font-heading) }
+
+.halves { display: grid; grid-template-columns: repeat(auto-fit, minmax(min(19rem, 100%), 1fr)); gap: 1rem 1.5rem }
+.findings { display: grid; gap: 0.375rem; margin: 0; padding: 0; list-style: none }
+.finding { display: grid; grid-template-columns: auto 4.75rem minmax(0, 1fr); align-items: start; gap: 0.5rem; margin: 0 }
+.finding.tone-bad { color: var(--bad) }
+.mark { display: inline-flex; flex: none; align-items: center; height: 1lh }
+.mark.tone-good { color: var(--good) }
+.mark.tone-cut { color: var(--cut) }
+.mark.tone-bad { color: var(--bad) }

@@ -4,6 +4,7 @@ import ./form/size { SizeFields }
 import ./form/stripes { StripeFields }
 import ./form/weave { WeaveFields }
 import ./form/yarns { YarnFields }
+import ./report/edges { Edges }
 import ./report/overview { Overview }
 import ./report/workings { Workings }
 
@@ -25,6 +26,7 @@ view Page() {
           <Overview plan={desk.plan}/>
           <Workings plan={desk.plan}/>
         </section>
+        <Edges plan={desk.plan}/>
       </div>
     </main>
   </div>

@@ -13,9 +13,11 @@ pub fn cm<D: Decimal>(width: D) -> Text { "{short(width)} cm" }
 
 pub fn meters<D: Decimal>(length: D) -> Text { "{short(length)} m" }
 
-pub fn ends(count: Int) -> Text {
-  "{count.with_commas()} {if count == 1 { "end" } else { "ends" }}"
+pub fn counted(count: Int, noun: Str) -> Text {
+  "{count.with_commas()} {noun}{if count == 1 { "" } else { "s" }}"
 }
+
+pub fn ends(count: Int) -> Text { counted(count, "end") }
 
 // A yarn whose name has been rubbed out is known by its place in the list.
 pub fn yarn_name(colorway: Colorway, yarn: Size) -> Text {

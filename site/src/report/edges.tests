@@ -1,0 +1,60 @@
+import test_tabs { BrowserTab, css, open_tab }
+import ../helpers { enter, open_ribbon }
+
+with test_tabs
+
+fn said(tab: BrowserTab) -> List<Text> { tab.texts(css(".edges .said")) }
+
+// Where a mark starts, and how many ends it covers.
+fn marked(tab: BrowserTab, selector: Str) -> (Text?, Text?) {
+  (tab.attribute(css(selector), "x"), tab.attribute(css(selector), "width"))
+}
+
+fn path(tab: BrowserTab, selector: Str) -> Text {
+  tab.attribute(css(".side-left {selector}"), "d") else ""
+}
+
+test "the break in each repeat is named and marked" {
+  tab = open_ribbon()
+  expect said(tab) == [
+    "3 whole repeats of 5 ends, with 4 ends over at the right edge. "
+      + "It breaks after 1 of the 2 ends of stripe 2 (Blue).",
+    "4 whole repeats of 4 ends, with 3 ends over at the right edge. It breaks after frame 3.",
+  ]
+  expect marked(tab, ".side-right .cut-stripes") == (some("18"), some("4"))
+  expect marked(tab, ".side-right .cut-weave") == (some("19"), some("3"))
+  expect tab.count(css(".side-left .cut-stripes, .side-left .cut-weave")) == 0
+  expect tab.count(css(".edges .finding.tone-cut")) == 2
+}
+
+test "symmetrical stripes break at both edges" {
+  tab = open_tab("/")
+  expect said(tab) == [
+    "17 whole repeats of 144 ends, with 68 ends over at each edge. "
+      + "It breaks just after stripe 5 (Ocra).",
+    "161 whole repeats of 16 ends, with 8 ends over at the right edge. It breaks after frame 4.",
+    "The colors read the same from both edges. One end is left out to keep it so.",
+  ]
+  expect marked(tab, ".side-left .cut-stripes") == (some("12"), some("68"))
+  expect marked(tab, ".side-right .cut-stripes") == (some("2528"), some("68"))
+  expect tab.texts(css("figcaption"))
+    == ["Left edge ends 1 to 88", "Right edge ends 2,521 to 2,608"]
+}
+
+test "a balanced width has no marks" {
+  tab = open_ribbon()
+  enter(tab, "Finished width cm", "10.4")
+  expect said(tab) == ["4 whole repeats of 5 ends.", "5 whole repeats of 4 ends."]
+  expect tab.count(css(".cut-stripes, .cut-weave, .edges .tone-cut")) == 0
+}
+
+test "a close-up draws each end in its own color, rising as its frame does" {
+  tab = open_ribbon()
+
+  // The first red end is on frame 1, which is up for picks 0, 3 and 4. The first blue is on
+  // frame 4.
+  expect path(tab, ".ends[stroke='#ff0000ff']").starts_with("M3.5 0.3V0.7M3.5 3.3V4.7")
+  expect path(tab, ".ends[stroke='#0000ffff']").starts_with("M6.5 2.3V3.7M6.5 6.3V7.7")
+  expect path(tab, ".picks[stroke='#0000ffff']").starts_with("M1.3 0.5H1.7M5.3 0.5H6.7")
+  expect path(tab, ".threading").starts_with("M0 -6h1v1h-1zM1 -7h1v1h-1zM2 -6h1v1h-1zM3 -2h1")
+}

@@ -1,0 +1,26 @@
+import icons { Icon }
+
+// A cut repeat is worth a second look, and a failed check stops the ticket.
+pub table Tone | label: Str {
+  good         | "Fine"
+  cut          | "Warning"
+  bad          | "Problem"
+}
+
+pub view Finding(tone: Tone, subject: Str, text: Str) {
+  <li class="finding tone-{tone.name}">
+    <Mark tone={tone}/>
+    <strong>{subject}</strong>
+    <span class="said">{text}</span>
+  </li>
+}
+
+pub view Mark(tone: Tone) {
+  <span class="mark tone-{tone.name}" role="img" aria-label={tone.label}>
+    match tone {
+      :good => <Icon name={icons.circle_check}/>
+      :cut => <Icon name={icons.scissors}/>
+      :bad => <Icon name={icons.circle_x}/>
+    }
+  </span>
+}
