@@ -6,6 +6,7 @@ import ./form/weave { WeaveFields }
 import ./form/yarns { YarnFields }
 import ./report/edges { Edges }
 import ./report/overview { Overview }
+import ./report/widths { Widths }
 import ./report/workings { Workings }
 
 view Page() {
@@ -26,6 +27,7 @@ view Page() {
           <Overview plan={desk.plan}/>
           <Workings plan={desk.plan}/>
         </section>
+        <Widths plan={desk.plan}/>
         <Edges plan={desk.plan}/>
       </div>
     </main>
