@@ -46,6 +46,7 @@ h2 { font: 600 1.25rem / 1.3 var(--font-heading); letter-spacing: 0 }
 /* The form. */
 
 .pairs { display: grid; grid-template-columns: repeat(2, minmax(0, 1fr)); gap: 0.75rem }
+.pairs > label { display: grid; grid-template-columns: minmax(0, 1fr); align-content: start; gap: 0.375rem }
 .unit { color: var(--muted-foreground); font-size: 0.8125rem; font-weight: 400; white-space: nowrap }
 input:invalid { color: var(--bad) }
 .input:has(:invalid), input:invalid:not(.input *) { outline: 2px solid var(--bad); outline-offset: -1px }
@@ -75,10 +76,15 @@ input:invalid { color: var(--bad) }
 .figure { font: 600 1.5rem / 1.25 var(--font-heading) }
 
 .halves { display: grid; grid-template-columns: repeat(auto-fit, minmax(min(19rem, 100%), 1fr)); gap: 1rem 1.5rem }
-.findings { display: grid; gap: 0.375rem; margin: 0; padding: 0; list-style: none }
+.findings { display: grid; align-content: start; gap: 0.375rem; margin: 0; padding: 0; list-style: none }
 .finding { display: grid; grid-template-columns: auto 4.75rem minmax(0, 1fr); align-items: start; gap: 0.5rem; margin: 0 }
+.said { text-wrap: pretty }
 .finding.tone-bad { color: var(--bad) }
 .mark { display: inline-flex; flex: none; align-items: center; height: 1lh }
 .mark.tone-good { color: var(--good) }
 .mark.tone-cut { color: var(--cut) }
 .mark.tone-bad { color: var(--bad) }
+
+.yarn-table { --row-background: var(--sheet) }
+.yarn-table .swatch { margin-right: 0.5rem }
+.yarn-table tbody tr:last-child { font-weight: 600 }

@@ -5,9 +5,11 @@ import ./form/stripes { StripeFields }
 import ./form/weave { WeaveFields }
 import ./form/yarns { YarnFields }
 import ./report/edges { Edges }
+import ./report/fit { Fit }
 import ./report/overview { Overview }
 import ./report/widths { Widths }
 import ./report/workings { Workings }
+import ./report/yarn_table { YarnTable }
 
 view Page() {
   <div class="page">
@@ -29,6 +31,11 @@ view Page() {
         </section>
         <Widths plan={desk.plan}/>
         <Edges plan={desk.plan}/>
+        <Fit plan={desk.plan}/>
+        <section class="sheet">
+          <h2>"Yarn by color"</h2>
+          <YarnTable plan={desk.plan}/>
+        </section>
       </div>
     </main>
   </div>

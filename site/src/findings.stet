@@ -1,6 +1,6 @@
 // What the page has found out about a plan, in sentences. The report and the ticket share them.
 import ./rules/breaks
-import ./rules/plan { Plan }
+import ./rules/plan { Check, Plan }
 import ./rules/repeats { Layout }
 import ./rules/warp
 import ./words
@@ -43,4 +43,41 @@ pub fn symmetry(plan: Plan) -> Text {
   is_one_short = plan.warp.stripes.ends() < warp.room_for_pattern(plan.order)
   reason = if is_one_short { " One end is left out to keep it so." } else { "" }
   "The colors read the same from both edges.{reason}"
+}
+
+// How a plan stands against one of the checks, whether it passes or not.
+pub fn check(plan: Plan, checked: Check) -> Text {
+  loom = plan.loom
+  (need, limit) = match checked {
+    :pattern => return "The selvedges fill the whole width, and leave no room for stripes."
+    :heddles => return heddles(plan)
+    :reed => (
+      "The warp is {words.cm(plan.width_on_loom())} wide",
+      "the reed takes {words.cm(loom.reed_width)}",
+    )
+    :frames => (
+      "The cloth needs {words.counted(plan.warp.by_frame.size, "frame")}",
+      "the loom has {loom.heddles.size}",
+    )
+    :beam => (
+      "The warp weighs {words.kg(plan.warp_grams())}",
+      "the beam takes {words.short(loom.beam_kg)} kg",
+    )
+  }
+
+  if plan.passes(checked) { "{need}, and {limit}." } else { "{need}, but {limit}." }
+}
+
+fn heddles(plan: Plan) -> Text {
+  overloaded = plan.overloaded_frames()
+  frame = overloaded.first() else return "Every frame has a heddle for each of its ends."
+  first = "Frame {frame + 1} has {words.ends(plan.warp.by_frame[frame])}"
+  room = words.counted(plan.loom.capacity(frame), "heddle")
+  others = match overloaded.size - 1 {
+    0 => ""
+    1 => " One more frame is overloaded too."
+    else => " {overloaded.size - 1} more frames are overloaded too."
+  }
+
+  "{first} and {room}.{others}"
 }

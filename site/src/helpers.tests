@@ -20,3 +20,9 @@ pub fn enter(tab: BrowserTab, label: Str, text: Str) {
 }
 
 pub fn figures(tab: BrowserTab) -> List<Text> { tab.texts(css(".workings .figure")) }
+
+// The rows of the yarn table that's inside this element, with a bar between their cells.
+pub fn yarn_rows(tab: BrowserTab, inside: Str) -> List<Text> {
+  cells = tab.texts(css("{inside} .yarn-table tbody :is(td, th)"))
+  cells.chunks(6).map(row => row.join("|"))
+}

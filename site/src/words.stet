@@ -24,3 +24,8 @@ pub fn yarn_name(colorway: Colorway, yarn: Size) -> Text {
   name = colorway.yarns[yarn].name
   if name.is_blank() { "Yarn {yarn + 1}" } else { name }
 }
+
+// Every gram is shown, so that a column of weights adds up to its total.
+pub fn kg(grams: Int) -> Text {
+  "{(grams / 1000).with_commas()}.{(grams % 1000).zero_pad(3)} kg"
+}

@@ -63,7 +63,13 @@ pub fn Plan.overloaded_frames(self) -> List<Size> {
 }
 
 // The things that an order has to pass before it gets a ticket.
-pub type Check = pattern | reed | frames | heddles | beam
+pub table Check | label: Str {
+  pattern       | "Pattern"
+  reed          | "Reed"
+  frames        | "Frames"
+  heddles       | "Heddles"
+  beam          | "Beam"
+}
 
 pub fn Plan.passes(self, check: Check) -> Bool {
   match check {

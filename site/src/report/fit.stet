@@ -1,0 +1,25 @@
+import ../findings
+import ../rules/plan { Check, Plan }
+import ./finding { Finding }
+import ./frames { FrameLoads }
+
+// The order against each of the loom's limits.
+pub view Fit(plan: Plan) {
+  <section class="sheet fit">
+    <h2>"On the loom"</h2>
+    <div class="halves">
+      <ul class="findings">
+        for check in Check.all {
+          // Room for the pattern goes without saying, unless there's none.
+          if check == :pattern and plan.passes(check) { continue }
+          <Finding
+            tone={if plan.passes(check) { :good } else { :bad }}
+            subject={check.label}
+            text={findings.check(plan, check)}
+          />
+        }
+      </ul>
+      <FrameLoads plan={plan}/>
+    </div>
+  </section>
+}
