@@ -66,6 +66,11 @@ input:invalid { color: var(--bad) }
 .yarn-select .swatch { position: absolute; left: 0.5rem; pointer-events: none }
 .yarn-select select { width: 100%; min-width: 0; padding-left: 2rem }
 
+.loom-choice { display: grid; grid-template-columns: minmax(0, 1fr) auto; align-items: end; gap: 0.5rem }
+.loom-choice select { min-width: 0 }
+.loom-dialog { width: 36rem }
+.heddles { display: grid; grid-template-columns: repeat(auto-fill, minmax(4.5rem, 1fr)); gap: 0.5rem; width: 100% }
+
 /* The report. */
 
 .sheet { display: grid; grid-template-columns: minmax(0, 1fr); align-content: start; gap: 0.75rem; padding: 1rem 1.25rem; background: var(--sheet); border: 1px solid var(--rule); border-radius: 8px }

@@ -1,5 +1,6 @@
 // A mill's order form, which checks a striped cloth against a loom before any thread is wound.
 import ./desk
+import ./form/looms { LoomDialog }
 import ./form/size { SizeFields }
 import ./form/stripes { StripeFields }
 import ./form/weave { WeaveFields }
@@ -38,5 +39,6 @@ view Page() {
         </section>
       </div>
     </main>
+    <LoomDialog/>
   </div>
 }

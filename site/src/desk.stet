@@ -27,3 +27,11 @@ pub fn change_order(make_change: pure fn(edit Order)) {
 pub fn change_colors(make_change: pure fn(edit Colorway)) {
   change(desk => make_change(edit desk.order.colors))
 }
+
+pub fn choose_loom(position: Size) {
+  change(desk => if position < desk.looms.size { desk.chosen_loom = position })
+}
+
+pub fn set_loom(position: Size, loom: Loom) {
+  change(desk => if position < desk.looms.size { desk.looms[position] = loom })
+}

@@ -1,5 +1,6 @@
 // How figures are written on the page.
 import ./rules/colorway { Colorway }
+import ./rules/loom { Loom }
 
 // Leaves off the zeros after the point, so 150.00 is "150" and 2.50 is "2.5".
 pub fn short<D: Decimal>(number: D) -> Text {
@@ -28,4 +29,8 @@ pub fn yarn_name(colorway: Colorway, yarn: Size) -> Text {
 // Every gram is shown, so that a column of weights adds up to its total.
 pub fn kg(grams: Int) -> Text {
   "{(grams / 1000).with_commas()}.{(grams % 1000).zero_pad(3)} kg"
+}
+
+pub fn loom_name(loom: Loom) -> Text {
+  if loom.name.is_blank() { "Unnamed loom" } else { loom.name }
 }

@@ -1,5 +1,6 @@
 import ../desk
 import ./field { Field }
+import ./looms { LoomChoice }
 
 pub view SizeFields() {
   order = desk.order
@@ -14,6 +15,7 @@ pub view SizeFields() {
         on.change={desk.change_order(it => it.name = value)}
       />
     </label>
+    <LoomChoice/>
     <div class="pairs">
       <Field label="Finished width" unit="cm">
         <input

@@ -9,7 +9,7 @@ pub view Overview(plan: Plan) {
 
   <div class="overview" class.too-wide={not plan.passes(:reed)}>
     <p class="dimension reed-width" style.width="{percent(reed.units, span)}%">
-      <span>"{plan.loom.name}, {words.cm(reed)} reed"</span>
+      <span>"{words.loom_name(plan.loom)}, {words.cm(reed)} reed"</span>
     </p>
     <div class="stage">
       <div class="warp" style.width="{percent(on_loom.units, span)}%"><Cloth plan={plan}/></div>

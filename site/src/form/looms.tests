@@ -1,0 +1,52 @@
+import test_tabs { BrowserTab, css, open_tab, role }
+import ../helpers { figures }
+
+with test_tabs
+
+fn choices(tab: BrowserTab) -> List<Text> { tab.texts(css(".loom-choice option")) }
+
+test "the list of looms says which are too small, and the report follows the choice" {
+  tab = open_tab("/")
+  expect choices(tab) == [
+    "Rapier loom, 190 cm",
+    "Shuttle loom, 170 cm (too small)",
+    "Blanket loom, 260 cm",
+    "Sample loom, 60 cm (too small)",
+  ]
+  tab.type("Loom", "Shuttle loom, 170 cm (too small)")
+  expect figures(tab)[3] == "134.84 m"
+  expect tab.texts(css(".fit .tone-bad .said"))
+    == ["Frame 3 has 646 ends and 600 heddles. One more frame is overloaded too."]
+}
+
+test "a loom is changed to match the mill's, and is kept" {
+  tab = open_tab("/")
+  tab.type("Loom", "Shuttle loom, 170 cm (too small)")
+  tab.click("Edit loom")
+  tab.type("Name of the loom", "Number 7")
+  tab.type("Reed width cm", "163")
+  tab.type("Warp beam takes kg", "30")
+  tab.type("Loom waste m", "0.66")
+  tab.type("Frame 3", "646")
+  tab.type("Frame 4", "650")
+  tab.click("Add a frame")
+  tab.click("Save loom")
+  tab.reload()
+  expect choices(tab)[..2] == ["Rapier loom, 190 cm", "Number 7, 163 cm"]
+  expect tab.texts(css(".loads .load"))[2..4] == ["646 of 646", "646 of 650"]
+  expect tab.is_visible("The cloth needs 6 frames, and the loom has 7.")
+  expect tab.is_visible("The warp weighs 24.964 kg, and the beam takes 30 kg.")
+}
+
+test "a loom isn't saved with a field that can't be read, or after Cancel" {
+  tab = open_tab("/")
+  tab.click("Edit loom")
+  tab.click("Remove a frame")
+  tab.type(each("Reed width cm", "Frame 2"), "")
+  tab.click("Save loom")
+  expect tab.is_visible(role(:dialog, "Edit loom"))
+  tab.click("Cancel")
+  expect tab.is_visible("The cloth needs 6 frames, and the loom has 12.")
+  tab.click("Edit loom")
+  expect tab.value("Reed width cm") == "190.00" and tab.value("Frame 12") == "300"
+}
