@@ -1,4 +1,5 @@
 // An order set against a loom: its figures, and whatever stops it from being woven there.
+import json { Json }
 import ./loom { Loom }
 import ./measures { Centimeters, Meters }
 import ./order { Order }
@@ -9,6 +10,15 @@ pub type Plan { pub readonly order: Order, pub readonly loom: Loom, pub readonly
   claim identical(@warp, Warp(@order))
 
 pub fn Plan.new(order: Order, loom: Loom) -> Plan { Plan { order, loom, warp: Warp(order) } }
+
+// Only the order and the loom are saved, and the warp is laid out again when they're read.
+pub data Saved is Json { order: Order, loom: Loom }
+
+pub Plan is StandIn {
+  fn stand_in(self) -> Saved { Saved { order: @order, loom: @loom } }
+
+  fn from_stand_in(take saved: Saved) -> Plan? { Plan(saved.order, saved.loom) }
+}
 
 pub fn Plan.width_on_loom(self) -> Centimeters {
   measures.width_on_loom(@warp.ends(), @order.ends_per_cm)
