@@ -35,6 +35,24 @@ h2 { font: 600 1.25rem / 1.3 var(--font-heading); letter-spacing: 0 }
 .order > section { display: grid; gap: 0.75rem; padding: 1.25rem 1.5rem; border-bottom: 1px solid var(--rule) }
 .report { display: grid; grid-template-columns: minmax(0, 1fr); align-content: start; gap: 1rem; padding: 1.25rem 1.5rem }
 
+.verdict {
+  position: sticky;
+  bottom: 0;
+  z-index: 5;
+  display: flex;
+  align-items: center;
+  gap: 0.75rem;
+  margin: 0;
+  padding: 0.625rem 1.5rem;
+  background: var(--sheet);
+  border-top: 1px solid var(--rule);
+  box-shadow: 0 -4px 12px #0000000d;
+}
+.verdict .mark { font-size: 1.375rem }
+.verdict p { flex: 1 }
+.verdict p span { display: block; color: var(--muted-foreground) }
+.toasts { --toasts-inset: auto 1rem 5rem auto }
+
 @media screen and (min-width: 960px) {
   .page { display: grid; grid-template-rows: auto minmax(0, 1fr); height: 100dvh }
   .workbench { display: grid; grid-template: minmax(0, 1fr) auto / 25rem minmax(0, 1fr) }

@@ -1,4 +1,5 @@
 // A mill's order form, which checks a striped cloth against a loom before any thread is wound.
+import widgets/toasts
 import ./desk
 import ./form/looms { LoomDialog }
 import ./form/size { SizeFields }
@@ -11,6 +12,9 @@ import ./report/overview { Overview }
 import ./report/widths { Widths }
 import ./report/workings { Workings }
 import ./report/yarn_table { YarnTable }
+import ./tickets/office
+import ./tickets/ticket { TicketDialog }
+import ./verdict { Verdict }
 
 view Page() {
   <div class="page">
@@ -19,7 +23,9 @@ view Page() {
       <p>"Check a striped cloth against the loom, before any thread is wound."</p>
     </header>
     <main class="workbench">
-      <form id="order" class="order" aria-label="Order">
+      <form id="order" class="order" aria-label="Order" on.submit={office.issue(desk.plan)}>
+        // Enter goes to a form's first button. With this one disabled, it can't issue a ticket.
+        <button disabled hidden>"Check"</button>
         <SizeFields/>
         <StripeFields/>
         <YarnFields/>
@@ -38,7 +44,10 @@ view Page() {
           <YarnTable plan={desk.plan}/>
         </section>
       </div>
+      <Verdict plan={desk.plan}/>
     </main>
     <LoomDialog/>
+    <TicketDialog/>
+    <toasts.ToastList/>
   </div>
 }

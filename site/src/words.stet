@@ -1,6 +1,7 @@
 // How figures are written on the page.
 import ./rules/colorway { Colorway }
 import ./rules/loom { Loom }
+import ./rules/order { Order }
 
 // Leaves off the zeros after the point, so 150.00 is "150" and 2.50 is "2.5".
 pub fn short<D: Decimal>(number: D) -> Text {
@@ -33,4 +34,8 @@ pub fn kg(grams: Int) -> Text {
 
 pub fn loom_name(loom: Loom) -> Text {
   if loom.name.is_blank() { "Unnamed loom" } else { loom.name }
+}
+
+pub fn cloth_name(order: Order) -> Text {
+  if order.name.is_blank() { "Unnamed cloth" } else { order.name }
 }

@@ -1,0 +1,85 @@
+import test_tabs { BrowserTab, css, open_tab, role }
+import ../helpers { enter, open_ribbon, yarn_rows }
+
+with test_tabs
+
+fn verdict(tab: BrowserTab) -> Text { tab.texts(css(".verdict strong")).join("") }
+
+fn stamp(tab: BrowserTab) -> Text { tab.texts(css(".stamp")).join("") }
+
+test "a ticket has the order's measures, yarn, winding and frames" {
+  tab = open_ribbon()
+  tab.click("Issue ticket")
+  expect stamp(tab) == "No. 0001" and tab.texts(css(".ticket h2")) == ["Ribbon"]
+  expect tab.texts(css(".particulars dd")) == [
+    "10 cm × 90 m",
+    "12.5 cm × 100 m",
+    "25 ends × 102 m",
+    "2 ends, 3 picks",
+    "20% in width, 10% in length",
+    "2/2 twill",
+  ]
+  expect yarn_rows(tab, ".ticket")[1] == "Blue|Nm 7|7|0.102 kg|0.536 kg|0.638 kg"
+  expect tab.texts(css(".winding dt"))
+    == ["Left selvedge", "Repeat × 3", "Part repeat", "Right selvedge"]
+  expect tab.texts(css(".bundle")) == ["3 White", "3 Red", "2 Blue", "3 Red", "1 Blue", "3 White"]
+  expect tab.texts(css(".ticket .load b")) == ["5", "5", "5", "4", "4", "2", "25 ends"]
+  expect tab.has_text(css(".notes"), "It breaks after 1 of the 2 ends of stripe 2 (Blue).")
+}
+
+test "the verdict says whether the order fits and balances" {
+  tab = open_tab("/")
+  expect verdict(tab) == "It fits, but the stripes and the weave break at the edge."
+  enter(tab, "Finished width cm", "149.5")
+  expect verdict(tab) == "It fits, but the stripes break at the edge."
+  enter(tab, "Finished width cm", "150.42")
+  expect verdict(tab) == "It fits, and it balances."
+  enter(tab, "Threading", "1 2 3 4 5")
+  expect verdict(tab) == "It fits, but the weave breaks at the edge."
+  enter(tab, "Finished width cm", "184")
+  expect verdict(tab) == "This can't be woven on this loom." and tab.is_disabled("Issue ticket")
+  expect tab.has_text(css(".verdict"), "but the reed takes 190 cm.")
+}
+
+test "Enter in a field doesn't issue a ticket" {
+  tab = open_tab("/")
+  enter(tab, "Finished length m", "60")
+  expect stamp(tab) == ""
+}
+
+test "a value that's typed just before the ticket is issued is on it" {
+  tab = open_ribbon()
+  tab.type("Finished length m", "45")
+  tab.click("Issue ticket")
+  expect tab.texts(css(".particulars dd"))[0] == "10 cm × 45 m"
+}
+
+test "there's no ticket while a field holds something that can't be used" {
+  tab = open_ribbon()
+  (label, text) = each(("Finished length m", "4x"), ("Ends in stripe 1", ""), ("Threading", "1 0"))
+  tab.type(label, text)
+  tab.click("Issue ticket")
+  expect stamp(tab) == "" and tab.value(label) == text
+}
+
+test "issuing twice gives the same ticket, and a changed order gets the next" {
+  tab = open_ribbon()
+  tab.click("Issue ticket")
+  tab.click("Close")
+  tab.click("Issue ticket")
+  expect stamp(tab) == "No. 0001" and tab.is_visible("This order already got ticket 1 today.")
+  tab.press("escape")
+  enter(tab, "Name of the cloth", "")
+  tab.click("Issue ticket")
+  expect stamp(tab) == "No. 0002" and tab.texts(css(".ticket h2")) == ["Unnamed cloth"]
+}
+
+test "two tabs don't give out the same number" {
+  first = open_ribbon()
+  second = open_tab("/")
+  first.click("Issue ticket")
+  enter(second, "Name of the cloth", "Braid")
+  second.click("Issue ticket")
+  expect stamp(first) == "No. 0001" and stamp(second) == "No. 0002"
+  expect first.texts(css(".ticket h2")) == ["Ribbon"]
+}

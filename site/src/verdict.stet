@@ -1,0 +1,37 @@
+import icons { Icon }
+import ./findings
+import ./report/finding { Mark, Tone }
+import ./rules/plan { Check, Plan }
+
+// Stays in sight with the answer, and the button that sends the order's form.
+pub view Verdict(plan: Plan) {
+  (tone, headline, detail) = judge(plan)
+
+  <footer class="verdict">
+    <Mark tone={tone}/>
+    <p role="status"><strong>{headline}</strong> " " <span>{detail}</span></p>
+    <button class="primary" form="order" disabled={not plan.fits()}>
+      <Icon name={icons.ticket}/>
+      "Issue ticket"
+    </button>
+  </footer>
+}
+
+fn judge(plan: Plan) -> (Tone, Text, Text) {
+  if Check.all.first_where(check => not plan.passes(check)) is some(failed) {
+    return (:bad, "This can't be woven on this loom.", findings.check(plan, failed))
+  }
+
+  broken = match (plan.warp.stripes.is_whole(), plan.warp.weave.is_whole()) {
+    (true, true) => return (:good, "It fits, and it balances.", "Every repeat is whole.")
+    (true, false) => "the weave breaks"
+    (false, true) => "the stripes break"
+    (false, false) => "the stripes and the weave break"
+  }
+
+  (
+    :cut,
+    "It fits, but {broken} at the edge.",
+    "Choose a width that balances, or issue it as it is.",
+  )
+}
