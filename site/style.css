@@ -29,6 +29,8 @@ h2 { font: 600 1.25rem / 1.3 var(--font-heading); letter-spacing: 0 }
   border-bottom: 1px solid var(--rule);
 }
 .masthead h1 { font-size: 1.625rem; font-style: italic; font-weight: 600; letter-spacing: 0 }
+.masthead .tools { display: flex; align-items: center; gap: 0.25rem; margin-left: auto }
+.sample .repeat-bar { width: 3.5rem; height: 1.25rem }
 .masthead > p { flex: 1; color: var(--muted-foreground) }
 
 .order { display: block; max-width: none; background: var(--sheet) }

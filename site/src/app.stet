@@ -6,6 +6,7 @@ import ./form/size { SizeFields }
 import ./form/stripes { StripeFields }
 import ./form/weave { WeaveFields }
 import ./form/yarns { YarnFields }
+import ./masthead { Masthead }
 import ./report/edges { Edges }
 import ./report/fit { Fit }
 import ./report/overview { Overview }
@@ -18,10 +19,7 @@ import ./verdict { Verdict }
 
 view Page() {
   <div class="page">
-    <header class="masthead">
-      <h1>"Ordito"</h1>
-      <p>"Check a striped cloth against the loom, before any thread is wound."</p>
-    </header>
+    <Masthead/>
     <main class="workbench">
       <form id="order" class="order" aria-label="Order" on.submit={office.issue(desk.plan)}>
         // Enter goes to a form's first button. With this one disabled, it can't issue a ticket.

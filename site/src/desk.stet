@@ -1,6 +1,7 @@
 // The order that's being worked on and the mill's looms, which are kept in the browser.
 import json { Json }
 import storage
+import extra/undo
 import ./rules/colorway { Colorway }
 import ./rules/loom { Loom }
 import ./rules/order { Order }
@@ -10,15 +11,37 @@ import ./samples
 pub data Desk is Json { order: Order, looms: List<Loom>, chosen_loom: Size }
   where chosen_loom < looms.size
 
-live saved =
-  storage.slot("desk", Desk { order: samples.blazer(), looms: samples.looms(), chosen_loom: 0 })
+var history = undo.History<Desk>.new(max_steps: 200)
+
+// Undo would erase another tab's work, so a change from there clears the history.
+live saved = storage.slot(
+  "desk",
+  Desk { order: samples.blazer(), looms: samples.looms(), chosen_loom: 0 },
+  on.outside_change: @history.clear(),
+)
 
 pub live order = @saved.value.order
 pub live looms = @saved.value.looms
 pub live chosen_loom = @saved.value.chosen_loom
 pub live plan = Plan(@order, @looms[@chosen_loom])
+pub live can_undo = @history.can_undo()
+pub live can_redo = @history.can_redo()
 
-fn change(make_change: pure fn(edit Desk)) { @saved.change(desk => make_change(edit desk)) }
+fn change(make_change: pure fn(edit Desk)) {
+  before = copy @saved.value
+  @saved.change(desk => make_change(edit desk))
+  if @saved.value != before { @history.record(before) }
+}
+
+pub fn step_back() {
+  var desk = copy @saved.value
+  if @history.undo(edit desk) { @saved.set(desk) }
+}
+
+pub fn step_forward() {
+  var desk = copy @saved.value
+  if @history.redo(edit desk) { @saved.set(desk) }
+}
 
 pub fn change_order(make_change: pure fn(edit Order)) {
   change(desk => make_change(edit desk.order))
@@ -34,4 +57,12 @@ pub fn choose_loom(position: Size) {
 
 pub fn set_loom(position: Size, loom: Loom) {
   change(desk => if position < desk.looms.size { desk.looms[position] = loom })
+}
+
+// Replaces the whole order, and moves to the loom of this name if the mill still has one.
+pub fn start_from(model: Order, loom_name: Str) {
+  change(desk => {
+    desk.order = model
+    desk.chosen_loom = desk.looms.find_where(loom => loom.name == loom_name) else desk.chosen_loom
+  })
 }

@@ -60,6 +60,22 @@ pub fn looms() -> List<Loom> {
   ]
 }
 
+pub table Sample | loom_name: Str {
+  blazer         | "Rapier loom"
+  flannel        | "Rapier loom"
+  blanket        | "Blanket loom"
+  scarf          | "Sample loom"
+}
+
+pub fn Sample.order(self) -> Order {
+  match self {
+    :blazer => blazer()
+    :flannel => flannel()
+    :blanket => blanket()
+    :scarf => scarf()
+  }
+}
+
 pub fn blazer() -> Order {
   Order {
     name: "Biella blazer stripe",
@@ -79,6 +95,72 @@ pub fn blazer() -> Order {
     weave: :herringbone,
     threading: Weave.herringbone.threading(),
     selvedge_ends: 12,
+  }
+}
+
+fn flannel() -> Order {
+  Order {
+    name: "Chalk stripe flannel",
+    width: 152,
+    length: 240,
+    width_shrinkage: 12,
+    length_shrinkage: 12,
+    ends_per_cm: 20,
+    picks_per_cm: 19,
+    colors: Colorway {
+      yarns: yarns([:charcoal, :pearl, :sky], count: 20),
+      stripes: stripes([(0, 34), (1, 2), (0, 34), (2, 2)]),
+      selvedge: 2,
+      weft: 0,
+      is_symmetrical: false,
+    },
+    weave: :twill,
+    threading: Weave.twill.threading(),
+    selvedge_ends: 16,
+  }
+}
+
+fn blanket() -> Order {
+  Order {
+    name: "Casentino blanket",
+    width: 200,
+    length: 80,
+    width_shrinkage: 18,
+    length_shrinkage: 15,
+    ends_per_cm: 8,
+    picks_per_cm: 8,
+    colors: Colorway {
+      yarns: yarns([:ecru, :terracotta, :ochre, :forest], count: 4.5),
+      stripes: stripes([(3, 18), (0, 6), (2, 12), (0, 66), (1, 6), (0, 6), (1, 48)]),
+      selvedge: 3,
+      weft: 0,
+      is_symmetrical: true,
+    },
+    weave: :diamond,
+    threading: Weave.diamond.threading(),
+    selvedge_ends: 6,
+  }
+}
+
+fn scarf() -> Order {
+  Order {
+    name: "Chianti scarf",
+    width: 45,
+    length: 20,
+    width_shrinkage: 10,
+    length_shrinkage: 10,
+    ends_per_cm: 10,
+    picks_per_cm: 10,
+    colors: Colorway {
+      yarns: yarns([:wine, :rose, :camel, :sage, :ecru], count: 8),
+      stripes: stripes([(0, 24), (4, 3), (1, 15), (2, 9), (4, 3), (3, 18)]),
+      selvedge: 0,
+      weft: 0,
+      is_symmetrical: false,
+    },
+    weave: :chevron,
+    threading: Weave.chevron.threading(),
+    selvedge_ends: 4,
   }
 }
 

@@ -1,0 +1,47 @@
+import icons { Icon }
+import widgets/menus
+import ./desk
+import ./samples { Sample }
+import ./swatch { RepeatBar }
+
+pub view Masthead() {
+  <header class="masthead">
+    <h1>"Ordito"</h1>
+    <p class="wide-only">"Check a striped cloth against the loom, before any thread is wound."</p>
+    <div class="tools">
+      <button
+        class="ghost icon"
+        aria-label="Undo"
+        title="Undo"
+        disabled={not desk.can_undo}
+        on.click={desk.step_back()}
+      >
+        <Icon name={icons.undo_2}/>
+      </button>
+      <button
+        class="ghost icon"
+        aria-label="Redo"
+        title="Redo"
+        disabled={not desk.can_redo}
+        on.click={desk.step_forward()}
+      >
+        <Icon name={icons.redo_2}/>
+      </button>
+      <SampleMenu/>
+    </div>
+  </header>
+}
+
+view SampleMenu() {
+  <menus.Menu class="ghost">
+    view label() { "Samples" }
+    for sample in Sample.all {
+      order = sample.order()
+
+      <menus.MenuItem class="sample" on.click={desk.start_from(order, sample.loom_name)}>
+        <span aria-hidden="true"><RepeatBar colorway={order.colors}/></span>
+        {order.name}
+      </menus.MenuItem>
+    }
+  </menus.Menu>
+}
