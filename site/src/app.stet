@@ -1,4 +1,5 @@
 // A mill's order form, which checks a striped cloth against a loom before any thread is wound.
+import widgets/dialog
 import widgets/toasts
 import ./desk
 import ./form/looms { LoomDialog }
@@ -13,6 +14,7 @@ import ./report/overview { Overview }
 import ./report/widths { Widths }
 import ./report/workings { Workings }
 import ./report/yarn_table { YarnTable }
+import ./tickets/list { TicketList }
 import ./tickets/office
 import ./tickets/ticket { TicketDialog }
 import ./verdict { Verdict }
@@ -45,7 +47,9 @@ view Page() {
       <Verdict plan={desk.plan}/>
     </main>
     <LoomDialog/>
+    <TicketList/>
     <TicketDialog/>
+    <dialog.ConfirmDialog/>
     <toasts.ToastList/>
   </div>
 }

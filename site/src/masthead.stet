@@ -3,6 +3,7 @@ import widgets/menus
 import ./desk
 import ./samples { Sample }
 import ./swatch { RepeatBar }
+import ./tickets/office
 
 pub view Masthead() {
   <header class="masthead">
@@ -28,6 +29,7 @@ pub view Masthead() {
         <Icon name={icons.redo_2}/>
       </button>
       <SampleMenu/>
+      <button class="ghost" on.click={office.show_list()}>"Tickets ({office.tickets.size})"</button>
     </div>
   </header>
 }

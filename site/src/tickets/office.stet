@@ -1,13 +1,17 @@
 // The book of tickets, which is kept in the browser, and the ticket that's open.
 import locale
 import storage
+import widgets/dialog
 import widgets/toasts
+import ../desk
 import ../rules/plan { Plan }
-import ../rules/tickets { Book }
+import ../rules/tickets { Book, Ticket }
 
 live book = storage.slot("tickets", Book())
 
 pub live tickets = @book.value.tickets
+
+pub var is_list_open = false
 
 var open_number: Int? = none
 pub live open_ticket = @tickets.first_where(ticket => some(ticket.number) == @open_number)
@@ -27,3 +31,29 @@ pub fn issue(plan: Plan) {
 pub fn open(number: Int) { @open_number = number }
 
 pub fn close() { @open_number = none }
+
+pub fn show_list() { @is_list_open = true }
+
+pub fn hide_list() { @is_list_open = false }
+
+// Puts a ticket's order back in the form. The ticket itself stays as it is.
+pub fn reuse(ticket: Ticket) {
+  desk.start_from(ticket.plan.order, ticket.plan.loom.name)
+  close()
+  hide_list()
+  toasts.show("The form now has the order from ticket {ticket.number}.")
+}
+
+pub action delete(number: Int) {
+  skip if running
+
+  is_sure = await dialog.confirm(
+    "Delete ticket {number}?",
+    detail: "This can't be undone, and its number won't be used again.",
+    accept: "Delete ticket",
+    is_destructive: true,
+  )
+  if not is_sure { return }
+  @book.change(it => it.remove(number))
+  close()
+}

@@ -1,5 +1,6 @@
 .ticket { width: 52rem; max-width: calc(100vw - 1rem); background: var(--sheet) }
 .actions { display: flex; flex-wrap: wrap; justify-content: end; gap: 0.5rem; padding-bottom: 1rem; border-bottom: 2px dashed var(--rule) }
+.delete { margin-right: auto }
 article { display: grid; grid-template-columns: minmax(0, 1fr); gap: 1.125rem }
 
 header { display: flex; align-items: start; justify-content: space-between; gap: 1rem; margin: 0 }

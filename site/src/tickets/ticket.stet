@@ -17,6 +17,10 @@ pub view TicketDialog() {
   if office.open_ticket is some(ticket) {
     <dialog.Dialog aria-label="Ticket {ticket.number}" class="ticket" on.close={office.close()}>
       <div class="actions">
+        <button type="button" class="ghost delete" on.click={office.delete(ticket.number)}>
+          "Delete"
+        </button>
+        <button type="button" on.click={office.reuse(ticket)}>"Copy to the form"</button>
         <button type="button" class="primary" on.click={Window.print()}>
           <Icon name={icons.printer}/>"Print"
         </button>

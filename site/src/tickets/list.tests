@@ -1,0 +1,58 @@
+import test_tabs { BrowserTab, css, open_tab }
+import ../helpers { enter, open_ribbon }
+
+with test_tabs
+
+fn issue(tab: BrowserTab, name: Str) {
+  enter(tab, "Name of the cloth", name)
+  tab.click("Issue ticket")
+  tab.click("Close")
+}
+
+test "with no tickets, the list says how to get one" {
+  tab = open_tab("/")
+  tab.click("Tickets (0)")
+  expect tab.has_text(css(".empty"), "press Issue ticket")
+}
+
+test "tickets are kept, newest first, and don't change with the form or the loom" {
+  tab = open_ribbon()
+  issue(tab, "First")
+  enter(tab, "Finished length m", "45")
+  issue(tab, "Second")
+  tab.click("Edit loom")
+  tab.type("Loom waste m", "30")
+  tab.click("Save loom")
+  tab.reload()
+  tab.click("Tickets (2)")
+  expect tab.texts(css(".stub strong")) == ["No. 0002, Second", "No. 0001, First"]
+  expect tab.texts(css(".stub .hint"))[2] == "10 cm × 90 m, 0.792 kg of yarn"
+  tab.click(css("li:last-child .stub"))
+  expect tab.texts(css(".particulars dd"))[2] == "25 ends × 102 m"
+}
+
+test "a ticket is copied back to the form, on the loom that it was for" {
+  tab = open_tab("/")
+  tab.type("Loom", "Blanket loom, 260 cm")
+  issue(tab, "First")
+  tab.type("Loom", "Rapier loom, 190 cm")
+  enter(tab, "Name of the cloth", "Something else")
+  tab.click("Tickets (1)")
+  tab.click(css(".stub"))
+  tab.click("Copy to the form")
+  expect tab.count(css("dialog")) == 0
+  expect tab.value("Name of the cloth") == "First" and tab.has_text(css(".reed-width"), "Blanket")
+}
+
+test "deleting a ticket asks first, and its number isn't used again" {
+  tab = open_ribbon()
+  tab.click("Issue ticket")
+  tab.click("Delete")
+  tab.click("Cancel")
+  expect tab.is_visible("No. 0001")
+  tab.click("Delete")
+  tab.click("Delete ticket")
+  expect tab.is_visible("Tickets (0)")
+  tab.click("Issue ticket")
+  expect tab.is_visible("No. 0002")
+}
