@@ -2,6 +2,7 @@
 import widgets/dialog
 import widgets/toasts
 import ./desk
+import ./form/entries
 import ./form/looms { LoomDialog }
 import ./form/size { SizeFields }
 import ./form/stripes { StripeFields }
@@ -23,7 +24,13 @@ view Page() {
   <div class="page">
     <Masthead/>
     <main class="workbench">
-      <form id="order" class="order" aria-label="Order" on.submit={office.issue(desk.plan)}>
+      <form
+        id="order"
+        class="order"
+        aria-label="Order"
+        on.change={entries.check()}
+        on.submit={office.issue(desk.plan)}
+      >
         // Enter goes to a form's first button. With this one disabled, it can't issue a ticket.
         <button disabled hidden>"Check"</button>
         <SizeFields/>
@@ -37,7 +44,7 @@ view Page() {
           <Workings plan={desk.plan}/>
         </section>
         <Widths plan={desk.plan}/>
-        <Edges plan={desk.plan}/>
+        if desk.plan.passes(:pattern) { <Edges plan={desk.plan}/> }
         <Fit plan={desk.plan}/>
         <section class="sheet">
           <h2>"Yarn by color"</h2>

@@ -1,4 +1,4 @@
-import test_tabs { css, open_tab }
+import test_tabs { css, open_blank_tab, open_tab, wait }
 import ./helpers { enter, figures }
 
 with test_tabs
@@ -33,4 +33,70 @@ test "a width that can't be read leaves the order as it was" {
   tab = open_tab("/")
   enter(tab, "Finished width cm", each("", "wide", "0", "601", "-150", "150.123"))
   expect figures(tab) == first_figures
+}
+
+test "an entry that can't be used is explained until it's gone" {
+  tab = open_tab("/")
+  enter(tab, "Finished width cm", "900")
+  wait(100ms)
+  expect tab.texts(css(".verdict p > *")) == [
+    "The figures leave out the entry that's marked in red.",
+    "The width can be 1 to 600 cm, with up to two decimals.",
+  ]
+
+  match each("retype", "choose") {
+    "retype" => enter(tab, "Finished width cm", "150")
+    else => tab.click(css(".offer:first-child"))
+  }
+
+  wait(100ms)
+  expect tab.has_text(css(".verdict"), "It fits")
+}
+
+test "a tap on Issue ticket doesn't get past an entry that can't be used" {
+  tab = open_blank_tab()
+  tab.add_touch_screen()
+  tab.visit("/")
+  tab.type("Finished length m", "4x")
+  for _ in 0..2 {
+    tab.tap("Issue ticket")
+    wait(1s)
+    expect tab.is_visible("Tickets (0)") and tab.value("Finished length m") == "4x"
+  }
+}
+
+test "a cloth that's all selvedge isn't blamed on the loom" {
+  tab = open_tab("/")
+  enter(tab, "Finished width cm", "1")
+  expect tab.texts(css(".verdict strong")) == ["This cloth is too narrow."]
+  expect tab.texts(css(".loom-choice option"))[0] == "Rapier loom, 190 cm"
+  expect tab.count(css(".offer")) == 5 and tab.count(css(".edges")) == 0
+}
+
+test "a double click on Issue ticket leaves one ticket open" {
+  tab = open_tab("/")
+  tab.resize(1280, 760)
+  tab.point_at("Issue ticket", 20.0, 10.0)
+  for _ in 0..2 {
+    tab.pointer_down()
+    tab.pointer_up()
+    wait(100ms)
+  }
+
+  expect tab.is_visible("No. 0001") and tab.count(css(".toast")) == 0
+}
+
+test "saved data that's damaged gives way to the first order" {
+  tab = open_tab("/")
+  enter(tab, "Finished width cm", "140")
+  saved = tab.stored(:local, "desk") else ""
+  expect saved.contains(`"weft":0`)
+  tab.store(:local, "desk", saved.replace(`"weft":0`, `"weft":9`))
+  tab.reload()
+  expect figures(tab) == first_figures
+}
+
+test "the page survives whatever is pressed and typed" {
+  set_time_limit(120s)
+  open_tab("/").run_random_steps(100)
 }

@@ -1,11 +1,15 @@
 import icons { Icon }
 import ./findings
+import ./form/entries
 import ./report/finding { Mark, Tone }
 import ./rules/plan { Check, Plan }
 
 // Stays in sight with the answer, and the button that sends the order's form.
 pub view Verdict(plan: Plan) {
-  (tone, headline, detail) = judge(plan)
+  (tone, headline, detail) = match entries.problem {
+    some(why) => (Tone.bad, "The figures leave out the entry that's marked in red.", why)
+    none => judge(plan)
+  }
 
   <footer class="verdict">
     <Mark tone={tone}/>
@@ -19,7 +23,13 @@ pub view Verdict(plan: Plan) {
 
 fn judge(plan: Plan) -> (Tone, Text, Text) {
   if Check.all.first_where(check => not plan.passes(check)) is some(failed) {
-    return (:bad, "This can't be woven on this loom.", findings.check(plan, failed))
+    headline = if failed == :pattern {
+      "This cloth is too narrow."
+    } else {
+      "This can't be woven on this loom."
+    }
+
+    return (:bad, headline, findings.check(plan, failed))
   }
 
   broken = match (plan.warp.stripes.is_whole(), plan.warp.weave.is_whole()) {

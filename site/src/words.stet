@@ -21,10 +21,12 @@ pub fn counted(count: Int, noun: Str) -> Text {
 
 pub fn ends(count: Int) -> Text { counted(count, "end") }
 
-// A yarn whose name has been rubbed out is known by its place in the list.
+// A yarn that has no name, or shares one, is told apart by its place in the list.
 pub fn yarn_name(colorway: Colorway, yarn: Size) -> Text {
-  name = colorway.yarns[yarn].name
-  if name.is_blank() { "Yarn {yarn + 1}" } else { name }
+  name = colorway.yarns[yarn].name.trim()
+  if name.is_empty() { return "Yarn {yarn + 1}" }
+  is_shared = colorway.yarns.count(other => other.name.trim() == name) > 1
+  if is_shared { "{name} (yarn {yarn + 1})" } else { name }
 }
 
 // Every gram is shown, so that a column of weights adds up to its total.

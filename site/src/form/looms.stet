@@ -4,7 +4,7 @@ import ../desk
 import ../rules/colorway { Name }
 import ../rules/loom { BeamLoad, Heddles, Loom, Waste, max_frames }
 import ../rules/measures { Width }
-import ../rules/plan { Plan }
+import ../rules/plan { Check, Plan }
 import ../words
 import ./field { Field }
 
@@ -26,7 +26,9 @@ pub view LoomChoice() {
 }
 
 fn describe(plan: Plan) -> Text {
-  verdict = if plan.fits() { "" } else { " (too small)" }
+  // A cloth that has no room for its pattern isn't the loom's fault.
+  is_too_small = Check.all.any(check => check != :pattern and not plan.passes(check))
+  verdict = if is_too_small { " (too small)" } else { "" }
   "{words.loom_name(plan.loom)}, {words.cm(plan.loom.reed_width)}{verdict}"
 }
 

@@ -1,4 +1,5 @@
 import ../desk
+import ./entries
 import ./field { Field }
 import ./looms { LoomChoice }
 
@@ -20,6 +21,7 @@ pub view SizeFields() {
       <Field label="Finished width" unit="cm">
         <input
           inputmode="decimal"
+          title={entries.width}
           value={order.width}
           on.change={desk.change_order(it => it.width = value)}
         />
@@ -27,6 +29,7 @@ pub view SizeFields() {
       <Field label="Finished length" unit="m">
         <input
           inputmode="decimal"
+          title={entries.length}
           value={order.length}
           on.change={desk.change_order(it => it.length = value)}
         />
@@ -34,6 +37,7 @@ pub view SizeFields() {
       <Field label="Shrinkage in width" unit="%">
         <input
           inputmode="decimal"
+          title={entries.shrinkage}
           value={order.width_shrinkage}
           on.change={desk.change_order(it => it.width_shrinkage = value)}
         />
@@ -41,6 +45,7 @@ pub view SizeFields() {
       <Field label="Shrinkage in length" unit="%">
         <input
           inputmode="decimal"
+          title={entries.shrinkage}
           value={order.length_shrinkage}
           on.change={desk.change_order(it => it.length_shrinkage = value)}
         />
@@ -48,6 +53,7 @@ pub view SizeFields() {
       <Field label="Warp density" unit="ends/cm">
         <input
           inputmode="decimal"
+          title={entries.density}
           value={order.ends_per_cm}
           on.change={desk.change_order(it => it.ends_per_cm = value)}
         />
@@ -55,6 +61,7 @@ pub view SizeFields() {
       <Field label="Weft density" unit="picks/cm">
         <input
           inputmode="decimal"
+          title={entries.density}
           value={order.picks_per_cm}
           on.change={desk.change_order(it => it.picks_per_cm = value)}
         />

@@ -4,6 +4,7 @@ import ../desk
 import ../rules/colorway { Colorway, Stripe, max_stripes }
 import ../swatch { RepeatBar, Swatch }
 import ../words
+import ./entries
 
 pub view StripeFields() {
   colors = desk.order.colors
@@ -75,6 +76,7 @@ view StripeRow(colors: Colorway, stripe: Stripe) {
       <input
         aria-label="Ends in stripe {@number}"
         inputmode="numeric"
+        title={entries.stripe}
         value={stripe.ends}
         on.change={set(Stripe { ..stripe, ends: value })}
       />

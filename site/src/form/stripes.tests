@@ -60,3 +60,9 @@ test "a yarn's new color and name show wherever it's used" {
   expect tab.count(css(".bands[fill='#123456ff']")) == 1
   expect tab.is_visible("Count of Yarn 1")
 }
+
+test "two yarns of one name are told apart" {
+  tab = open_ribbon()
+  enter(tab, "Name of yarn 3", "Red ")
+  expect tab.is_visible("Count of Red (yarn 1)") and tab.is_visible("Count of Red (yarn 3)")
+}

@@ -1,12 +1,11 @@
 import ../desk
 import ../rules/weaves { Weave }
 import ../words
+import ./entries
 import ./field { Field }
 import ./stripes { YarnSelect }
 
-type ThreadingText = Text
-  where weaves.read_threading(it) is not none,
-    "Enter up to 400 frame numbers from 1 to 24, with spaces between them."
+type ThreadingText = Text where weaves.read_threading(it) is not none
 
 pub view WeaveFields() {
   order = desk.order
@@ -20,7 +19,10 @@ pub view WeaveFields() {
         for weave in Weave.all { <option value={weave.name}>{weave.label}</option> }
       </select>
     </label>
-    <label>"Threading" <input value={threading} on.change={set_threading(value)}/></label>
+    <label>
+      "Threading"
+      <input title={entries.threading} value={threading} on.change={set_threading(value)}/>
+    </label>
     <p class="hint weave-size">
       <strong>"One repeat is {words.ends(order.threading.size)}. "</strong>
       "List the frame that lifts each end. To spread the load, you can use more frames."
@@ -29,6 +31,7 @@ pub view WeaveFields() {
       <Field label="Each selvedge" unit="ends">
         <input
           inputmode="numeric"
+          title={entries.selvedge}
           value={order.selvedge_ends}
           on.change={desk.change_order(it => it.selvedge_ends = value)}
         />

@@ -5,6 +5,7 @@ import ../rules/colorway { Yarn, max_yarns }
 import ../samples { Shade }
 import ../swatch { Swatch }
 import ../words
+import ./entries
 
 pub view YarnFields() {
   yarns = desk.order.colors.yarns
@@ -58,6 +59,7 @@ view YarnRow(position: Size, yarn: Yarn) {
       <input
         aria-label="Count of {@name}"
         inputmode="decimal"
+        title={entries.count}
         value={yarn.count}
         on.change={set(position, Yarn { ..yarn, count: value })}
       />

@@ -7,10 +7,10 @@ pub const max_yarns = 12
 pub const max_stripes = 60
 
 pub type Name = Text where it.char_count() <= 60, "Keep it to 60 characters."
-pub type StripeEnds = Int where 1 <= it <= 2000, "Enter a whole number of ends from 1 to 2000."
+pub type StripeEnds = Int where 1 <= it <= 2000
 
 // The metric count, Nm, which is how many meters of the yarn weigh a gram.
-pub type Count = Decimal(1) where 0.5 <= it <= 200, "Enter a count from Nm 0.5 to 200."
+pub type Count = Decimal(1) where 0.5 <= it <= 200
 
 pub data Yarn is Json { name: Name, color: Color, count: Count }
 

@@ -5,12 +5,12 @@ pub type Centimeters = Decimal(2)
 pub type Meters = Decimal(2)
 
 pub type Width = Centimeters where 1 <= it <= 600, "Enter a width from 1 to 600 cm."
-pub type Length = Decimal(1) where 0.1 <= it <= 5000, "Enter a length from 0.1 to 5000 m."
+pub type Length = Decimal(1) where 0.1 <= it <= 5000
 
 // At these two limits a finished cloth has 100 ends in a centimeter. So there's a Width for every
 // number of ends, as `width_gives_ends_back` proves.
-pub type Density = Decimal(1) where 1 <= it <= 60, "Enter from 1 to 60 threads per cm."
-pub type Shrinkage = Decimal(1) where 0 <= it <= 40, "Enter a shrinkage from 0 to 40%."
+pub type Density = Decimal(1) where 1 <= it <= 60
+pub type Shrinkage = Decimal(1) where 0 <= it <= 40
 
 // How many thousandths of the size on the loom are left in the finished cloth.
 fn kept(shrinkage: Shrinkage) -> Int { 1000 - shrinkage.units }

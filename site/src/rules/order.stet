@@ -4,7 +4,7 @@ import ./colorway { Colorway, Name }
 import ./measures { Density, Length, Shrinkage, Width }
 import ./weaves { Threading, Weave }
 
-pub type SelvedgeEnds = Int where 0 <= it <= 200, "Enter a whole number of ends from 0 to 200."
+pub type SelvedgeEnds = Int where 0 <= it <= 200
 
 // The width and the length are those of the finished cloth, and the width includes the selvedges.
 // Both densities are those on the loom.

@@ -13,9 +13,14 @@ import ../swatch { RepeatBar, Swatch }
 import ../words
 import ./office
 
+// A click outside leaves it open, or a double click on Issue ticket would close it at once.
 pub view TicketDialog() {
   if office.open_ticket is some(ticket) {
-    <dialog.Dialog aria-label="Ticket {ticket.number}" class="ticket" on.close={office.close()}>
+    <dialog.AlertDialog
+      aria-label="Ticket {ticket.number}"
+      class="ticket"
+      on.close={office.close()}
+    >
       <div class="actions">
         <button type="button" class="ghost delete" on.click={office.delete(ticket.number)}>
           "Delete"
@@ -27,7 +32,7 @@ pub view TicketDialog() {
         <button type="button" autofocus on.click={office.close()}>"Close"</button>
       </div>
       <Paper ticket={ticket}/>
-    </dialog.Dialog>
+    </dialog.AlertDialog>
   }
 }
 
