@@ -63,6 +63,25 @@ h2 { font: 600 1.25rem / 1.3 var(--font-heading); letter-spacing: 0 }
   .report { padding-inline: max(1.5rem, (100% - 95rem) / 2) }
 }
 
+/* On a narrow screen there's one column, with the picture of the cloth above the form. */
+@media screen and (max-width: 959.98px) {
+  html { scroll-padding-bottom: 6rem }
+  .masthead { padding-inline: 1rem 0.5rem }
+  .workbench { display: grid; grid-template-columns: minmax(0, 1fr); gap: 0.75rem }
+  .report { display: contents }
+  .report > .sheet { padding-inline: 1rem; border-width: 1px 0; border-radius: 0 }
+  .report > .lead { order: -1; border-top: 0 }
+  .order { border-top: 1px solid var(--rule) }
+  .order > section, .verdict { padding-inline: 1rem }
+  .verdict p { font-size: 0.8125rem; line-height: 1.3 }
+}
+
+@media print {
+  :root { --paper: #fff; --sheet: #fff }
+  .tools, .verdict button, .page:has(.ticket) > :not(dialog) { display: none !important }
+  .sheet { break-inside: avoid }
+}
+
 /* The form. */
 
 .pairs { display: grid; grid-template-columns: repeat(2, minmax(0, 1fr)); gap: 0.75rem }

@@ -15,6 +15,7 @@ import ./report/overview { Overview }
 import ./report/widths { Widths }
 import ./report/workings { Workings }
 import ./report/yarn_table { YarnTable }
+import ./rules/plan { Plan }
 import ./tickets/list { TicketList }
 import ./tickets/office
 import ./tickets/ticket { TicketDialog }
@@ -24,33 +25,8 @@ view Page() {
   <div class="page">
     <Masthead/>
     <main class="workbench">
-      <form
-        id="order"
-        class="order"
-        aria-label="Order"
-        on.change={entries.check()}
-        on.submit={office.issue(desk.plan)}
-      >
-        // Enter goes to a form's first button. With this one disabled, it can't issue a ticket.
-        <button disabled hidden>"Check"</button>
-        <SizeFields/>
-        <StripeFields/>
-        <YarnFields/>
-        <WeaveFields/>
-      </form>
-      <div class="report">
-        <section class="sheet" aria-label="The cloth on the loom">
-          <Overview plan={desk.plan}/>
-          <Workings plan={desk.plan}/>
-        </section>
-        <Widths plan={desk.plan}/>
-        if desk.plan.passes(:pattern) { <Edges plan={desk.plan}/> }
-        <Fit plan={desk.plan}/>
-        <section class="sheet">
-          <h2>"Yarn by color"</h2>
-          <YarnTable plan={desk.plan}/>
-        </section>
-      </div>
+      <OrderForm/>
+      <Report plan={desk.plan}/>
       <Verdict plan={desk.plan}/>
     </main>
     <LoomDialog/>
@@ -58,5 +34,38 @@ view Page() {
     <TicketDialog/>
     <dialog.ConfirmDialog/>
     <toasts.ToastList/>
+  </div>
+}
+
+view OrderForm() {
+  <form
+    id="order"
+    class="order"
+    aria-label="Order"
+    on.change={entries.check()}
+    on.submit={office.issue(desk.plan)}
+  >
+    // Enter goes to a form's first button. With this one disabled, it can't issue a ticket.
+    <button disabled hidden>"Check"</button>
+    <SizeFields/>
+    <StripeFields/>
+    <YarnFields/>
+    <WeaveFields/>
+  </form>
+}
+
+view Report(plan: Plan) {
+  <div class="report">
+    <section class="sheet lead" aria-label="The cloth on the loom">
+      <Overview plan={plan}/>
+      <Workings plan={plan}/>
+    </section>
+    <Widths plan={plan}/>
+    if plan.passes(:pattern) { <Edges plan={plan}/> }
+    <Fit plan={plan}/>
+    <section class="sheet">
+      <h2>"Yarn by color"</h2>
+      <YarnTable plan={plan}/>
+    </section>
   </div>
 }

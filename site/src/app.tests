@@ -100,3 +100,22 @@ test "the page survives whatever is pressed and typed" {
   set_time_limit(120s)
   open_tab("/").run_random_steps(100)
 }
+
+test "the page and a ticket fit a phone, with the verdict in sight" {
+  tab = open_tab("/")
+  tab.resize(360, 740)
+  expect not tab.overflows_horizontally(css("html"))
+  button = tab.bounding_box("Issue ticket")
+  expect button.y + button.height <= 740.0
+  tab.click("Issue ticket")
+  expect not tab.overflows_horizontally(css(".ticket"))
+}
+
+test "a ticket is printed without the page behind it" {
+  tab = open_tab("/")
+  tab.click("Issue ticket")
+  expect tab.bounding_box(css(".workbench")).height > 0.0 and tab.is_visible("Print")
+  tab.set_printing(true)
+  expect tab.is_visible("No. 0001")
+  expect not tab.is_visible("Print") and not tab.is_visible(css(".workbench"))
+}

@@ -17,7 +17,7 @@
 .too-wide .reed-width { color: var(--bad); font-weight: 600 }
 
 .stage { position: relative; display: flex; justify-content: center; width: 100%; height: clamp(9rem, 20vh, 17rem) }
-.warp { filter: drop-shadow(0 1px 1px light-dark(#0005, #fff5)); transition: width 0.25s }
+.warp { filter: drop-shadow(0 1px 1px light-dark(#0005, #fff3)); transition: width 0.25s }
 
 /* The mask gives loose threads at the top, cloth below them, and a pinked edge. */
 svg {

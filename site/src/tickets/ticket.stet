@@ -22,14 +22,28 @@ pub view TicketDialog() {
       on.close={office.close()}
     >
       <div class="actions">
-        <button type="button" class="ghost delete" on.click={office.delete(ticket.number)}>
-          "Delete"
+        <button
+          type="button"
+          class="ghost icon delete"
+          aria-label="Delete"
+          title="Delete"
+          on.click={office.delete(ticket.number)}
+        >
+          <Icon name={icons.trash_2}/>
         </button>
         <button type="button" on.click={office.reuse(ticket)}>"Copy to the form"</button>
         <button type="button" class="primary" on.click={Window.print()}>
           <Icon name={icons.printer}/>"Print"
         </button>
-        <button type="button" autofocus on.click={office.close()}>"Close"</button>
+        <button
+          type="button"
+          class="ghost icon"
+          aria-label="Close"
+          autofocus
+          on.click={office.close()}
+        >
+          <Icon name={icons.x}/>
+        </button>
       </div>
       <Paper ticket={ticket}/>
     </dialog.AlertDialog>
