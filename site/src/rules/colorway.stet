@@ -52,6 +52,7 @@ pub fn Colorway.repeat(self) -> List<Size> {
 }
 
 fn threads_of(stripes: [Stripe]) -> List<Size> {
+  claim result == stripes.flat_map(stripe => List.filled(stripe.ends, stripe.yarn))
   claim result.size == stripes.sum(stripe => stripe.ends)
   claim every yarn in result {
     any stripe in stripes { stripe.yarn == yarn }

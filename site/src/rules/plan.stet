@@ -45,6 +45,11 @@ pub fn Plan.weights(self) -> List<Weight> {
       >= @warp.yarns.count(it => it == yarn) * (@woven_length().units + @loom.waste.units)
   }
 
+  // Nor does the weft while it's woven. Both lengths are in thousandths of a centimeter.
+  spec weft = @order.colors.weft
+  claim result[weft].weft_grams * 10_000 * @order.colors.yarns[weft].count.units
+    >= @woven_length().units * @order.picks_per_cm.units * @width_on_loom().units
+
   List.filled_by(@order.colors.yarns.size, yarn => @weight_of(yarn))
 }
 

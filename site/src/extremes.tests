@@ -1,0 +1,51 @@
+// The page at the limits of what its form takes.
+import test_tabs { css }
+import ./helpers { enter, figures, open_ribbon, yarn_rows }
+import ./rules/colorway { Stripe }
+import ./rules/examples { ribbon }
+import ./rules/loom { Loom }
+import ./rules/order { Order }
+
+with test_tabs
+
+fn largest_loom() -> Loom {
+  Loom { name: "Vast", reed_width: 600, heddles: List.filled(32, 20_000), beam_kg: 5000, waste: 50 }
+}
+
+test "the widest, densest and longest cloth, in stripes of one end" {
+  set_time_limit(120s)
+  var order = Order {
+    ..ribbon(),
+    width: 600,
+    length: 5000,
+    width_shrinkage: 40,
+    length_shrinkage: 40,
+    ends_per_cm: 60,
+    picks_per_cm: 60,
+  }
+
+  order.colors.stripes = [Stripe { id: 1, yarn: 0, ends: 1 }, Stripe { id: 2, yarn: 1, ends: 1 }]
+  tab = open_ribbon(order: order, loom: largest_loom())
+  expect figures(tab) == ["600 cm", "1000 cm", "60,000 ends", "8383.34 m"]
+  expect yarn_rows(tab, ".report")[0] == "Red|Nm 10|29,997|25,147.505 kg|–|25,147.505 kg"
+  expect tab.count(css(".offer")) == 5 and tab.is_disabled("Issue ticket")
+}
+
+test "repeats that are far wider than any loom" {
+  set_time_limit(120s)
+  var order = Order { ..ribbon(), threading: List.filled_by(397, end => end % 24) }
+  order.colors.stripes = List.filled_by(60, id => Stripe { id, yarn: id % 3, ends: 2000 })
+  order.colors.is_symmetrical = true
+  tab = open_ribbon(order: order, loom: largest_loom())
+  expect tab.is_visible("None fits this loom. A balanced cloth has at least 94,486,006 ends.")
+  expect tab.is_disabled("Add a stripe")
+  tab.click("Issue ticket")
+  expect tab.texts(css(".bundle")) == ["3 White", "9 Red", "9 Red", "3 White"]
+}
+
+test "a cloth that has no ends at all" {
+  tab = open_ribbon(order: Order { ..ribbon(), selvedge_ends: 0, ends_per_cm: 1 })
+  tab.click("Symmetrical")
+  enter(tab, "Finished width cm", "1")
+  expect figures(tab)[2] == "0 ends" and tab.is_disabled("Issue ticket")
+}
