@@ -26,3 +26,12 @@ pub fn yarn_rows(tab: BrowserTab, inside: Str) -> List<Text> {
   cells = tab.texts(css("{inside} .yarn-table tbody :is(td, th)"))
   cells.chunks(6).map(row => row.join("|"))
 }
+
+pub fn style(tab: BrowserTab, selector: Str) -> Text {
+  tab.attribute(css(selector), "style") else ""
+}
+
+pub fn is_blue(tab: BrowserTab, selector: Str) -> Bool {
+  // The simulated browser keeps a color as it was written, and Chromium respells it.
+  style(tab, selector).contains("#0000ff") or style(tab, selector).contains("rgb(0, 0, 255)")
+}

@@ -1,5 +1,5 @@
-import test_tabs { BrowserTab, css, open_tab, role }
-import ../helpers { enter, open_ribbon }
+import test_tabs { BrowserTab, css, role }
+import ../helpers { enter, is_blue, open_ribbon, style }
 
 with test_tabs
 
@@ -27,6 +27,9 @@ test "marking the stripes symmetrical mirrors them" {
   tab.click("Symmetrical")
   expect repeat_size(tab) == "One repeat is 8 ends."
   expect tab.count(css(".order .repeat-bar span")) == 3
+  expect is_blue(tab, ".order .repeat-bar :nth-child(2)")
+  expect style(tab, ".order .repeat-bar :nth-child(2)").contains("flex-grow: 2")
+  expect style(tab, ".order .repeat-bar :nth-child(1)").contains("flex-grow: 3")
 }
 
 test "a stripe needs a whole number of ends" {

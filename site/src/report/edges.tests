@@ -58,3 +58,12 @@ test "a close-up draws each end in its own color, rising as its frame does" {
   expect path(tab, ".picks[stroke='#0000ffff']").starts_with("M1.3 0.5H1.7M5.3 0.5H6.7")
   expect path(tab, ".threading").starts_with("M0 -6h1v1h-1zM1 -7h1v1h-1zM2 -6h1v1h-1zM3 -2h1")
 }
+
+test "a wide selvedge doesn't crowd the pattern out of the close-ups" {
+  tab = open_tab("/")
+  enter(tab, "Each selvedge ends", "116")
+  expect tab.texts(css("figcaption"))
+    == ["Left edge ends 101 to 188", "Right edge ends 2,421 to 2,508"]
+  expect tab.attribute(css(".side-left svg"), "viewBox") == "100 -7 88 33"
+  expect tab.attribute(css(".side-right svg"), "viewBox") == "2420 -7 88 33"
+}

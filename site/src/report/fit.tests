@@ -1,5 +1,5 @@
 import test_tabs { BrowserTab, css }
-import ../helpers { enter, open_ribbon, yarn_rows }
+import ../helpers { enter, is_blue, open_ribbon, yarn_rows }
 import ../rules/examples { snug_loom }
 import ../rules/loom { Loom }
 
@@ -19,6 +19,7 @@ test "the ends by frame and by color come to the same total" {
     "White|Nm 20|6|0.031 kg|–|0.031 kg",
     "All yarns||25|0.256 kg|0.536 kg|0.792 kg",
   ]
+  expect is_blue(tab, ".yarn-table tr:nth-child(2) .swatch")
 }
 
 test "a yarn that's only in the weft is listed, and one that's unused isn't" {

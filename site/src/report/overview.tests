@@ -1,5 +1,5 @@
 import test_tabs { BrowserTab, css }
-import ../helpers { enter, open_ribbon }
+import ../helpers { enter, open_ribbon, style }
 import ../rules/examples { snug_loom }
 import ../rules/loom { Loom }
 
@@ -9,8 +9,6 @@ fn band_starts(tab: BrowserTab, color: Str) -> List<Text> {
   path = tab.attribute(css(".bands[fill='{color}ff']"), "d") else ""
   path.split('M').list()[1..].map(band => band.cut(' ').0)
 }
-
-fn style(tab: BrowserTab, selector: Str) -> Text { tab.attribute(css(selector), "style") else "" }
 
 test "each stripe is drawn in its yarn's color, from the end where it starts" {
   tab = open_ribbon()
@@ -28,4 +26,11 @@ test "the reed, the warp and the finished cloth are to one scale" {
   enter(tab, "Finished width cm", "80")
   expect style(tab, ".warp").contains(" 100%") and style(tab, ".reed").contains(" 25%")
   expect tab.count(css(".too-wide")) == 1
+}
+
+test "the cloth draws in by its shrinkage in width" {
+  tab = open_ribbon()
+
+  // 20% of 25 ends is 2.5 on each side.
+  expect (tab.attribute(css(".overview .weft"), "d") else "").contains(" 2.5 85V100H22.5V85")
 }

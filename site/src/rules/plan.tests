@@ -19,6 +19,10 @@ test "the warp takes in the loom's waste, and the weft doesn't" {
 
 test "a loom that's exactly large enough will do" {
   expect failed(ribbon(), snug_loom()).is_empty()
+
+  // With 120 m of warp, the three yarns come to 144, 120 and 36 grams.
+  plan = Plan(ribbon(), Loom { ..snug_loom(), waste: 20 })
+  expect plan.warp_grams() == 300 and plan.passes(:beam)
 }
 
 test "each of a loom's limits is checked" {

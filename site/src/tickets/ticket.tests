@@ -1,5 +1,5 @@
-import test_tabs { BrowserTab, css, open_tab, role }
-import ../helpers { enter, open_ribbon, yarn_rows }
+import test_tabs { BrowserTab, css, open_tab }
+import ../helpers { enter, is_blue, open_ribbon, yarn_rows }
 
 with test_tabs
 
@@ -23,8 +23,17 @@ test "a ticket has the order's measures, yarn, winding and frames" {
   expect tab.texts(css(".winding dt"))
     == ["Left selvedge", "Repeat × 3", "Part repeat", "Right selvedge"]
   expect tab.texts(css(".bundle")) == ["3 White", "3 Red", "2 Blue", "3 Red", "1 Blue", "3 White"]
+  expect is_blue(tab, ".winding dd:nth-of-type(2) .bundle:last-child .swatch")
   expect tab.texts(css(".ticket .load b")) == ["5", "5", "5", "4", "4", "2", "25 ends"]
   expect tab.has_text(css(".notes"), "It breaks after 1 of the 2 ends of stripe 2 (Blue).")
+}
+
+test "a ticket has the width that will be woven, and the threading that was typed" {
+  tab = open_tab("/")
+  enter(tab, "Threading", "4 3 2 1")
+  tab.click("Issue ticket")
+  expect tab.texts(css(".particulars dd"))[0] == "149.96 cm × 120 m"
+  expect tab.texts(css(".notes p"))[0] == "Threading: 4 3 2 1"
 }
 
 test "the verdict says whether the order fits and balances" {
