@@ -1,4 +1,4 @@
-import test_tabs { BrowserTab, css, open_tab }
+import test_tabs { BrowserTab, css, open_tab, role }
 import ../helpers { enter, open_ribbon }
 
 with test_tabs
@@ -55,4 +55,13 @@ test "deleting a ticket asks first, and its number isn't used again" {
   expect tab.is_visible("Tickets (0)")
   tab.click("Issue ticket")
   expect tab.is_visible("No. 0002")
+}
+
+test "a ticket that the browser can't keep is still shown, with a warning" {
+  tab = open_ribbon()
+  expect tab.texts(role(:alert)).join("").is_blank()
+  tab.set_storage_full(true)
+  tab.click("Issue ticket")
+  expect tab.is_visible("No. 0001")
+  expect not tab.texts(role(:alert)).join("").is_blank()
 }

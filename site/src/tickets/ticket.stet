@@ -81,14 +81,16 @@ view Particulars(plan: Plan) {
 
   <dl class="particulars">
     <div>
-      <dt>"Finished"</dt><dd>"{words.cm(plan.finished_width())} × {words.meters(order.length)}"</dd>
+      <dt>"Finished"</dt>
+      <dd>"{words.cm(plan.finished_width())} × {words.meters(order.length)}"</dd>
     </div>
     <div>
       <dt>"On the loom"</dt>
       <dd>"{words.cm(plan.width_on_loom())} × {words.meters(plan.woven_length())}"</dd>
     </div>
     <div>
-      <dt>"Warp"</dt><dd>"{words.ends(plan.warp.ends())} × {words.meters(plan.warp_length())}"</dd>
+      <dt>"Warp"</dt>
+      <dd>"{words.ends(plan.warp.ends())} × {words.meters(plan.warp_length())}"</dd>
     </div>
     <div>
       <dt>"Per cm on the loom"</dt>
