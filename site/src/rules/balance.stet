@@ -31,15 +31,23 @@ pub fn suggestions(plan: Plan) -> List<Plan> {
 
   step = step_of(plan)
   nearest = (plan.warp.stripes.ends() + step / 2) / step
-  last = most_steps(plan, max(nearest + most_suggestions / 2, most_suggestions))
+  fewest = fewest_steps(plan)
+  last = most_steps(plan, max(nearest + most_suggestions / 2, fewest + most_suggestions - 1))
 
   var found = List<Plan>()
-  for steps in max(1, last - most_suggestions + 1)..=last {
+  for steps in max(fewest, last - most_suggestions + 1)..=last {
     offered = with_steps(plan, steps) else continue
     if offered.fits() and offered.warp.is_balanced() { found.push(offered) }
   }
 
   found
+}
+
+// The fewest steps that make a cloth wide enough for the form to take.
+fn fewest_steps(plan: Plan) -> Size {
+  var steps = 1
+  while width_of(plan, steps) < measures.least_width { steps += 1 }
+  steps
 }
 
 // The most steps that the loom can take, up to `limit`. A wider cloth asks more of every part of a

@@ -18,6 +18,12 @@ test "two widths are offered on each side of the nearest" {
   expect widths(Order { ..ribbon(), width: 1 }, roomy_loom()) == [10.4, 18.4, 26.4, 34.4, 42.4]
 }
 
+test "widths that are too small to order don't take the place of others" {
+  // This balances every 5 ends, which finish at 0.4 cm.
+  order = Order { ..ribbon(), width: 1, ends_per_cm: 10, selvedge_ends: 0, threading: [0] }
+  expect widths(order, roomy_loom()) == [1.2, 1.6, 2, 2.4, 2.8]
+}
+
 test "an order that's too large is offered the widest that fit" {
   order = Order { ..ribbon(), width: 600 }
   expect widths(order, Loom { ..roomy_loom(), reed_width: 33 }) == [10.4, 18.4, 26.4]

@@ -4,7 +4,9 @@
 pub type Centimeters = Decimal(2)
 pub type Meters = Decimal(2)
 
-pub type Width = Centimeters where 1 <= it <= 600, "Enter a width from 1 to 600 cm."
+pub const least_width: Centimeters = 1
+
+pub type Width = Centimeters where least_width <= it <= 600, "Enter a width from 1 to 600 cm."
 pub type Length = Decimal(1) where 0.1 <= it <= 5000
 
 // At these two limits a finished cloth has 100 ends in a centimeter. So there's a Width for every
