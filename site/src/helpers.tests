@@ -5,6 +5,18 @@ import ./rules/examples { ribbon, snug_loom }
 import ./rules/loom { Loom }
 import ./rules/order { Order }
 
+// Tickets 1 to 12 as the first release saved them, without 3 and 12, which were deleted. There's one
+// for each weave, and number 6 fills its loom's reed, heddles and beam exactly.
+pub const fixed_book: Str = embed "tickets/fixed/book.json"
+
+// Opens the page in a browser that has this text saved as its tickets.
+pub fn open_book(saved: Str) -> BrowserTab {
+  tab = open_tab("/")
+  tab.store(:local, "tickets", saved, is_heard: false)
+  tab.reload()
+  tab
+}
+
 // Opens the page on an order whose 25 ends can be counted by hand.
 pub fn open_ribbon(order: Order = ribbon(), loom: Loom = snug_loom()) -> BrowserTab {
   tab = open_tab("/")

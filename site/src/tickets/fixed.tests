@@ -1,0 +1,55 @@
+// A ticket's figures are worked out whenever it's read, so a change to a sum, a limit or a saved
+// type could alter the tickets that a mill already holds. These tests notice that.
+//
+// fixed/book.json is a book as the first release saved it, and fixed/papers.txt is what its tickets
+// said. Never make either again to get a test to pass. Keep the old sums for the old tickets, and
+// add another book for the new ones.
+import test_tabs { BrowserTab, css }
+import ../helpers { enter, fixed_book, open_book, yarn_rows }
+
+with test_tabs
+
+const fixed_papers: Str = embed "fixed/papers.txt"
+
+// Everything that the open ticket says, a line at a time.
+fn paper(tab: BrowserTab) -> Text {
+  heading = tab.texts(css(".ticket :is(.stamp, h2, .issued)"))
+  particulars = tab.texts(css(".particulars > div"))
+  winding = tab.texts(css(".winding > *"))
+  drawing_in = tab.texts(css(".ticket .loads li, .notes p"))
+  (heading + particulars + yarn_rows(tab, ".ticket") + winding + drawing_in).join("\n")
+}
+
+// Every ticket in the list, oldest first, as in papers.txt.
+fn papers(tab: BrowserTab) -> List<Text> {
+  tab.click(css(".tools button:last-child"))
+  List.filled_by(tab.count(css(".stub")), position => {
+    tab.click(css(".ticket-list li:nth-last-child({position + 1}) .stub"))
+    said = paper(tab)
+    tab.click("Close")
+    said
+  })
+}
+
+fn expect_papers(found: [Text], expected: [Str]) {
+  expect found.size == expected.size
+  for i, said in found { expect said.lines() == expected[i].lines() }
+}
+
+test "tickets that the first release saved still say what they said" {
+  set_time_limit(120s)
+  expect_papers(papers(open_book(fixed_book)), fixed_papers.split_text("\n\n"))
+}
+
+test "they say the same once the book has been saved again, and its numbers go on" {
+  set_time_limit(120s)
+  tab = open_book(fixed_book)
+  enter(tab, "Name of the cloth", "New")
+  tab.click("Issue ticket")
+
+  // The last of the old tickets is 11, since 12 was deleted.
+  expect tab.texts(css(".stamp")) == ["No. 0013"]
+  added = paper(tab)
+  tab.reload()
+  expect_papers(papers(tab), "{fixed_papers}\n{added}".split_text("\n\n"))
+}
