@@ -41,7 +41,11 @@ pub fn width_on_loom(ends: Size, density: Density) -> Centimeters {
   Centimeters.units((ends * 1000).ceil_div(density.units))
 }
 
+// The width that these ends shrink to, to the nearest hundredth of a centimeter.
 pub fn finished_width(ends: Size, density: Density, shrinkage: Shrinkage) -> Centimeters {
+  spec left = 1000 - shrinkage.units
+  claim 2 * (result.units * density.units - ends * left).abs() <= density.units
+
   Centimeters.units(divide_to_nearest(ends * kept(shrinkage), density.units))
 }
 
