@@ -32,6 +32,12 @@ pub data Colorway is Json {
 
 // The stripes of one repeat. A symmetrical one turns at its last stripe, so A B C gives A B C B A.
 pub fn Colorway.repeat_stripes(self) -> List<Stripe> {
+  claim result.size == if @is_symmetrical { 2 * @stripes.size - 1 } else { @stripes.size }
+  claim result[..@stripes.size] == @stripes
+  claim if @is_symmetrical {
+    every i, stripe in @stripes { result[result.size - 1 - i] == stripe }
+  }
+
   if not @is_symmetrical { return @stripes }
   @stripes + @stripes[..@stripes.size - 1].reversed()
 }
@@ -45,10 +51,26 @@ pub fn Colorway.repeat(self) -> List<Size> {
     result.size == @stripes.sum(it => it.ends)
   }
 
+  // It's each of the repeat's stripes in turn, with all of its ends.
+  claim result == @repeat_stripes().flat_map(stripe => List.filled(stripe.ends, stripe.yarn))
+
   if not @is_symmetrical { return threads_of(@stripes) }
   middle = @stripes[@stripes.size - 1]
   side = threads_of(@stripes[..@stripes.size - 1])
+  proof mirrored_stripes_mirror_threads(@stripes[..@stripes.size - 1])
+  prove @stripes == @stripes[..@stripes.size - 1] + [middle]
   side + List.filled(middle.ends, middle.yarn) + side.reversed()
+}
+
+proof fn mirrored_stripes_mirror_threads(stripes: [Stripe]) {
+  claim stripes.reversed().flat_map(stripe => List.filled(stripe.ends, stripe.yarn))
+    == stripes.flat_map(stripe => List.filled(stripe.ends, stripe.yarn)).reversed()
+
+  if stripes.size > 0 {
+    mirrored_stripes_mirror_threads(stripes[1..])
+    prove stripes.reversed() == stripes[1..].reversed() + [stripes[0]]
+    prove stripes == [stripes[0]] + stripes[1..]
+  }
 }
 
 fn threads_of(stripes: [Stripe]) -> List<Size> {

@@ -33,6 +33,7 @@ pub fn centered(size: Size, ends: Size) -> Layout {
 // Where in the repeat the thread at this position falls.
 pub fn Layout.place_of(self, position: Size) -> Size {
   claim result < @size
+  claim if @left == 0 { result == position % @size }
 
   (@size - @left + position) % @size
 }

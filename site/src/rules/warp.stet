@@ -27,6 +27,13 @@ pub fn Warp.is_balanced(self) -> Bool { @stripes.is_whole() and @weave.is_whole(
 
 // The ends that the order's width calls for between its selvedges.
 pub fn room_for_pattern(order: Order) -> Size {
+  // With the selvedges, it's the number that finishes nearest to that width. It's 0 if they're too
+  // many by themselves.
+  spec left = 1000 - order.width_shrinkage.units
+  spec excess =
+    (result + 2 * order.selvedge_ends) * left - order.width.units * order.ends_per_cm.units
+  claim -left <= 2 * excess and (result == 0 or 2 * excess <= left)
+
   ends = measures.ends_for(order.width, order.ends_per_cm, order.width_shrinkage)
   max(0, ends - 2 * order.selvedge_ends)
 }
@@ -46,16 +53,44 @@ pub fn Warp.new(order: Order) -> Warp {
   claim result.weave.size == order.threading.size
   claim result.by_yarn.size == order.colors.yarns.size
 
+  // Both repeats start at the left selvedge, except that symmetrical stripes are centered. Then an
+  // end is left out only if an odd number would be left over.
+  spec size = order.colors.repeat().size
+  spec lead = if order.colors.is_symmetrical { (room % size) / 2 } else { 0 }
+  claim result.stripes.left == lead and result.weave.left == 0
+  claim result.stripes.ends()
+    == room - if order.colors.is_symmetrical { (room % size) % 2 } else { 0 }
+
   // Each end has the yarn and the frame that were ordered for its place.
+  claim every i in 0..result.stripes.ends() {
+    result.yarns[edge + i] == order.colors.repeat()[(size - lead + i) % size]
+  }
+
+  claim every i in 0..result.stripes.ends() {
+    result.frames[edge + i] == order.threading[i % order.threading.size]
+  }
+
   claim every i in 0..edge {
     result.yarns[i] == order.colors.selvedge
       and result.yarns[result.ends() - 1 - i] == order.colors.selvedge
   }
 
-  claim every i in 0..result.stripes.ends() {
-    result.yarns[edge + i] == order.colors.repeat()[result.stripes.place_of(i)]
-      and result.frames[edge + i] == order.threading[result.weave.place_of(i)]
+  // The selvedges take turns on the two frames behind the weave's, starting from each edge.
+  spec behind = weaves.frames_needed(order.threading)
+  claim result.by_frame.size == if edge > 0 { behind + 2 } else { behind }
+  claim every i in 0..edge {
+    result.frames[i] == behind + i % 2 and result.frames[result.ends() - 1 - i] == behind + i % 2
   }
+
+  // So no end of a selvedge is lifted with the pattern's.
+  claim every i in 0..edge {
+    not order.threading.has(result.frames[i])
+      and not order.threading.has(result.frames[result.ends() - 1 - i])
+  }
+
+  // It balances just when it has a whole number of both repeats.
+  claim result.is_balanced()
+    == (result.stripes.ends() % size == 0 and result.stripes.ends() % order.threading.size == 0)
 
   repeat = order.colors.repeat()
   stripes = if order.colors.is_symmetrical {
