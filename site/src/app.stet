@@ -16,10 +16,14 @@ import ./report/widths { Widths }
 import ./report/workings { Workings }
 import ./report/yarn_table { YarnTable }
 import ./rules/plan { Plan }
+import ./rules/tickets { Book }
 import ./tickets/list { TicketList }
 import ./tickets/office
 import ./tickets/ticket { TicketDialog }
 import ./verdict { Verdict }
+
+// Whichever handler does it, a ticket is removed only after a yes to a question about its number.
+claim before Book.remove(_, number) { office.confirm_delete(number) returned true }
 
 view Page() {
   <div class="page">

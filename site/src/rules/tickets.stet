@@ -20,6 +20,11 @@ pub type Book { pub readonly tickets: List<Ticket>, pub readonly last_number: In
     every earlier in 0..later { @tickets[earlier].number < @tickets[later].number }
   }
   claim every ticket in @tickets { ticket.number <= @last_number }
+  claim every method { @last_number >= old @last_number }
+  // Nothing changes a ticket, and only `remove` takes one away.
+  claim every method except [remove] {
+    every ticket in old @tickets { @tickets.has(ticket) }
+  }
 
 pub Ticket is Json
 pub Book is Json
@@ -36,6 +41,18 @@ pub fn Book.issue(edit self, plan: Plan, today: time.Date) -> Outcome {
       and number == @last_number
       and @tickets == old @tickets + [Ticket { number, issued_on: today, plan }]
     else => identical(self, old self)
+  }
+
+  // An earlier ticket is given just when it's for the same order, loom and day.
+  spec twins = (old @tickets).filter(
+    ticket => ticket.issued_on == today
+      and ticket.plan.order == plan.order
+      and ticket.plan.loom == plan.loom
+  )
+  claim match result {
+    :issued(_) => twins.is_empty()
+    :already_issued(number) => any ticket in twins { ticket.number == number }
+    :refused => true
   }
 
   if not plan.fits() { return :refused }
@@ -55,6 +72,7 @@ fn Ticket.is_for(self, plan: Plan) -> Bool { @plan.order == plan.order and @plan
 
 pub fn Book.remove(edit self, number: Int) {
   claim @last_number == old @last_number
+  claim @tickets == (old @tickets).filter(ticket => ticket.number != number)
 
   position = @tickets.find_where(ticket => ticket.number == number) else return
   _ = @tickets.remove(position)

@@ -57,6 +57,33 @@ test "deleting a ticket asks first, and its number isn't used again" {
   expect tab.is_visible("No. 0002")
 }
 
+test "only the ticket that was asked about is deleted, and Escape is a no" {
+  tab = open_ribbon()
+  for name in ["First", "Second", "Third"] { issue(tab, name) }
+  tab.click("Tickets (3)")
+  tab.click(css("li:nth-child(2) .stub"))
+  tab.click("Delete")
+  expect tab.is_visible("Delete ticket 2?")
+  tab.press("escape")
+  expect tab.count(css(".stub")) == 3
+  tab.click("Delete")
+  tab.click("Delete ticket")
+  tab.reload()
+  tab.click("Tickets (2)")
+  expect tab.texts(css(".stub strong")) == ["No. 0003, Third", "No. 0001, First"]
+}
+
+test "a ticket that another tab issues while the question is open isn't lost" {
+  first = open_ribbon()
+  second = open_tab("/")
+  first.click("Issue ticket")
+  first.click("Delete")
+  issue(second, "Braid")
+  first.click("Delete ticket")
+  second.click("Tickets (1)")
+  expect second.texts(css(".stub strong")) == ["No. 0002, Braid"]
+}
+
 test "a ticket that the browser can't keep is still shown, with a warning" {
   tab = open_ribbon()
   expect tab.texts(role(:alert)).join("").is_blank()

@@ -47,13 +47,18 @@ pub fn reuse(ticket: Ticket) {
 pub action delete(number: Int) {
   skip if running
 
-  is_sure = await dialog.confirm(
+  if not await confirm_delete(number) { return }
+  @book.change(it => it.remove(number))
+  close()
+}
+
+fn confirm_delete(number: Int) -> Bool {
+  claim if succeeds and result { dialog.confirm(title: "Delete ticket {number}?") returned true }
+
+  await dialog.confirm(
     "Delete ticket {number}?",
     detail: "This can't be undone, and its number won't be used again.",
     accept: "Delete ticket",
     is_destructive: true,
   )
-  if not is_sure { return }
-  @book.change(it => it.remove(number))
-  close()
 }
