@@ -32,6 +32,7 @@ h2 { font: 600 1.25rem / 1.3 var(--font-heading); letter-spacing: 0 }
 .masthead .tools { display: flex; align-items: center; gap: 0.25rem; margin-left: auto }
 .sample .repeat-bar { width: 3.5rem; height: 1.25rem }
 .masthead > p { flex: 1; color: var(--muted-foreground) }
+.saved-warning { display: flex; align-items: center; justify-content: space-between; gap: 1rem; margin: 0; padding-inline: 1.5rem; border-radius: 0 }
 
 .order { display: block; max-width: none; background: var(--sheet) }
 .order > section { display: grid; gap: 0.75rem; padding: 1.25rem 1.5rem; border-bottom: 1px solid var(--rule) }

@@ -21,13 +21,14 @@ import ./tickets/list { TicketList }
 import ./tickets/office
 import ./tickets/ticket { TicketDialog }
 import ./verdict { Verdict }
+import ./warnings { Warnings }
 
 // Whichever handler does it, a ticket is removed only after a yes to a question about its number.
 claim before Book.remove(_, number) { office.confirm_delete(number) returned true }
 
 view Page() {
   <div class="page">
-    <Masthead/>
+    <div><Masthead/><Warnings/></div>
     <main class="workbench">
       <OrderForm/>
       <Report plan={desk.plan}/>

@@ -5,8 +5,8 @@ import ./rules/examples { ribbon, snug_loom }
 import ./rules/loom { Loom }
 import ./rules/order { Order }
 
-// Tickets 1 to 12 as the first release saved them, without 3 and 12, which were deleted. There's one
-// for each weave, and number 6 fills its loom's reed, heddles and beam exactly.
+// Tickets 1 to 12 as the first release saved them, without 3 and 12, which were deleted. There's
+// one for each weave, and number 6 fills its loom's reed, heddles and beam exactly.
 pub const fixed_book: Str = embed "tickets/fixed/book.json"
 
 // Opens the page in a browser that has this text saved as its tickets.

@@ -3,6 +3,7 @@
 import json { Json }
 import time
 import ./plan { Plan, is_within_loom }
+import ./salvage
 
 pub type Ticket {
   pub readonly number: Int,
@@ -13,7 +14,12 @@ pub type Ticket {
 // No ticket asks more of its loom than the loom can take.
 pub proof fn can_be_woven(ticket: Ticket) { claim is_within_loom(ticket.plan) }
 
-pub type Book { pub readonly tickets: List<Ticket>, pub readonly last_number: Int }
+pub type Book {
+  pub readonly tickets: List<Ticket>,
+  pub readonly last_number: Int,
+  pub readonly set_aside: List<Text> = [],  // What was saved and can't be read, just as it was.
+  pub readonly has_warned: Bool = false,    // Whether someone has seen the warning about that.
+}
   // Numbers only go up, so no two tickets share one, even after some have been removed.
   // allow(slow-guard): a browser's storage holds only a few thousand tickets.
   claim every later in 0..@tickets.size {
@@ -21,6 +27,7 @@ pub type Book { pub readonly tickets: List<Ticket>, pub readonly last_number: In
   }
   claim every ticket in @tickets { ticket.number <= @last_number }
   claim every method { @last_number >= old @last_number }
+  claim every method except [read_set_aside] { @set_aside == old @set_aside }
   // Nothing changes a ticket, and only `remove` takes one away.
   claim every method except [remove] {
     every ticket in old @tickets { @tickets.has(ticket) }
@@ -30,6 +37,66 @@ pub Ticket is Json
 pub Book is Json
 
 pub fn Book.new() -> Book { Book { tickets: [], last_number: 0 } }
+
+// Reads whatever was saved. A ticket that can't be read is set aside, and costs neither the others
+// nor its number. It's tried again each time, so a mended version of the page brings it back.
+pub fn Book.read(saved: Str) -> Book {
+  claim match json.try_decode<Book>(saved) {
+    some(whole) => result.last_number >= whole.last_number
+      and every ticket in whole.tickets { result.tickets.has(ticket) }
+      and (not whole.set_aside.is_empty() or result == whole)
+    none => result.last_number >= salvage.highest_number(saved)
+      and not result.has_warned
+      and every piece in salvage.pieces(saved) { result.keeps(piece) }
+  }
+
+  var book = json.try_decode<Book>(saved) else Book {
+    tickets: [],
+    last_number: salvage.highest_number(saved),
+    set_aside: salvage.pieces(saved),
+  }
+
+  book.read_set_aside()
+  book
+}
+
+// This saved text is in the book, either as a ticket or as it was.
+spec fn Book.keeps(self, piece: Str) -> Bool {
+  @set_aside.has(piece) or (json.try_decode<Ticket>(piece) is some(ticket) and @tickets.has(ticket))
+}
+
+fn Book.read_set_aside(edit self) {
+  claim every piece in old @set_aside { @keeps(piece) }
+  claim @has_warned == old @has_warned
+  claim if (old @set_aside).is_empty() { self == old self }
+
+  // All that's left is unreadable, or has the number of a ticket in the book.
+  claim every piece in @set_aside {
+    if json.try_decode<Ticket>(piece) is some(ticket) { @has_number(ticket.number) }
+  }
+
+  for piece in replace(edit @set_aside, []) {
+    if json.try_decode<Ticket>(piece) is some(ticket) and not @has_number(ticket.number) {
+      @put_back(ticket)
+    } else {
+      @set_aside.push(piece)
+    }
+  }
+}
+
+fn Book.has_number(self, number: Int) -> Bool { @tickets.any(ticket => ticket.number == number) }
+
+fn Book.put_back(edit self, ticket: Ticket) {
+  proved require not @has_number(ticket.number)
+  claim @tickets.has(ticket)
+  claim @set_aside == old @set_aside and @has_warned == old @has_warned
+
+  position = @tickets.find_where(other => other.number > ticket.number) else @tickets.size
+  @last_number = max(@last_number, ticket.number)
+  @tickets.insert(position, ticket)
+}
+
+pub fn Book.note_warning(edit self) { @has_warned = true }
 
 // An order that's issued twice in one day is taken for a slip, and gets the ticket that it has.
 pub type Outcome = issued(Int) | already_issued(Int) | refused

@@ -35,3 +35,95 @@ test "a saved ticket that's been changed so that it doesn't fit isn't loaded" {
   expect json.try_decode<Book>(saved) == book
   expect json.try_decode<Book>(saved.replace(`"width":10`, `"width":11`)) is none
 }
+
+fn book_of(names: [Str]) -> Book {
+  var book = Book()
+  for name in names { _ = book.issue(named(name), day("2027-01-09")) }
+  book
+}
+
+fn numbers(book: Book) -> List<Int> { book.tickets.map(ticket => ticket.number) }
+
+// Gives the ticket of this name a width that its loom can't take.
+fn spoiled(saved: Str, name: Str) -> Text {
+  saved.replace("\"{name}\",\"width\":10", "\"{name}\",\"width\":11")
+}
+
+test "a ticket that can't be read costs neither the others nor its number" {
+  (name, left) = each(("A", [2, 3]), ("B", [1, 3]), ("C", [1, 2]))
+  var book = Book.read(spoiled(json.encode(book_of(["A", "B", "C"])), name))
+  expect numbers(book) == left and book.set_aside.size == 1
+  expect book.issue(named("D"), day("2027-01-09")) == :issued(4)
+}
+
+test "a ticket that was set aside comes back in its place once it can be read" {
+  whole = book_of(["A", "B", "C"])
+  saved_again = json.encode(Book.read(spoiled(json.encode(whole), "B")))
+  expect Book.read(saved_again.replace(":11.00", ":10.00")) == whole
+}
+
+test "what's set aside outlasts more damage, which is warned of afresh" {
+  var book = Book.read(spoiled(json.encode(book_of(["A", "B", "C"])), "A"))
+  book.note_warning()
+  expect Book.read(json.encode(book)) == book
+  worse = Book.read(spoiled(json.encode(book), "C"))
+  expect numbers(worse) == [2] and worse.set_aside.size == 2 and not worse.has_warned
+}
+
+test "tickets that are out of order are sorted, and the second with a number is set aside" {
+  saved = json.encode(book_of(["A", "B", "C"]))
+  expect numbers(Book.read(saved.replace(`{"number":1`, `{"number":7`))) == [2, 3, 7]
+  twice = Book.read(saved.replace(`{"number":3`, `{"number":1`))
+  expect twice.tickets.map(ticket => ticket.plan.order.name) == ["A", "B"]
+  expect twice.set_aside.size == 1 and twice.last_number == 3
+}
+
+test "a last number that's damaged is worked out from the tickets" {
+  whole = book_of(["A", "B"])
+  damage = each(`"last_number":1`, `"last_number":-5`, `"last_number":"two"`, `"lost":2`)
+  expect Book.read(json.encode(whole).replace(`"last_number":2`, damage)) == whole
+}
+
+test "a book that's cut short anywhere is kept, with the numbers that are left in it" {
+  saved = json.encode(book_of(["A", `"number":99`]))
+  for size in 0..saved.size {
+    left = saved[..size]
+    book = Book.read(left)
+    expect book.set_aside == [left]
+    expect book.last_number == Int(left.contains(`{"number":1`)) + Int(left.contains(`{"number":2`))
+  }
+}
+
+type Cloth = a | b | c
+type Step = issue(Cloth) | remove(Cloth) | spoil(Cloth) | reload
+type Steps = List<Step> where it.size <= 20
+
+test "a book agrees with a plain list, through removals, damage and reloads" (steps: Steps) {
+  var book = Book(), listed = List<(Int, Cloth)>(), issued = 0, lost = 0
+  for step in steps {
+    match step {
+      :issue(cloth) => {
+        outcome = book.issue(named(cloth.name), day("2027-01-09"))
+        if listed.first_where(it => it.1 == cloth) is some((number, _)) {
+          expect outcome == :already_issued(number)
+        } else {
+          issued += 1
+          listed.push((issued, cloth))
+          expect outcome == :issued(issued)
+        }
+      }
+      :remove(cloth) => {
+        book.remove(listed.first_where(it => it.1 == cloth).map(it => it.0) else 0)
+        listed.retain(it => it.1 != cloth)
+      }
+      :spoil(cloth) => {
+        book = Book.read(spoiled(json.encode(book), cloth.name))
+        lost += listed.count(it => it.1 == cloth)
+        listed.retain(it => it.1 != cloth)
+      }
+      :reload => book = Book.read(json.encode(book))
+    }
+
+    expect numbers(book) == listed.map(it => it.0) and book.set_aside.size == lost
+  }
+}

@@ -21,7 +21,9 @@ pub view TicketList() {
           <Icon name={icons.x}/>
         </button>
       </header>
-      if office.tickets.is_empty() {
+      if office.has_unreadable {
+        <p class="alert warning">"What couldn't be read isn't listed, but is still saved."</p>
+      } else if office.tickets.is_empty() {
         <p class="empty">"None yet. When an order fits its loom, press Issue ticket."</p>
       }
       <ul tabindex="-1">

@@ -7,9 +7,13 @@ import ../desk
 import ../rules/plan { Plan }
 import ../rules/tickets { Book, Ticket }
 
-live book = storage.slot("tickets", Book())
+live book = storage.slot("tickets", Book(), from_text: read_book)
+
+fn read_book(saved: Str) -> Book? { Book.read(saved) }
 
 pub live tickets = @book.value.tickets
+pub live has_unreadable = not @book.value.set_aside.is_empty()
+pub live should_warn = @has_unreadable and not @book.value.has_warned
 
 pub var is_list_open = false
 
@@ -27,6 +31,8 @@ pub fn issue(plan: Plan) {
     :refused => toasts.show("This order doesn't fit the loom.", kind: :error)
   }
 }
+
+pub fn dismiss_warning() { @book.change(it => it.note_warning()) }
 
 pub fn open(number: Int) { @open_number = number }
 
@@ -53,7 +59,9 @@ pub action delete(number: Int) {
 }
 
 fn confirm_delete(number: Int) -> Bool {
-  claim if succeeds and result { dialog.confirm(title: "Delete ticket {number}?") returned true }
+  claim if succeeds and result {
+    dialog.confirm(title: "Delete ticket {number}?") returned true
+  }
 
   await dialog.confirm(
     "Delete ticket {number}?",

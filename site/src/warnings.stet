@@ -1,0 +1,14 @@
+import ./tickets/office
+
+// Says so when something that was saved in this browser can't be read.
+pub view Warnings() {
+  if office.should_warn {
+    <div class="alert warning saved-warning" role="alert">
+      <p>
+        <strong>"Not every saved ticket can be read."</strong>
+        " The damaged part has been set aside, and the numbering goes on."
+      </p>
+      <button type="button" on.click={office.dismiss_warning()}>"Dismiss"</button>
+    </div>
+  }
+}

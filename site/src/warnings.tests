@@ -1,0 +1,60 @@
+import test_tabs { BrowserTab, css, open_tab }
+import ./helpers { enter, fixed_book, open_book, open_ribbon }
+
+with test_tabs
+
+fn warnings(tab: BrowserTab) -> List<Text> { tab.texts(css(".saved-warning strong")) }
+
+// Issues a ticket for a cloth of this name, and returns its stamp.
+fn issue(tab: BrowserTab, name: Str) -> Text {
+  enter(tab, "Name of the cloth", name)
+  tab.click("Issue ticket")
+  stamp = tab.texts(css(".stamp")).join("")
+  tab.click("Close")
+  stamp
+}
+
+// Two tickets, of which the second has been given a weave that there isn't.
+fn open_with_second_spoiled() -> BrowserTab {
+  tab = open_ribbon()
+  _ = issue(tab, "First")
+  tab.type("Structure", "Hopsack")
+  _ = issue(tab, "Second")
+  saved = tab.stored(:local, "tickets") else ""
+  tab.store(:local, "tickets", saved.replace("hopsack", "tartan"), is_heard: false)
+  tab.reload()
+  tab
+}
+
+test "there's no warning when nothing is saved, or all of it can be read" {
+  expect warnings(open_tab("/")).is_empty()
+  expect warnings(open_book(fixed_book)).is_empty()
+}
+
+test "with one ticket unreadable, the page warns, lists the other, and goes on numbering" {
+  tab = open_with_second_spoiled()
+  expect warnings(tab) == ["Not every saved ticket can be read."]
+  expect issue(tab, "Third") == "No. 0003"
+  tab.reload()
+  expect warnings(tab) == ["Not every saved ticket can be read."]
+  tab.click("Tickets (2)")
+  expect tab.texts(css(".stub strong")) == ["No. 0003, Third", "No. 0001, First"]
+}
+
+test "dismissing the warning doesn't erase what couldn't be read" {
+  tab = open_with_second_spoiled()
+  tab.click("Dismiss")
+  tab.reload()
+  expect warnings(tab).is_empty()
+  tab.click("Tickets (1)")
+  expect tab.is_visible("What couldn't be read isn't listed, but is still saved.")
+  tab.store(:local, "tickets", (tab.stored(:local, "tickets") else "").replace("tartan", "hopsack"))
+  expect tab.texts(css(".stub strong")) == ["No. 0002, Second", "No. 0001, First"]
+  expect tab.count(css(".ticket-list .alert")) == 0
+}
+
+test "a book that isn't JSON any more is warned of, and its numbers aren't used again" {
+  tab = open_book(fixed_book.replace(`"heddles":[`, `"heddles":`))
+  expect tab.is_visible("Tickets (0)") and warnings(tab) == ["Not every saved ticket can be read."]
+  expect issue(tab, "New") == "No. 0013"
+}
