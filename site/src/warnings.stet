@@ -6,7 +6,7 @@ pub view Warnings() {
     <div class="alert warning saved-warning" role="alert">
       <p>
         <strong>"Not every saved ticket can be read."</strong>
-        " The damaged part has been set aside, and the numbering goes on."
+        " Whatever is left of them has been kept, and the numbering goes on."
       </p>
       <button type="button" on.click={office.dismiss_warning()}>"Dismiss"</button>
     </div>

@@ -58,3 +58,36 @@ test "a book that isn't JSON any more is warned of, and its numbers aren't used 
   expect tab.is_visible("Tickets (0)") and warnings(tab) == ["Not every saved ticket can be read."]
   expect issue(tab, "New") == "No. 0013"
 }
+
+test "numbers aren't used again when nothing at all is left of the book" {
+  tab = open_ribbon()
+  for name in ["First", "Second"] { _ = issue(tab, name) }
+  left: Text? = each(none, some(""), some("junk"), some(`{"tickets":[],"last_number":0}`))
+  tab.store(:local, "tickets", left, is_heard: false)
+  tab.reload()
+  expect tab.is_visible("Tickets (0)") and warnings(tab) == ["Not every saved ticket can be read."]
+  if each(false, true) {
+    tab.click("Dismiss")
+    expect warnings(tab).is_empty()
+  }
+
+  expect issue(tab, "Third") == "No. 0003"
+}
+
+test "the numbers in a book from the first release are safe once the page has seen it" {
+  tab = open_book(fixed_book)
+  tab.store(:local, "tickets", none, is_heard: false)
+  tab.reload()
+  expect issue(tab, "New") == "No. 0013"
+}
+
+test "a ticket that one tab issues isn't taken for a lost one in another" {
+  first = open_ribbon()
+  second = open_tab("/")
+  always(
+    () => warnings(first).is_empty() and warnings(second).is_empty(),
+    () => {
+      expect issue(first, "First") == "No. 0001" and issue(second, "Second") == "No. 0002"
+    },
+  )
+}

@@ -98,6 +98,13 @@ fn Book.put_back(edit self, ticket: Ticket) {
 
 pub fn Book.note_warning(edit self) { @has_warned = true }
 
+// Sees to it that no new ticket gets this number or a lower one.
+pub fn Book.skip_past(edit self, number: Int) {
+  claim @last_number == max(old @last_number, number) and @tickets == old @tickets
+
+  @last_number = max(@last_number, number)
+}
+
 // An order that's issued twice in one day is taken for a slip, and gets the ticket that it has.
 pub type Outcome = issued(Int) | already_issued(Int) | refused
 

@@ -11,9 +11,21 @@ live book = storage.slot("tickets", Book(), from_text: read_book)
 
 fn read_book(saved: Str) -> Book? { Book.read(saved) }
 
+// A second copy of the book's last number, in case the book is lost. Unlike the book, it's in the
+// area that outlasts a crash of the browser.
+live highest_seen = storage.slot("highest-ticket", 0, area: :unsent, shows_notice: false)
+
+task note_highest {
+  restart on @book.value.last_number
+
+  number = @book.value.last_number
+  if number > @highest_seen.value { @highest_seen.change(it => it = max(it, number)) }
+}
+
 pub live tickets = @book.value.tickets
 pub live has_unreadable = not @book.value.set_aside.is_empty()
-pub live should_warn = @has_unreadable and not @book.value.has_warned
+pub live should_warn = (@has_unreadable and not @book.value.has_warned)
+  or @book.value.last_number < @highest_seen.value
 
 pub var is_list_open = false
 
@@ -22,7 +34,13 @@ pub live open_ticket = @tickets.first_where(ticket => some(ticket.number) == @op
 
 pub fn issue(plan: Plan) {
   today = locale.local_date(Clock.now()) else panic("the clock is outside the calendar")
-  match @book.change(it => it.issue(plan, today)) {
+  highest = @highest_seen.value
+  outcome = @book.change(it => {
+    it.skip_past(highest)
+    it.issue(plan, today)
+  })
+
+  match outcome {
     :issued(number) => open(number)
     :already_issued(number) => {
       open(number)
@@ -32,7 +50,13 @@ pub fn issue(plan: Plan) {
   }
 }
 
-pub fn dismiss_warning() { @book.change(it => it.note_warning()) }
+pub fn dismiss_warning() {
+  highest = @highest_seen.value
+  @book.change(it => {
+    it.skip_past(highest)
+    it.note_warning()
+  })
+}
 
 pub fn open(number: Int) { @open_number = number }
 
