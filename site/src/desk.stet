@@ -24,6 +24,7 @@ pub live order = @saved.value.order
 pub live looms = @saved.value.looms
 pub live chosen_loom = @saved.value.chosen_loom
 pub live plan = Plan(@order, @looms[@chosen_loom])
+pub live is_unreadable = @saved.is_unreadable
 pub live can_undo = @history.can_undo()
 pub live can_redo = @history.can_redo()
 

@@ -1,3 +1,4 @@
+import ./desk
 import ./tickets/office
 
 // Says so when something that was saved in this browser can't be read.
@@ -9,6 +10,14 @@ pub view Warnings() {
         " Whatever is left of them has been kept, and the numbering goes on."
       </p>
       <button type="button" on.click={office.dismiss_warning()}>"Dismiss"</button>
+    </div>
+  }
+  if desk.is_unreadable {
+    <div class="alert warning saved-warning" role="alert">
+      <p>
+        <strong>"The saved order and looms can't be read."</strong>
+        " These are the made-up ones, so check the loom before you issue a ticket."
+      </p>
     </div>
   }
 }

@@ -91,3 +91,12 @@ test "a ticket that one tab issues isn't taken for a lost one in another" {
     },
   )
 }
+
+test "the page warns when the mill's looms have given way to the made-up ones" {
+  tab = open_ribbon()
+  expect warnings(tab).is_empty()
+  saved = tab.stored(:local, "desk") else ""
+  tab.store(:local, "desk", saved.replace(`"weft":1`, `"weft":9`), is_heard: false)
+  tab.reload()
+  expect warnings(tab) == ["The saved order and looms can't be read."]
+}

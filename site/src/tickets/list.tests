@@ -92,3 +92,25 @@ test "a ticket that the browser can't keep is still shown, with a warning" {
   expect tab.is_visible("No. 0001")
   expect not tab.texts(role(:alert)).join("").is_blank()
 }
+
+test "a ticket says that its number may be used again, until it has been saved" {
+  tab = open_ribbon()
+  issue(tab, "Saved")
+  tab.set_storage_full(true)
+  issue(tab, "Unsaved")
+  tab.click("Tickets (2)")
+  for (row, warnings) in [("first", 1), ("last", 0)] {
+    tab.click(css("li:{row}-child .stub"))
+    expect tab.count(css(".ticket article .unsaved")) == warnings
+    tab.click("Close")
+  }
+
+  tab.click("Close the list")
+  tab.set_storage_full(false)
+  issue(tab, "Later")
+  tab.click("Tickets (3)")
+  tab.click(css("li:nth-child(2) .stub"))
+  expect tab.is_visible("No. 0002") and tab.count(css(".unsaved")) == 0
+  tab.reload()
+  expect tab.is_visible("Tickets (3)")
+}

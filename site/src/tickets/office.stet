@@ -32,6 +32,10 @@ pub var is_list_open = false
 var open_number: Int? = none
 pub live open_ticket = @tickets.first_where(ticket => some(ticket.number) == @open_number)
 
+// The tickets that were issued when the browser couldn't save. A later save takes them in.
+var issued_unsaved = List<Int>()
+pub live unsaved_numbers = if @book.has_failed { @issued_unsaved } else { [] }
+
 pub fn issue(plan: Plan) {
   today = locale.local_date(Clock.now()) else panic("the clock is outside the calendar")
   highest = @highest_seen.value
@@ -41,7 +45,10 @@ pub fn issue(plan: Plan) {
   })
 
   match outcome {
-    :issued(number) => open(number)
+    :issued(number) => {
+      if @book.has_failed { @issued_unsaved.push(number) }
+      open(number)
+    }
     :already_issued(number) => {
       open(number)
       toasts.show("This order already got ticket {number} today.")

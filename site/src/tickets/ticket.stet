@@ -63,6 +63,11 @@ view Paper(ticket: Ticket) {
       </div>
       <p class="stamp">"No. {ticket.number.zero_pad(4)}"</p>
     </header>
+    if office.unsaved_numbers.has(ticket.number) {
+      <p class="alert warning unsaved">
+        "This browser couldn't save this ticket, so its number may be given to another."
+      </p>
+    }
     <RepeatBar colorway={plan.order.colors}/>
     <Particulars plan={plan}/>
     <div><h3 class="caption">"Yarn by color"</h3><YarnTable plan={plan}/></div>
