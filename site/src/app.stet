@@ -1,4 +1,5 @@
 // A mill's order form, which checks a striped cloth against a loom before any thread is wound.
+import storage
 import widgets/dialog
 import widgets/toasts
 import ./desk
@@ -25,6 +26,19 @@ import ./warnings { Warnings }
 
 // Whichever handler does it, a ticket is removed only after a yes to a question about its number.
 claim before Book.remove(_, number) { office.confirm_delete(number) returned true }
+
+// Nor does a handler go around that, by making another book or by saving in some other way.
+claim never uses Book.new except [office.first_book]
+claim never uses Book.read except [office.read_book]
+
+claim never uses Storage.set except [
+  storage.slot,
+  office.change_book,
+  office.note_highest,
+  desk.change,
+  desk.step_back,
+  desk.step_forward,
+]
 
 view Page() {
   <div class="page">

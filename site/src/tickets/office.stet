@@ -7,8 +7,10 @@ import ../desk
 import ../rules/plan { Plan }
 import ../rules/tickets { Book, Ticket }
 
-live book = storage.slot("tickets", Book(), from_text: read_book)
+live book = storage.slot("tickets", first_book(), from_text: read_book)
 
+// These two are for the slot alone. No other code may make a book, as app.stet claims.
+fn first_book() -> Book { Book() }
 fn read_book(saved: Str) -> Book? { Book.read(saved) }
 
 // A second copy of the book's last number, in case the book is lost. Unlike the book, it's in the
@@ -24,8 +26,9 @@ task note_highest {
 
 pub live tickets = @book.value.tickets
 pub live has_unreadable = not @book.value.set_aside.is_empty()
-pub live should_warn = (@has_unreadable and not @book.value.has_warned)
-  or @book.value.last_number < @highest_seen.value
+
+pub live should_warn =
+  (@has_unreadable and not @book.value.has_warned) or @book.value.last_number < @highest_seen.value
 
 pub var is_list_open = false
 
@@ -36,15 +39,18 @@ pub live open_ticket = @tickets.first_where(ticket => some(ticket.number) == @op
 var issued_unsaved = List<Int>()
 pub live unsaved_numbers = if @book.has_failed { @issued_unsaved } else { [] }
 
+// Every change goes through here, so none starts from a book that has forgotten a number.
+fn change_book<R: Owned>(make_change: pure fn(edit Book) -> R) -> R {
+  highest = @highest_seen.value
+  @book.change(it => {
+    it.skip_past(highest)
+    make_change(edit it)
+  })
+}
+
 pub fn issue(plan: Plan) {
   today = locale.local_date(Clock.now()) else panic("the clock is outside the calendar")
-  highest = @highest_seen.value
-  outcome = @book.change(it => {
-    it.skip_past(highest)
-    it.issue(plan, today)
-  })
-
-  match outcome {
+  match change_book(it => it.issue(plan, today)) {
     :issued(number) => {
       if @book.has_failed { @issued_unsaved.push(number) }
       open(number)
@@ -57,13 +63,7 @@ pub fn issue(plan: Plan) {
   }
 }
 
-pub fn dismiss_warning() {
-  highest = @highest_seen.value
-  @book.change(it => {
-    it.skip_past(highest)
-    it.note_warning()
-  })
-}
+pub fn dismiss_warning() { change_book(it => it.note_warning()) }
 
 pub fn open(number: Int) { @open_number = number }
 
@@ -85,7 +85,7 @@ pub action delete(number: Int) {
   skip if running
 
   if not await confirm_delete(number) { return }
-  @book.change(it => it.remove(number))
+  change_book(it => it.remove(number))
   close()
 }
 
