@@ -1,4 +1,5 @@
 // Finds widths near the one that was ordered at which both repeats come out whole.
+import ./choices
 import ./measures { Width }
 import ./order { Order }
 import ./plan { Plan, is_within_loom }
@@ -8,9 +9,17 @@ const most_suggestions = 5
 // The fewest ends in which two repeats finish together.
 pub fn common_repeat(stripe_ends: Size, weave_ends: Size) -> Size {
   require stripe_ends > 0 and weave_ends > 0
+  claim choices.is_common_repeat(result, stripe_ends, weave_ends)
 
   var ends = stripe_ends
-  while ends % weave_ends != 0 { ends += stripe_ends }
+  while ends % weave_ends != 0 {
+    invariant ends > 0 and ends % stripe_ends == 0
+    invariant every fewer in 1..ends { fewer % stripe_ends != 0 or fewer % weave_ends != 0 }
+
+    proof choices.next_multiple(ends, stripe_ends)
+    ends += stripe_ends
+  }
+
   ends
 }
 

@@ -41,6 +41,7 @@ pub fn room_for_pattern(order: Order) -> Size {
 pub fn Warp.new(order: Order) -> Warp {
   spec edge = order.selvedge_ends
   spec room = room_for_pattern(order)
+  claim never panics
 
   // A pattern that's marked symmetrical has the same colors from either side.
   claim if order.colors.is_symmetrical { is_palindrome(result.yarns) }

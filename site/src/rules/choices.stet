@@ -1,0 +1,106 @@
+// Which widths deserve to be offered for a plan, and the lemmas that the search for them rests on.
+// All of it is for proofs, and none of it runs.
+import ./measures
+import ./order { Order }
+import ./plan { Plan }
+import ./warp { Warp }
+
+// Laying out the warp came to an end. That's so of any plan that was made, but a proof has to be told.
+pub spec fn is_laid_out(plan: Plan) -> Bool { Warp(plan.order) returns _ }
+
+// `other` is the same order on the same loom, but for its width.
+pub spec fn is_resized(other: Plan, plan: Plan) -> Bool {
+  other.loom == plan.loom
+    and other.order == Order { ..plan.order, width: other.order.width }
+    and is_laid_out(other)
+}
+
+// It also cuts no repeat, fits the loom, and finishes wide enough for the form to take.
+pub spec fn is_choice(other: Plan, plan: Plan) -> Bool {
+  is_resized(other, plan)
+    and other.warp.is_balanced()
+    and other.fits() returns _
+    and other.fits()
+    and not is_too_narrow(plan.order, pattern_ends(other))
+}
+
+pub spec fn pattern_ends(plan: Plan) -> Int { plan.warp.yarns.size - 2 * plan.order.selvedge_ends }
+
+// The finished width with this many ends between the selvedges, in hundredths of a centimeter.
+pub spec fn finishes_at(order: Order, ends: Int) -> Int {
+  left = 1000 - order.width_shrinkage.units
+  density = order.ends_per_cm.units
+  (2 * (ends + 2 * order.selvedge_ends) * left + density) / (2 * density)
+}
+
+pub spec fn is_too_narrow(order: Order, ends: Int) -> Bool {
+  finishes_at(order, ends) < measures.least_width.units
+}
+
+// `step` is the fewest ends in which repeats of these two sizes finish together.
+pub spec fn is_common_repeat(step: Int, first: Int, second: Int) -> Bool {
+  first > 0 and second > 0 and step > 0 and step % first == 0 and step % second == 0
+    and every ends in 1..step { ends % first != 0 or ends % second != 0 }
+}
+
+pub spec fn is_step(step: Int, plan: Plan) -> Bool {
+  is_common_repeat(step, plan.warp.stripes.size, plan.warp.weave.size)
+}
+
+pub proof fn next_multiple(multiple: Int, size: Int) {
+  require multiple >= 0 and size > 0 and multiple % size == 0
+  claim (multiple + size) % size == 0
+  claim every between in multiple + 1..multiple + size { between % size != 0 } by {
+    division_is_unique(between, size, multiple / size, between - multiple)
+  }
+}
+
+// Two repeats finish together at each multiple of their step, and nowhere else.
+proof fn finish_together(step: Int, first: Int, second: Int, ends: Int) {
+  require is_common_repeat(step, first, second) and ends >= 0
+  claim (ends % first == 0 and ends % second == 0) == (ends % step == 0)
+
+  same_remainder(ends, step, first)
+  same_remainder(ends, step, second)
+  none_sooner(step, first, second, ends % step)
+}
+
+proof fn none_sooner(step: Int, first: Int, second: Int, rest: Int) {
+  require is_common_repeat(step, first, second) and 0 <= rest < step
+  claim (rest % first == 0 and rest % second == 0) == (rest == 0)
+}
+
+proof fn same_remainder(ends: Int, multiple: Int, size: Int) {
+  require ends >= 0 and size > 0 and multiple > 0 and multiple % size == 0
+  claim (ends % multiple) % size == ends % size
+
+  rest = ends % multiple
+  division_is_unique(ends, size, (ends / multiple) * (multiple / size) + rest / size, rest % size)
+}
+
+pub proof fn whole_steps_balance(other: Plan, plan: Plan, step: Int, steps: Int) {
+  require is_laid_out(plan) and is_resized(other, plan) and is_step(step, plan) and steps >= 0
+  require warp.room_for_pattern(other.order) == steps * step
+  claim other.warp.is_balanced() and pattern_ends(other) == steps * step
+
+  index_splits(steps, 0, step)
+  finish_together(step, plan.warp.stripes.size, plan.warp.weave.size, steps * step)
+}
+
+pub proof fn choice_is_whole_steps(other: Plan, plan: Plan, step: Int) {
+  require is_laid_out(plan) and is_choice(other, plan) and is_step(step, plan)
+  claim pattern_ends(other) % step == 0
+
+  finish_together(step, plan.warp.stripes.size, plan.warp.weave.size, pattern_ends(other))
+}
+
+pub proof fn more_ends_finish_wider(order: Order, fewer: Int, more: Int) {
+  require 0 <= fewer <= more
+  claim finishes_at(order, fewer) <= finishes_at(order, more)
+}
+
+pub proof fn choice_is_within_reed(other: Plan, plan: Plan) {
+  require is_choice(other, plan)
+  claim pattern_ends(other) > 0
+  claim finishes_at(plan.order, pattern_ends(other)) <= plan.loom.reed_width.units
+}
