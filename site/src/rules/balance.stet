@@ -1,6 +1,7 @@
 // Finds widths near the one that was ordered at which both repeats come out whole.
-import ./choices
+import ./choices { finishes_at, is_choice, is_laid_out, is_resized, is_too_narrow, pattern_ends }
 import ./measures { Width }
+import ./nearest { is_offered_or_beaten, is_out_of_reach, is_within_reach }
 import ./order { Order }
 import ./plan { Plan, is_within_loom }
 
@@ -38,15 +39,42 @@ pub fn suggestions(plan: Plan) -> List<Plan> {
   // None exceeds the reed, the beam or any frame, and none cuts a repeat.
   claim every offered in result { is_within_loom(offered) and offered.warp.is_balanced() }
 
+  // There are at most five, all different.
+  claim if is_laid_out(plan) {
+    result.size <= 5
+      and every i in 1..result.size { pattern_ends(result[i - 1]) < pattern_ends(result[i]) }
+  }
+
+  // A width that balances and fits is left out only for five that are at least as near.
+  claim every other: Plan {
+    if is_laid_out(plan) and is_choice(other, plan) { is_offered_or_beaten(other, result, plan) }
+  }
+
   step = step_of(plan)
-  nearest = (plan.warp.stripes.ends() + step / 2) / step
+  closest = (plan.warp.stripes.ends() + step / 2) / step
   fewest = fewest_steps(plan)
-  last = most_steps(plan, max(nearest + most_suggestions / 2, fewest + most_suggestions - 1))
+  last = most_steps(plan, max(closest + most_suggestions / 2, fewest + most_suggestions - 1))
 
   var found = List<Plan>()
-  for steps in max(fewest, last - most_suggestions + 1)..=last {
+  first = max(fewest, last - most_suggestions + 1)
+  for steps in first..last + 1 {
+    invariant if is_laid_out(plan) { found.size == steps - first }
+    invariant if is_laid_out(plan) {
+      every i, offered in found { pattern_ends(offered) == (first + i) * step }
+    }
+
+    proof if is_laid_out(plan) {
+      nearest.all_between_fit(plan, fewest * step, steps * step, last * step)
+    }
+
     offered = with_steps(plan, steps) else continue
     if offered.fits() and offered.warp.is_balanced() { found.push(offered) }
+  }
+
+  prove every other: Plan {
+    if is_laid_out(plan) and is_choice(other, plan) { is_offered_or_beaten(other, found, plan) }
+  } by {
+    nearest.window_misses_none(other, found, plan, step, fewest, first, last)
   }
 
   found
@@ -54,6 +82,10 @@ pub fn suggestions(plan: Plan) -> List<Plan> {
 
 // The fewest steps that make a cloth wide enough for the form to take.
 fn fewest_steps(plan: Plan) -> Size {
+  spec step = step_of(plan)
+  claim result >= 1 and not is_too_narrow(plan.order, result * step)
+  claim result == 1 or is_too_narrow(plan.order, (result - 1) * step)
+
   var steps = 1
   while width_of(plan, steps) < measures.least_width { steps += 1 }
   steps
@@ -62,6 +94,11 @@ fn fewest_steps(plan: Plan) -> Size {
 // The most steps that the loom can take, up to `limit`. A wider cloth asks more of every part of a
 // loom, so the answer can be found by halving.
 fn most_steps(plan: Plan, limit: Size) -> Size {
+  spec step = step_of(plan)
+  claim result <= limit
+  claim if is_laid_out(plan) and result > 0 { is_within_reach(plan, result * step) }
+  claim if is_laid_out(plan) and result < limit { is_out_of_reach(plan, (result + 1) * step) }
+
   var low = 0, high = limit
   while low < high {
     middle = (low + high + 1) / 2
@@ -72,18 +109,49 @@ fn most_steps(plan: Plan, limit: Size) -> Size {
 }
 
 fn is_too_wide(plan: Plan, steps: Size) -> Bool {
-  if with_steps(plan, steps) is some(wider) { return not wider.fits() }
+  proved require steps > 0
+  spec ends = steps * step_of(plan)
+  claim if is_laid_out(plan) {
+    if result { is_out_of_reach(plan, ends) } else { is_within_reach(plan, ends) }
+  }
+
+  if with_steps(plan, steps) is some(wider) {
+    fits = wider.fits()
+    proof if is_laid_out(plan) and not fits { nearest.none_is_past_a_misfit(wider, plan) }
+    return not fits
+  }
 
   // The form takes no such width, which is either very small or larger than any loom.
+  proof nearest.none_is_past_the_reed(plan, ends)
   width_of(plan, steps) > plan.loom.reed_width
 }
 
 fn with_steps(plan: Plan, steps: Size) -> Plan? {
+  spec ends = steps * step_of(plan)
+  claim (result is none) == not (100 <= finishes_at(plan.order, ends) <= 60_000)
+  claim if result is some(other) { is_resized(other, plan) }
+  claim if result is some(other) and is_laid_out(plan) {
+    other.warp.is_balanced() and pattern_ends(other) == ends
+  }
+
+  order = plan.order
   width = try Width.of(width_of(plan, steps))
-  Plan(Order { ..plan.order, width }, plan.loom)
+  other = Plan(Order { ..order, width }, plan.loom)
+  proof measures.width_gives_ends_back(
+    ends + 2 * order.selvedge_ends,
+    order.ends_per_cm,
+    order.width_shrinkage,
+  )
+  proof if is_laid_out(plan) {
+    choices.whole_steps_balance(other, plan, step_of(plan), steps)
+  }
+
+  other
 }
 
 fn width_of(plan: Plan, steps: Size) -> measures.Centimeters {
+  claim result.units == finishes_at(plan.order, steps * step_of(plan))
+
   order = plan.order
   ends = steps * step_of(plan) + 2 * order.selvedge_ends
   measures.finished_width(ends, order.ends_per_cm, order.width_shrinkage)
