@@ -108,6 +108,9 @@ pub fn Colorway.set_weft(edit self, yarn: Size) {
 
 // Does nothing if the yarn is in use.
 pub fn Colorway.remove_yarn(edit self, yarn: Size) {
+  spec is_spare = yarn < old @yarns.size and not old @uses(yarn)
+  claim @yarns == if is_spare { (old @yarns).without(yarn) } else { old @yarns }
+
   // The later yarns move up, and yet no part of the cloth changes color.
   claim @yarns[@weft] == old @yarns[@weft] and @yarns[@selvedge] == old @yarns[@selvedge]
   claim @stripes.size == old @stripes.size

@@ -24,6 +24,9 @@ pub Plan is StandIn {
   fn from_stand_in(take saved: Saved) -> Plan? { Plan(saved.order, saved.loom) }
 }
 
+// What's saved of a plan is enough to make the same one again.
+pub proof fn saving_loses_nothing(plan: Plan) { claim Plan.from_stand_in(plan.stand_in()) == plan }
+
 // `count` is the fewest pieces of this size that come to `needed`.
 spec fn is_just_enough(count: Int, size: Int, needed: Int) -> Bool {
   needed <= count * size < needed + size

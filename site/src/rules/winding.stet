@@ -1,13 +1,29 @@
 // The order in which a warper winds the colors, from the left edge to the right.
+import ./choices { is_laid_out }
 import ./plan { Plan }
 
 // Some threads, by their yarns, and how many times over to wind them.
 pub data Stretch { label: Text, times: Size, yarns: List<Size> }
 
+// The warp that a warper would have after winding these.
+spec fn wound(all: [Stretch]) -> [Size] {
+  all.flat_map(stretch => repeated(stretch.yarns, stretch.times))
+}
+
+spec fn repeated(yarns: [Size], times: Int) -> [Size] {
+  claim result.size == max(times, 0) * yarns.size
+
+  if times <= 0 { [] } else { repeated(yarns, times - 1) + yarns }
+}
+
 pub fn stretches(plan: Plan) -> List<Stretch> {
+  // Winding as the ticket says gives the warp that was checked against the loom.
+  claim if is_laid_out(plan) { wound(result) == plan.warp.yarns }
+
   (layout, colors) = (plan.warp.stripes, plan.order.colors)
   repeat = colors.repeat()
   selvedge = List.filled(plan.order.selvedge_ends, colors.selvedge)
+  spec edge = selvedge
   all = [
     Stretch { label: "Left selvedge", times: 1, yarns: selvedge },
     Stretch { label: "Part repeat", times: 1, yarns: repeat[repeat.size - layout.left..] },
@@ -16,5 +32,29 @@ pub fn stretches(plan: Plan) -> List<Stretch> {
     Stretch { label: "Right selvedge", times: 1, yarns: selvedge },
   ]
 
+  spec pattern =
+    repeat[repeat.size - layout.left..] + repeated(repeat, layout.whole) + repeat[..layout.right]
+  prove wound(all) == edge + pattern + edge
+  proof if is_laid_out(plan) { goes_round(repeat, layout.left, layout.whole, layout.right) }
+  prove if is_laid_out(plan) { plan.warp.yarns == edge + pattern + edge }
+  proof filter_flat_map(
+    all,
+    stretch => stretch.times > 0 and not stretch.yarns.is_empty(),
+    stretch => repeated(stretch.yarns, stretch.times),
+  )
   all.filter(stretch => stretch.times > 0 and not stretch.yarns.is_empty())
+}
+
+// The end of a repeat, some whole ones and the start of another go round it without a gap.
+proof fn goes_round(repeat: [Size], left: Int, whole: Int, right: Int) {
+  require 0 <= left < repeat.size and 0 <= right <= repeat.size and whole >= 0
+
+  spec size = repeat.size
+  claim every i, yarn in repeat[size - left..] + repeated(repeat, whole) + repeat[..right] {
+    yarn == repeat[(size - left + i) % size]
+  } by {
+    if i >= left + whole * size { index_splits(whole + 1, i - left - whole * size, size) }
+  }
+
+  if whole > 0 { goes_round(repeat, left, whole - 1, size) }
 }
