@@ -15,9 +15,7 @@ pub fn common_repeat(stripe_ends: Size, weave_ends: Size) -> Size {
   var ends = stripe_ends
   while ends % weave_ends != 0 {
     invariant ends > 0 and ends % stripe_ends == 0
-    invariant every fewer in 1..ends { fewer % stripe_ends != 0 or fewer % weave_ends != 0 }
 
-    proof choices.next_multiple(ends, stripe_ends)
     ends += stripe_ends
   }
 
@@ -101,6 +99,11 @@ fn most_steps(plan: Plan, limit: Size) -> Size {
 
   var low = 0, high = limit
   while low < high {
+    // The loom takes `low` steps, and no more than `high`.
+    invariant low <= high <= limit
+    invariant if is_laid_out(plan) and low > 0 { is_within_reach(plan, low * step) }
+    invariant if is_laid_out(plan) and high < limit { is_out_of_reach(plan, (high + 1) * step) }
+
     middle = (low + high + 1) / 2
     if is_too_wide(plan, middle) { high = middle - 1 } else { low = middle }
   }

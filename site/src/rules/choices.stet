@@ -5,7 +5,8 @@ import ./order { Order }
 import ./plan { Plan }
 import ./warp { Warp }
 
-// Laying out the warp came to an end. That's so of any plan that was made, but a proof has to be told.
+// Laying out the warp came to an end. That's so of any plan that was made, but a proof has to be
+// told.
 pub spec fn is_laid_out(plan: Plan) -> Bool { Warp(plan.order) returns _ }
 
 // `other` is the same order on the same loom, but for its width.
@@ -39,7 +40,11 @@ pub spec fn is_too_narrow(order: Order, ends: Int) -> Bool {
 
 // `step` is the fewest ends in which repeats of these two sizes finish together.
 pub spec fn is_common_repeat(step: Int, first: Int, second: Int) -> Bool {
-  first > 0 and second > 0 and step > 0 and step % first == 0 and step % second == 0
+  first > 0
+    and second > 0
+    and step > 0
+    and step % first == 0
+    and step % second == 0
     and every ends in 1..step { ends % first != 0 or ends % second != 0 }
 }
 
@@ -47,19 +52,12 @@ pub spec fn is_step(step: Int, plan: Plan) -> Bool {
   is_common_repeat(step, plan.warp.stripes.size, plan.warp.weave.size)
 }
 
-pub proof fn next_multiple(multiple: Int, size: Int) {
-  require multiple >= 0 and size > 0 and multiple % size == 0
-  claim (multiple + size) % size == 0
-  claim every between in multiple + 1..multiple + size { between % size != 0 } by {
-    division_is_unique(between, size, multiple / size, between - multiple)
-  }
-}
-
 // Two repeats finish together at each multiple of their step, and nowhere else.
 proof fn finish_together(step: Int, first: Int, second: Int, ends: Int) {
   require is_common_repeat(step, first, second) and ends >= 0
   claim (ends % first == 0 and ends % second == 0) == (ends % step == 0)
 
+  // What's left after the whole steps stands as `ends` does in both repeats, and is under a step.
   same_remainder(ends, step, first)
   same_remainder(ends, step, second)
   none_sooner(step, first, second, ends % step)
@@ -73,9 +71,6 @@ proof fn none_sooner(step: Int, first: Int, second: Int, rest: Int) {
 proof fn same_remainder(ends: Int, multiple: Int, size: Int) {
   require ends >= 0 and size > 0 and multiple > 0 and multiple % size == 0
   claim (ends % multiple) % size == ends % size
-
-  rest = ends % multiple
-  division_is_unique(ends, size, (ends / multiple) * (multiple / size) + rest / size, rest % size)
 }
 
 pub proof fn whole_steps_balance(other: Plan, plan: Plan, step: Int, steps: Int) {

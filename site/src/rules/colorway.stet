@@ -58,7 +58,6 @@ pub fn Colorway.repeat(self) -> List<Size> {
   middle = @stripes[@stripes.size - 1]
   side = threads_of(@stripes[..@stripes.size - 1])
   proof mirrored_stripes_mirror_threads(@stripes[..@stripes.size - 1])
-  prove @stripes == @stripes[..@stripes.size - 1] + [middle]
   side + List.filled(middle.ends, middle.yarn) + side.reversed()
 }
 
@@ -68,7 +67,6 @@ proof fn mirrored_stripes_mirror_threads(stripes: [Stripe]) {
 
   if stripes.size > 0 {
     mirrored_stripes_mirror_threads(stripes[1..])
-    prove stripes.reversed() == stripes[1..].reversed() + [stripes[0]]
     prove stripes == [stripes[0]] + stripes[1..]
   }
 }

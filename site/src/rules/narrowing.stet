@@ -11,7 +11,11 @@ pub proof fn narrower_fits(narrow: Plan, wide: Plan, plan: Plan) {
   claim narrow.fits()
 
   narrower_has_fewer(narrow, wide, plan)
-  if narrow.weights() returns _ and wide.weights() returns _ { fewer_ends_weigh_less(narrow, wide, plan) }
+  if narrow.weights() returns _ and wide.weights() returns _ {
+    fewer_ends_weigh_less(narrow, wide, plan)
+  }
+
+  // Each frame that the narrow warp uses is used by the wide one, so the loom has it.
   prove is_within_loom(wide)
   prove narrow.warp.stripes.ends() > 0
   prove every frame in narrow.warp.frames { narrow.warp.by_frame[frame] > 0 }
@@ -34,6 +38,7 @@ proof fn narrower_has_fewer(narrow: Plan, wide: Plan, plan: Plan) {
   prove every yarn, count in narrow.warp.by_yarn { count <= wide.warp.by_yarn[yarn] } by {
     cutting_adds_none(wide.warp.yarns, from, to, yarn)
   }
+
   prove every frame, count in narrow.warp.by_frame { count <= wide.warp.by_frame[frame] } by {
     cutting_adds_none(wide.warp.frames, from, to, frame)
   }
@@ -46,8 +51,6 @@ spec fn has_fewer(counts: [Size], others: [Size]) -> Bool {
 proof fn cutting_adds_none(threads: [Size], from: Int, to: Int, kind: Int) {
   require 0 <= from <= to <= threads.size
   claim (threads[..from] + threads[to..]).count(it => it == kind) <= threads.count(it => it == kind)
-
-  prove threads == threads[..from] + threads[from..to] + threads[to..]
 }
 
 proof fn fewer_ends_weigh_less(narrow: Plan, wide: Plan, plan: Plan) {
@@ -70,10 +73,18 @@ proof fn fewer_ends_weigh_less(narrow: Plan, wide: Plan, plan: Plan) {
       length,
     )
   }
+
   lighter_in_all(narrow.weights(), wide.weights())
 }
 
-proof fn rounding_keeps_order(light: Int, heavy: Int, per_gram: Int, fewer: Int, more: Int, length: Int) {
+proof fn rounding_keeps_order(
+  light: Int,
+  heavy: Int,
+  per_gram: Int,
+  fewer: Int,
+  more: Int,
+  length: Int,
+) {
   require per_gram > 0 and fewer <= more and length >= 0
   require light * per_gram < fewer * length + per_gram and more * length <= heavy * per_gram
   claim light <= heavy

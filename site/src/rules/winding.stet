@@ -52,8 +52,6 @@ proof fn goes_round(repeat: [Size], left: Int, whole: Int, right: Int) {
   spec size = repeat.size
   claim every i, yarn in repeat[size - left..] + repeated(repeat, whole) + repeat[..right] {
     yarn == repeat[(size - left + i) % size]
-  } by {
-    if i >= left + whole * size { index_splits(whole + 1, i - left - whole * size, size) }
   }
 
   if whole > 0 { goes_round(repeat, left, whole - 1, size) }
