@@ -38,36 +38,82 @@ The brief leaves these open, so a mill should check them against its own practic
 - **Weights** come from each yarn's metric count, and are rounded up to the gram. The warp includes
   the loom's waste. Nothing else is added for spare.
 - **A ticket** never changes, and its number isn't used again. Issuing the same order on the same
-  loom twice in a day opens the ticket that it already has.
+  loom twice in a day opens the ticket that it already has. What's saved is its order and its loom,
+  and its figures are worked out from those. So a later version has to keep today's sums for today's
+  tickets, which tickets/fixed.tests holds it to.
+- **A saved ticket that can't be read** is set aside with a warning. The others stay, the numbering
+  goes on, and it comes back if a later version can read it. If the saved book isn't JSON at all,
+  the whole of it is set aside. The highest number is also kept apart, in case the book is lost.
+- **If the saved order and looms can't be read,** the page starts from the made-up ones, and warns
+  of that until the form is changed.
+
+Numbers belong to one browser, so there are three ways for one to be given twice: the site's data is
+cleared, two tabs issue within a few milliseconds of each other, or the browser can't save. In that
+last case the ticket says so.
 
 ## The rules that it keeps
 
 The rules are in site/src/rules, which has no vars or views. These are **proved** for every order,
-provided that the calculation finishes without a panic:
+provided that the calculation finishes without a panic.
+
+The warp (warp.stet, colorway.stet, winding.stet):
 
 - The ends by color and the ends by frame each add up to the same total, selvedges included, and
-  each count is the true number of such threads. (warp.stet)
+  each count is the true number of such threads.
 - When the stripes are marked symmetrical, the colors of the whole warp read the same from both
-  sides, at any width. (warp.stet)
-- No suggested width exceeds the reed, the beam or any frame's heddles, and none cuts a repeat. A
-  search proposes them, and each is checked on every call before it's offered. (balance.stet)
-- An order is said to fit exactly when it's within those limits, has its frames and has some
-  pattern. Issuing is refused for any other order, and for no order that fits. (plan.stet,
-  tickets.stet)
-- The width is turned into the nearest whole number of ends, and the length to weave is never short
-  once it has shrunk. (measures.stet)
-- No color's weight is too little for its ends, and the weft's is enough for its picks. (plan.stet)
-- No two tickets in the book share a number. (tickets.stet)
-- Removing a yarn changes the color of no stripe, selvedge or weft. (colorway.stet)
+  sides, at any width.
+- The warp has the number of ends that finishes nearest to the width, less an odd one for symmetry's
+  sake, and never fewer than its selvedges.
+- A repeat has each stripe's ends in the order listed, and then back again if it's symmetrical. Both
+  repeats start at the left selvedge, except that symmetrical stripes are centered.
+- The selvedges take turns on two frames that the pattern doesn't use.
+- The stretches that a ticket says to wind make up the warp that was checked.
+- Removing a spare yarn removes just that one, and changes the color of no stripe, selvedge or weft.
+
+Its measures and its loom (plan.stet, measures.stet):
+
+- The length to weave is the least, to the centimeter, that shrinks to the length ordered. The warp
+  is that and the loom's waste.
+- Each color's weight is enough for its ends, and the weft's for its picks, with less than a gram to
+  spare. A yarn that isn't used weighs nothing.
+- An order fits exactly when it's within the reed, the beam and each frame's heddles, has its frames
+  and has some pattern.
+
+The suggested widths (balance.stet, with lemmas in choices.stet, narrowing.stet and nearest.stet):
+
+- None exceeds the reed, the beam or any frame's heddles, and none cuts a repeat. Each is also
+  checked on every call before it's offered.
+- There are at most five, narrowest first. A width that balances, fits and finishes at 1 cm or more
+  is left out only if the five are all at least as near, counted in ends. So the list is empty only
+  if there's no such width.
+
+The book of tickets (tickets.stet, and the claims at the top of site/src/app.stet):
+
+- Issuing is refused for an order that doesn't fit, and for no other. It gives the next number,
+  unless the book has a ticket for the same order, loom and day.
+- No two tickets in a book share a number, and nothing that's done to a book lowers its last number.
+- Removing takes just the ticket with that number. Nothing else that's done to a book changes or
+  drops a ticket.
+- The page removes a ticket only after a yes to "Delete ticket N?" with that ticket's number. This
+  rests on Stet's model of pages, which is experimental. The compiler also checks that `Book.new`
+  and `Book.read` are reached only through the storage slot's two helpers, and that only the
+  functions listed in app.stet save anything.
+- Reading a sound book keeps all its tickets. Reading a damaged one keeps each piece that was found
+  in it, as a ticket or set aside, and numbers on from the highest number that was found. Finding
+  those pieces and numbers (salvage.stet) is only tested.
+
+These are **checked at run time**, whenever saved data is read: that an order and a loom are within
+the form's limits, that each ticket fits its loom, and that the book's numbers go up.
 
 These are **only tested**:
 
-- That the suggested widths are the nearest ones, and that none is missed. They're compared with a
-  search of every count of ends, on small cloths.
-- That a repeat's stripes come in the order listed, how the selvedges are threaded, and that the
-  ticket's winding gives the warp that was checked.
-- That the sums for length and weight are given the right fields of the order, such as the
-  shrinkage in length and not in width.
+- That old tickets say what they said. A fixed book of ten from the first release is read through
+  the page, before and after it's saved again, and compared line by line with what was on them.
+- That a number isn't used again across reloads, damage, a lost book and two tabs, and the warnings
+  about those. A crash of the browser hasn't been tried.
+- Which of two equally near widths is offered, and the advice about easier repeats.
+- Editing the stripes, the yarns and the looms, reading a threading, and undo.
+- That the page hands the rules the order and the loom that are in its form.
 - Everything that's shown: the figures, the sentences, the drawings and the ticket. Page tests read
   them back, and also try bad entries, double clicks, two tabs, a phone, printing and the form's
   limits.
@@ -77,7 +123,8 @@ Nobody has woven a cloth from one of its tickets.
 ## The code
 
 In site/src, desk.stet holds the order and its undo history, form/ has the fields, report/ has the
-results and the drawings, and tickets/ has the ticket and the list of them.
+results and the drawings, tickets/ has the ticket and the list of them, and warnings.stet says when
+saved data can't be read.
 
 It uses Stet's look, data table, sortable list, undo, dialogs, menus, toasts and icons. It leaves
 out extra/zoomable, since the close-ups already show single threads where they matter, and

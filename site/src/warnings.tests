@@ -99,4 +99,6 @@ test "the page warns when the mill's looms have given way to the made-up ones" {
   tab.store(:local, "desk", saved.replace(`"weft":1`, `"weft":9`), is_heard: false)
   tab.reload()
   expect warnings(tab) == ["The saved order and looms can't be read."]
+  enter(tab, "Finished width cm", "140")
+  expect warnings(tab).is_empty()
 }
