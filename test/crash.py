@@ -18,13 +18,12 @@ import threading
 import time
 
 CHROMIUM = os.environ.get("CHROME_PATH") or shutil.which("chromium")
-URL = os.environ["URL"]
 
 
 class Browser:
     """A Chromium with the page open, which is driven through its debugging pipe."""
 
-    def __init__(self, profile):
+    def __init__(self, profile, url):
         its_input, our_output = os.pipe()
         our_input, its_output = os.pipe()
 
@@ -47,7 +46,7 @@ class Browser:
         os.close(its_output)
         self.input, self.output = open(our_input, "rb"), open(our_output, "wb", buffering=0)
         self.session = {}
-        tab = self.send("Target.createTarget", url=URL)
+        tab = self.send("Target.createTarget", url=url)
         self.session = self.send("Target.attachToTarget", flatten=True, **tab)
 
     def send(self, method, **params):
@@ -99,11 +98,12 @@ def main():
         return
 
     files = functools.partial(QuietFiles, directory=os.environ["SITE"])
-    server = http.server.ThreadingHTTPServer(("127.0.0.1", int(os.environ["PORT"])), files)
+    server = http.server.ThreadingHTTPServer(("127.0.0.1", 0), files)
     threading.Thread(target=server.serve_forever, daemon=True).start()
+    url = f"http://127.0.0.1:{server.server_port}/"
 
     with tempfile.TemporaryDirectory(ignore_cleanup_errors=True) as profile:
-        with contextlib.closing(Browser(profile)) as browser:
+        with contextlib.closing(Browser(profile, url)) as browser:
             browser.click(".loom-choice button")
             browser.enter(".loom-dialog input", "Number 7")
             browser.click(".loom-dialog .primary")
@@ -115,7 +115,7 @@ def main():
             # Chromium keeps a change to localStorage off the disk for five seconds or more.
             time.sleep(3)
 
-        with contextlib.closing(Browser(profile)) as browser:
+        with contextlib.closing(Browser(profile, url)) as browser:
             browser.click(".tools > button:last-child")
             browser.shows(".stub strong", ["No. 0002, Second", "No. 0001, First"])
             browser.shows(".reed-width", ["Number 7, 190 cm reed"])

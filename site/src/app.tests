@@ -89,9 +89,9 @@ test "a double click on Issue ticket leaves one ticket open" {
 test "saved data that's damaged gives way to the first order" {
   tab = open_tab("/")
   enter(tab, "Finished width cm", "140")
-  saved = tab.stored(:local, "desk") else ""
+  saved = tab.stored(:unsent, "order-desk") else ""
   expect saved.contains(`"weft":0`)
-  tab.store(:local, "desk", saved.replace(`"weft":0`, `"weft":9`))
+  tab.store(:unsent, "order-desk", saved.replace(`"weft":0`, `"weft":9`))
   tab.reload()
   expect figures(tab) == first_figures
 }

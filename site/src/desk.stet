@@ -13,18 +13,20 @@ pub data Desk is Json { order: Order, looms: List<Loom>, chosen_loom: Size }
 
 var history = undo.History<Desk>.new(max_steps: 200)
 
+// Only the `:unsent` area outlasts a crash of the browser. Earlier releases kept the desk outside
+// it, so this one starts from theirs.
+live earlier =
+  storage.slot("desk", Desk { order: samples.blazer(), looms: samples.looms(), chosen_loom: 0 })
+
 // Undo would erase another tab's work, so a change from there clears the history.
-live saved = storage.slot(
-  "desk",
-  Desk { order: samples.blazer(), looms: samples.looms(), chosen_loom: 0 },
-  on.outside_change: @history.clear(),
-)
+live saved =
+  storage.slot("order-desk", @earlier.value, area: :unsent, on.outside_change: @history.clear())
 
 pub live order = @saved.value.order
 pub live looms = @saved.value.looms
 pub live chosen_loom = @saved.value.chosen_loom
 pub live plan = Plan(@order, @looms[@chosen_loom])
-pub live is_unreadable = @saved.is_unreadable
+pub live is_unreadable = @saved.is_unreadable or (@saved.found is none and @earlier.is_unreadable)
 pub live can_undo = @history.can_undo()
 pub live can_redo = @history.can_redo()
 

@@ -9,7 +9,7 @@ import ./rules/order { Order }
 // one for each weave, and number 6 fills its loom's reed, heddles and beam exactly.
 pub const fixed_book: Str = embed "tickets/fixed/book.json"
 
-// Opens the page in a browser that has this text saved as its tickets.
+// Opens the page in a browser where an earlier release saved this text as its tickets.
 pub fn open_book(saved: Str) -> BrowserTab {
   tab = open_tab("/")
   tab.store(:local, "tickets", saved, is_heard: false)
@@ -20,7 +20,7 @@ pub fn open_book(saved: Str) -> BrowserTab {
 // Opens the page on an order whose 25 ends can be counted by hand.
 pub fn open_ribbon(order: Order = ribbon(), loom: Loom = snug_loom()) -> BrowserTab {
   tab = open_tab("/")
-  tab.store(:local, "desk", json.encode(Desk { order, looms: [loom], chosen_loom: 0 }))
+  tab.store(:unsent, "order-desk", json.encode(Desk { order, looms: [loom], chosen_loom: 0 }))
   tab.reload()
   tab
 }

@@ -16,7 +16,7 @@ pub view Warnings() {
     <div class="alert warning saved-warning" role="alert">
       <p>
         <strong>"The saved order and looms can't be read."</strong>
-        " These are the made-up ones, so check the loom before you issue a ticket."
+        " These are made up or out of date, so check the loom before you issue a ticket."
       </p>
     </div>
   }

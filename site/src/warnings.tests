@@ -20,8 +20,8 @@ fn open_with_second_spoiled() -> BrowserTab {
   _ = issue(tab, "First")
   tab.type("Structure", "Hopsack")
   _ = issue(tab, "Second")
-  saved = tab.stored(:local, "tickets") else ""
-  tab.store(:local, "tickets", saved.replace("hopsack", "tartan"), is_heard: false)
+  saved = tab.stored(:unsent, "ticket-book") else ""
+  tab.store(:unsent, "ticket-book", saved.replace("hopsack", "tartan"), is_heard: false)
   tab.reload()
   tab
 }
@@ -48,7 +48,8 @@ test "dismissing the warning doesn't erase what couldn't be read" {
   expect warnings(tab).is_empty()
   tab.click("Tickets (1)")
   expect tab.is_visible("What couldn't be read isn't listed, but is still saved.")
-  tab.store(:local, "tickets", (tab.stored(:local, "tickets") else "").replace("tartan", "hopsack"))
+  saved = tab.stored(:unsent, "ticket-book") else ""
+  tab.store(:unsent, "ticket-book", saved.replace("tartan", "hopsack"))
   expect tab.texts(css(".stub strong")) == ["No. 0002, Second", "No. 0001, First"]
   expect tab.count(css(".ticket-list .alert")) == 0
 }
@@ -63,7 +64,7 @@ test "numbers aren't used again when nothing at all is left of the book" {
   tab = open_ribbon()
   for name in ["First", "Second"] { _ = issue(tab, name) }
   left: Text? = each(none, some(""), some("junk"), some(`{"tickets":[],"last_number":0}`))
-  tab.store(:local, "tickets", left, is_heard: false)
+  tab.store(:unsent, "ticket-book", left, is_heard: false)
   tab.reload()
   expect tab.is_visible("Tickets (0)") and warnings(tab) == ["Not every saved ticket can be read."]
   if each(false, true) {
@@ -95,8 +96,8 @@ test "a ticket that one tab issues isn't taken for a lost one in another" {
 test "the page warns when the mill's looms have given way to the made-up ones" {
   tab = open_ribbon()
   expect warnings(tab).is_empty()
-  saved = tab.stored(:local, "desk") else ""
-  tab.store(:local, "desk", saved.replace(`"weft":1`, `"weft":9`), is_heard: false)
+  saved = tab.stored(:unsent, "order-desk") else ""
+  tab.store(:unsent, "order-desk", saved.replace(`"weft":1`, `"weft":9`), is_heard: false)
   tab.reload()
   expect warnings(tab) == ["The saved order and looms can't be read."]
   enter(tab, "Finished width cm", "140")

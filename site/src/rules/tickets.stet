@@ -105,6 +105,17 @@ pub fn Book.skip_past(edit self, number: Int) {
   @last_number = max(@last_number, number)
 }
 
+// Takes in the tickets that another copy of this book has issued since its last number. So one that
+// was removed from this book doesn't come back.
+pub fn Book.catch_up_with(edit self, other: Book) {
+  claim @tickets == old @tickets + other.tickets.filter(ticket => ticket.number > old @last_number)
+  claim @last_number == max(old @last_number, other.last_number)
+
+  last_number = @last_number
+  @last_number = max(last_number, other.last_number)
+  @tickets += other.tickets.filter(ticket => ticket.number > last_number)
+}
+
 // An order that's issued twice in one day is taken for a slip, and gets the ticket that it has.
 pub type Outcome = issued(Int) | already_issued(Int) | refused
 

@@ -7,28 +7,36 @@ import ../desk
 import ../rules/plan { Plan }
 import ../rules/tickets { Book, Ticket }
 
-live book = storage.slot("tickets", first_book(), from_text: read_book)
+// Only the `:unsent` area outlasts a crash of the browser. Earlier releases kept the book outside
+// it, so this one starts from theirs, and takes in whatever they issue after a rollback.
+live earlier = storage.slot("tickets", first_book(), from_text: read_book)
+live saved = storage.slot("ticket-book", @earlier.value, area: :unsent, from_text: read_book)
 
-// These two are for the slot alone. No other code may make a book, as app.stet claims.
+live book = {
+  var whole = @saved.value
+  whole.catch_up_with(@earlier.value)
+  whole
+}
+
+// These two are for the slots alone. No other code may make a book, as app.stet claims.
 fn first_book() -> Book { Book() }
 fn read_book(saved: Str) -> Book? { Book.read(saved) }
 
-// A second copy of the book's last number, in case the book is lost. Unlike the book, it's in the
-// area that outlasts a crash of the browser.
+// A second copy of the book's last number, in case the book is lost.
 live highest_seen = storage.slot("highest-ticket", 0, area: :unsent, shows_notice: false)
 
 task note_highest {
-  restart on @book.value.last_number
+  restart on @book.last_number
 
-  number = @book.value.last_number
+  number = @book.last_number
   if number > @highest_seen.value { @highest_seen.change(it => it = max(it, number)) }
 }
 
-pub live tickets = @book.value.tickets
-pub live has_unreadable = not @book.value.set_aside.is_empty()
+pub live tickets = @book.tickets
+pub live has_unreadable = not @book.set_aside.is_empty()
 
 pub live should_warn =
-  (@has_unreadable and not @book.value.has_warned) or @book.value.last_number < @highest_seen.value
+  (@has_unreadable and not @book.has_warned) or @book.last_number < @highest_seen.value
 
 pub var is_list_open = false
 
@@ -37,12 +45,13 @@ pub live open_ticket = @tickets.first_where(ticket => some(ticket.number) == @op
 
 // The tickets that were issued when the browser couldn't save. A later save takes them in.
 var issued_unsaved = List<Int>()
-pub live unsaved_numbers = if @book.has_failed { @issued_unsaved } else { [] }
+pub live unsaved_numbers = if @saved.has_failed { @issued_unsaved } else { [] }
 
 // Every change goes through here, so none starts from a book that has forgotten a number.
 fn change_book<R: Owned>(make_change: pure fn(edit Book) -> R) -> R {
-  highest = @highest_seen.value
-  @book.change(it => {
+  (earlier_book, highest) = (@earlier.value, @highest_seen.value)
+  @saved.change(it => {
+    it.catch_up_with(earlier_book)
     it.skip_past(highest)
     make_change(edit it)
   })
@@ -52,7 +61,7 @@ pub fn issue(plan: Plan) {
   today = locale.local_date(Clock.now()) else panic("the clock is outside the calendar")
   match change_book(it => it.issue(plan, today)) {
     :issued(number) => {
-      if @book.has_failed { @issued_unsaved.push(number) }
+      if @saved.has_failed { @issued_unsaved.push(number) }
       open(number)
     }
     :already_issued(number) => {
