@@ -114,3 +114,30 @@ test "a ticket says that its number may be used again, until it has been saved" 
   tab.reload()
   expect tab.is_visible("Tickets (3)")
 }
+
+test "a ticket is copied back to its own loom, when another has the same name" {
+  tab = open_tab("/")
+  tab.type("Loom", "Blanket loom, 260 cm")
+  tab.click("Edit loom")
+  tab.type("Name of the loom", "Rapier loom")
+  tab.click("Save loom")
+  tab.click("Issue ticket")
+  tab.click("Copy to the form")
+  expect tab.texts(css(".reed-width")) == ["Rapier loom, 260 cm reed"]
+}
+
+test "copying a ticket says so if its loom can't be found" {
+  tab = open_tab("/")
+  issue(tab, "First")
+  tab.click("Edit loom")
+  tab.type("Name of the loom", "Number 7")
+  tab.click("Save loom")
+  tab.type("Loom", "Blanket loom, 260 cm")
+  tab.click("Tickets (1)")
+  tab.click(css(".stub"))
+  tab.click("Copy to the form")
+  expect tab.has_text(
+    css(".toast"),
+    "It was for Rapier loom, which wasn't found, so check the loom.",
+  )
+}
