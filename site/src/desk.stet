@@ -58,14 +58,14 @@ pub fn choose_loom(position: Size) {
   change(desk => if position < desk.looms.size { desk.chosen_loom = position })
 }
 
-pub fn set_loom(position: Size, loom: Loom) {
-  change(desk => if position < desk.looms.size { desk.looms[position] = loom })
+pub fn set_loom(position: Size, edited: Loom) {
+  change(desk => if position < desk.looms.size { desk.looms[position] = edited })
 }
 
-// Replaces the whole order, and moves to the loom of this name if the mill still has one.
-pub fn start_from(model: Order, loom_name: Str) {
+// Replaces the whole order, and moves to its loom if that can be found.
+pub fn start_from(model: Order, its_loom: Loom) {
   change(desk => {
     desk.order = model
-    desk.chosen_loom = desk.looms.find_where(loom => loom.name == loom_name) else desk.chosen_loom
+    desk.chosen_loom = loom.find(desk.looms, its_loom) else desk.chosen_loom
   })
 }

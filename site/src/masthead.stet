@@ -40,7 +40,7 @@ view SampleMenu() {
     for sample in Sample.all {
       order = sample.order()
 
-      <menus.MenuItem class="sample" on.click={desk.start_from(order, sample.loom_name)}>
+      <menus.MenuItem class="sample" on.click={desk.start_from(order, sample.loom())}>
         <span aria-hidden="true"><RepeatBar colorway={order.colors}/></span>
         {order.name}
       </menus.MenuItem>

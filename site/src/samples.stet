@@ -67,6 +67,10 @@ pub table Sample | loom_name: Str {
   scarf          | "Sample loom"
 }
 
+pub fn Sample.loom(self) -> Loom {
+  looms().first_where(loom => loom.name == @loom_name) else panic("a sample's loom is made up too")
+}
+
 pub fn Sample.order(self) -> Order {
   match self {
     :blazer => blazer()

@@ -23,3 +23,16 @@ pub fn Loom.capacity(self, frame: Size) -> Size {
 }
 
 pub fn Loom.beam_grams(self) -> Int { @beam_kg.units * 100 }
+
+// Where an earlier order's loom is among the mill's. Names can be shared, and looms can be changed.
+pub fn find(looms: [Loom], wanted: Loom) -> Size? {
+  spec is_only_namesake = looms.count(loom => loom.name == wanted.name) == 1
+  claim (result is none) == not (looms.has(wanted) or is_only_namesake)
+
+  // It's never one that merely might be the same loom.
+  claim if result is some(position) {
+    looms[position] == wanted or (looms[position].name == wanted.name and is_only_namesake)
+  }
+
+  looms.find_where(loom => loom.name == wanted.name)
+}

@@ -84,7 +84,7 @@ pub fn hide_list() { @is_list_open = false }
 
 // Puts a ticket's order back in the form. The ticket itself stays as it is.
 pub fn reuse(ticket: Ticket) {
-  desk.start_from(ticket.plan.order, ticket.plan.loom.name)
+  desk.start_from(ticket.plan.order, ticket.plan.loom)
   close()
   hide_list()
   toasts.show("The form now has the order from ticket {ticket.number}.")
