@@ -34,5 +34,7 @@ pub fn find(looms: [Loom], wanted: Loom) -> Size? {
     looms[position] == wanted or (looms[position].name == wanted.name and is_only_namesake)
   }
 
+  if looms.find(wanted) is some(position) { return position }
+  if looms.count(loom => loom.name == wanted.name) > 1 { return none }
   looms.find_where(loom => loom.name == wanted.name)
 }

@@ -124,6 +124,7 @@ test "a ticket is copied back to its own loom, when another has the same name" {
   tab.click("Issue ticket")
   tab.click("Copy to the form")
   expect tab.texts(css(".reed-width")) == ["Rapier loom, 260 cm reed"]
+  expect not tab.has_text(css(".toast"), "check the loom")
 }
 
 test "copying a ticket says so if its loom can't be found" {

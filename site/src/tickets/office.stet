@@ -4,8 +4,10 @@ import storage
 import widgets/dialog
 import widgets/toasts
 import ../desk
+import ../rules/loom
 import ../rules/plan { Plan }
 import ../rules/tickets { Book, Ticket }
+import ../words
 
 // Only the `:unsent` area outlasts a crash of the browser. Earlier releases kept the book outside
 // it, so this one starts from theirs, and takes in whatever they issue after a rollback.
@@ -87,7 +89,13 @@ pub fn reuse(ticket: Ticket) {
   desk.start_from(ticket.plan.order, ticket.plan.loom)
   close()
   hide_list()
-  toasts.show("The form now has the order from ticket {ticket.number}.")
+  caution = if loom.find(desk.looms, ticket.plan.loom) is none {
+    " It was for {words.loom_name(ticket.plan.loom)}, which wasn't found, so check the loom."
+  } else {
+    ""
+  }
+
+  toasts.show("The form now has the order from ticket {ticket.number}.{caution}")
 }
 
 pub action delete(number: Int) {
