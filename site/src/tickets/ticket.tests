@@ -92,3 +92,16 @@ test "two tabs don't give out the same number" {
   expect stamp(first) == "No. 0001" and stamp(second) == "No. 0002"
   expect first.texts(css(".ticket h2")) == ["Ribbon"]
 }
+
+test "two yarns whose names only look alike are told apart on a ticket" {
+  (first, second, bundles) = each(
+    ("Blu  notte", "Blu notte", "3 Blu notte (yarn 1), 2 Blu notte (yarn 2)"),
+    ("Yarn 2", "", "3 Yarn 2 (yarn 1), 2 Yarn 2"),
+  )
+
+  tab = open_ribbon()
+  enter(tab, "Name of yarn 1", first)
+  enter(tab, "Name of yarn 2", second)
+  tab.click("Issue ticket")
+  expect tab.texts(css(".bundle"))[1..3].join(", ") == bundles
+}
