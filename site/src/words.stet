@@ -1,4 +1,5 @@
 // How figures are written on the page.
+import unicode
 import ./rules/colorway { Colorway }
 import ./rules/loom { Loom }
 import ./rules/order { Order }
@@ -21,12 +22,26 @@ pub fn counted(count: Int, noun: Str) -> Text {
 
 pub fn ends(count: Int) -> Text { counted(count, "end") }
 
-// A yarn that has no name, or shares one, is told apart by its place in the list.
-pub fn yarn_name(colorway: Colorway, yarn: Size) -> Text {
-  name = colorway.yarns[yarn].name.trim()
-  if name.is_empty() { return "Yarn {yarn + 1}" }
-  is_shared = colorway.yarns.count(other => other.name.trim() == name) > 1
-  if is_shared { "{name} (yarn {yarn + 1})" } else { name }
+// A yarn that has no name, or could be taken for another, is told apart by its place in the list.
+pub fn yarn_names(colorway: Colorway) -> List<Text> {
+  names = colorway.yarns.map(yarn => Text(unicode.trim(yarn.name)))
+  numbered = List.filled_by(names.size, yarn => with_place(names[yarn], yarn))
+  looks = (names + numbered).map(look_of)
+  List.filled_by(names.size, yarn => {
+    is_unclear = names[yarn].is_empty() or looks.count(look => look == looks[yarn]) > 1
+    if is_unclear { numbered[yarn] } else { names[yarn] }
+  })
+}
+
+pub fn yarn_name(colorway: Colorway, yarn: Size) -> Text { yarn_names(colorway)[yarn] }
+
+fn with_place(name: Str, yarn: Size) -> Text {
+  if name.is_empty() { "Yarn {yarn + 1}" } else { "{name} (yarn {yarn + 1})" }
+}
+
+// Labels that read alike give the same text. A browser draws several spaces as one.
+fn look_of(label: Str) -> Text {
+  unicode.name_key(label.replace("\u{a0}", " ").words().list().join(" "))
 }
 
 // Every gram is shown, so that a column of weights adds up to its total.

@@ -98,8 +98,8 @@ pub view YarnSelect(label: Str, colors: Colorway, yarn: Size, on.choose: Size) {
   <span class="yarn-select">
     <Swatch color={colors.yarns[yarn].color}/>
     <select aria-label={label} value={yarn} on.change={on.choose(value)}>
-      for position in 0..colors.yarns.size {
-        <option value="{position}">{words.yarn_name(colors, position)}</option>
+      for position, name in words.yarn_names(colors) key position {
+        <option value="{position}">{name}</option>
       }
     </select>
   </span>

@@ -108,6 +108,7 @@ view Particulars(plan: Plan) {
 
 view Winding(plan: Plan) {
   colors = plan.order.colors
+  names = words.yarn_names(colors)
 
   <dl class="winding">
     for i, stretch in winding.stretches(plan) key i {
@@ -118,7 +119,7 @@ view Winding(plan: Plan) {
         for run in shapes.runs(stretch.yarns) key run.from {
           <span class="bundle">
             <Swatch color={colors.yarns[run.value].color}/>
-            "{run.to - run.from} {words.yarn_name(colors, run.value)}"
+            "{run.to - run.from} {names[run.value]}"
           </span>
         }
       </dd>
