@@ -142,3 +142,15 @@ test "copying a ticket says so if its loom can't be found" {
     "It was for Rapier loom, which wasn't found, so check the loom.",
   )
 }
+
+test "a ticket that has been saved since isn't marked when the storage fills again" {
+  tab = open_ribbon()
+  for (name, is_full) in [("First", true), ("Second", false), ("Third", true)] {
+    tab.set_storage_full(is_full)
+    issue(tab, name)
+  }
+
+  tab.click("Tickets (3)")
+  tab.click(css("li:last-child .stub"))
+  expect tab.is_visible("No. 0001") and tab.count(css(".unsaved")) == 0
+}
