@@ -154,3 +154,19 @@ test "a ticket that has been saved since isn't marked when the storage fills aga
   tab.click(css("li:last-child .stub"))
   expect tab.is_visible("No. 0001") and tab.count(css(".unsaved")) == 0
 }
+
+test "however the storage fills and empties, the marked tickets are just those that it lacks" {
+  tab = open_ribbon()
+  for number in 1..=4 {
+    tab.set_storage_full(each(false, true))
+    issue(tab, "Cloth {number}")
+  }
+
+  saved = tab.stored(:unsent, "ticket-book") else ""
+  tab.click("Tickets (4)")
+  for number in 1..=4 {
+    tab.click(css("li:nth-last-child({number}) .stub"))
+    expect (tab.count(css(".unsaved")) == 0) == saved.contains("Cloth {number}")
+    tab.click("Close")
+  }
+}
