@@ -52,11 +52,14 @@ pub live unsaved_numbers = if @saved.has_failed { @issued_unsaved } else { [] }
 // Every change goes through here, so none starts from a book that has forgotten a number.
 fn change_book<R: Owned>(make_change: pure fn(edit Book) -> R) -> R {
   (earlier_book, highest) = (@earlier.value, @highest_seen.value)
-  @saved.change(it => {
+  outcome = @saved.change(it => {
     it.catch_up_with(earlier_book)
     it.skip_past(highest)
     make_change(edit it)
   })
+
+  if not @saved.has_failed { @issued_unsaved.clear() }
+  outcome
 }
 
 pub fn issue(plan: Plan) {
