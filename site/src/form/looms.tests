@@ -1,4 +1,4 @@
-import test_tabs { BrowserTab, css, open_tab, role }
+import test_tabs { BrowserTab, css, open_tab, role, wait }
 import ../helpers { figures }
 
 with test_tabs
@@ -49,4 +49,17 @@ test "a loom isn't saved with a field that can't be read, or after Cancel" {
   expect tab.is_visible("The cloth needs 6 frames, and the loom has 12.")
   tab.click("Edit loom")
   expect tab.value("Reed width cm") == "190.00" and tab.value("Frame 12") == "300"
+}
+
+test "a click beside the loom's dialog doesn't lose what has been typed in it" {
+  tab = open_tab("/")
+  tab.click("Edit loom")
+  tab.type("Frame 3", "123")
+  tab.point_at(css(".loom-dialog"), -20.0, 20.0)
+  tab.pointer_down()
+  tab.pointer_up()
+  wait(1s)
+  expect tab.count(css(".loom-dialog")) == 1 and tab.value("Frame 3") == "123"
+  tab.press("escape")
+  expect tab.count(css(".loom-dialog")) == 0
 }
