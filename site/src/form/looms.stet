@@ -32,10 +32,11 @@ fn describe(plan: Plan) -> Text {
   "{words.loom_name(plan.loom)}, {words.cm(plan.loom.reed_width)}{verdict}"
 }
 
-// This has a form of its own, so it's drawn outside the order's.
+// This has a form of its own, so it's drawn outside the order's. A click beside it leaves it
+// open, so that what has been typed isn't lost.
 pub view LoomDialog() {
   if @editing is some(position) and desk.looms.get(position) is some(loom) {
-    <dialog.Dialog aria-label="Edit loom" class="loom-dialog" on.close={@editing = none}>
+    <dialog.AlertDialog aria-label="Edit loom" class="loom-dialog" on.close={@editing = none}>
       <LoomForm
         loom={loom}
         on.save={
@@ -44,7 +45,7 @@ pub view LoomDialog() {
         }
         on.cancel={@editing = none}
       />
-    </dialog.Dialog>
+    </dialog.AlertDialog>
   }
 }
 
