@@ -63,3 +63,14 @@ test "a click beside the loom's dialog doesn't lose what has been typed in it" {
   tab.press("escape")
   expect tab.count(css(".loom-dialog")) == 0
 }
+
+test "saving a loom doesn't undo what another tab changed while its dialog was open" {
+  (first, second) = (open_tab("/"), open_tab("/"))
+  for tab in [first, second] { tab.click("Edit loom") }
+  second.type("Reed width cm", "150")
+  second.click("Save loom")
+  first.type("Loom waste m", "1")
+  first.click("Save loom")
+  expect choices(second)[0] == "Rapier loom, 150 cm (too small)"
+    and figures(second)[3] == "134.34 m"
+}
