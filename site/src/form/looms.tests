@@ -74,3 +74,28 @@ test "saving a loom doesn't undo what another tab changed while its dialog was o
   expect choices(second)[0] == "Rapier loom, 150 cm (too small)"
     and figures(second)[3] == "134.34 m"
 }
+
+const edits: List<(Text, Text)> = [
+  ("Name of the loom", "Number 7"),
+  ("Reed width cm", "150.00"),
+  ("Warp beam takes kg", "30.0"),
+  ("Loom waste m", "1.00"),
+  ("Frame 1", "111"),
+  ("Frame 2", "222"),
+]
+
+test "however two tabs share out the edits to a loom, it ends up with all of them" {
+  (alone, is_alone_first) = (each(0..=edits.size), each(false, true))
+  (one, other) = (open_tab("/"), open_tab("/"))
+  for tab in [one, other] { tab.click("Edit loom") }
+  for i, (label, text) in edits {
+    (if i == alone { one } else { other }).type(label, text)
+  }
+
+  (if alone == edits.size { one } else { other }).click("Remove a frame")
+  for tab in if is_alone_first { [one, other] } else { [other, one] } { tab.click("Save loom") }
+
+  one.click("Edit loom")
+  for (label, text) in edits { expect one.value(label) == text }
+  expect one.count(css(".heddles input")) == 11
+}
