@@ -3,7 +3,7 @@ import json { Json }
 import storage
 import extra/undo
 import ./rules/colorway { Colorway }
-import ./rules/loom { Loom }
+import ./rules/loom { Edits, Loom }
 import ./rules/order { Order }
 import ./rules/plan { Plan }
 import ./samples
@@ -58,8 +58,10 @@ pub fn choose_loom(position: Size) {
   change(desk => if position < desk.looms.size { desk.chosen_loom = position })
 }
 
-pub fn set_loom(position: Size, edited: Loom) {
-  change(desk => if position < desk.looms.size { desk.looms[position] = edited })
+pub fn edit_loom(position: Size, edits: Edits) {
+  change(desk => if position < desk.looms.size {
+    desk.looms[position] = desk.looms[position].with_edits(edits)
+  })
 }
 
 // Replaces the whole order, and moves to its loom if that can be found.

@@ -2,7 +2,7 @@ import icons { Icon }
 import widgets/dialog
 import ../desk
 import ../rules/colorway { Name }
-import ../rules/loom { BeamLoad, Heddles, Loom, Waste, max_frames }
+import ../rules/loom { BeamLoad, Edits, Heddles, Loom, Waste, max_frames }
 import ../rules/measures { Width }
 import ../rules/plan { Check, Plan }
 import ../words
@@ -40,7 +40,7 @@ pub view LoomDialog() {
       <LoomForm
         loom={loom}
         on.save={
-          desk.set_loom(position, value)
+          desk.edit_loom(position, value)
           @editing = none
         }
         on.cancel={@editing = none}
@@ -49,7 +49,8 @@ pub view LoomDialog() {
   }
 }
 
-view LoomForm(loom: Loom, on.save: Loom, on.cancel) {
+view LoomForm(loom: Loom, on.save: Edits, on.cancel) {
+  var before = loom
   var name: Name = loom.name
   var reed_width: Width = loom.reed_width
   var beam_kg: BeamLoad = loom.beam_kg
@@ -57,13 +58,15 @@ view LoomForm(loom: Loom, on.save: Loom, on.cancel) {
   var heddles: List<Heddles> = loom.heddles
 
   fn save() {
-    on.save(Loom {
+    after = Loom {
       name: @name,
       reed_width: @reed_width,
       heddles: @heddles,
       beam_kg: @beam_kg,
       waste: @waste,
-    })
+    }
+
+    on.save(Edits { before: @before, after })
   }
 
   <form on.submit={save()}>

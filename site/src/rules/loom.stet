@@ -38,3 +38,29 @@ pub fn find(looms: [Loom], wanted: Loom) -> Size? {
   if looms.count(loom => loom.name == wanted.name) > 1 { return none }
   looms.find_where(loom => loom.name == wanted.name)
 }
+
+// A loom as it was when someone began to edit it, and as they left it.
+pub data Edits { before: Loom, after: Loom }
+
+// Takes just what was edited, since another tab may have changed the rest meanwhile.
+pub fn Loom.with_edits(self, edits: Edits) -> Loom {
+  claim if self == edits.before { result == edits.after }
+  claim if edits.after == edits.before { result == self }
+
+  (before, after) = (edits.before, edits.after)
+  frames = newest(@heddles.size, before.heddles.size, after.heddles.size)
+  Loom {
+    name: newest(@name, before.name, after.name),
+    reed_width: newest(@reed_width, before.reed_width, after.reed_width),
+    heddles: List.filled_by(frames, frame => {
+      newest(@heddles.get(frame), before.heddles.get(frame), after.heddles.get(frame))
+        else after.heddles[frame]
+    }),
+    beam_kg: newest(@beam_kg, before.beam_kg, after.beam_kg),
+    waste: newest(@waste, before.waste, after.waste),
+  }
+}
+
+fn newest<T: Equal + Copy>(saved: T, before: T, after: T) -> T {
+  if after == before { saved } else { after }
+}
