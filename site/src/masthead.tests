@@ -1,4 +1,4 @@
-import test_tabs { css, open_tab, role }
+import test_tabs { css, open_tab, role, wait }
 import ./helpers { enter, figures, open_ribbon }
 
 with test_tabs
@@ -34,4 +34,12 @@ test "Undo can't erase what another tab has done" {
   enter(first, "Finished width cm", "140")
   enter(second, "Finished length m", "30")
   expect first.value("Finished length m") == "30.0" and first.is_disabled("Undo")
+}
+
+test "the keyboard's focus shows what Undo's icon means" {
+  tab = open_ribbon()
+  enter(tab, "Finished width cm", "8")
+  tab.press_in("Samples", "shift+tab")
+  wait(1s)
+  expect tab.is_focused("Undo") and tab.texts(role(:tooltip)) == ["Undo"]
 }

@@ -69,3 +69,9 @@ test "two yarns of one name are told apart" {
   enter(tab, "Name of yarn 3", "Red ")
   expect tab.is_visible("Count of Red (yarn 1)") and tab.is_visible("Count of Red (yarn 3)")
 }
+
+test "why a yarn can't be removed is said without a mouse" {
+  tab = open_ribbon()
+  expect tab.is_disabled("Remove Red")
+  expect tab.has_text(css(".order"), "A yarn can't be removed while it's in use.")
+}
