@@ -119,3 +119,10 @@ test "a ticket is printed without the page behind it" {
   expect tab.is_visible("No. 0001")
   expect not tab.is_visible("Print") and not tab.is_visible(css(".workbench"))
 }
+
+// The form's fields are the exception, since the verdict repeats a title when its field is wrong.
+test "nothing is said only in a title, which takes a mouse to see" {
+  tab = open_tab("/")
+  tab.click(each("Edit loom", "Issue ticket", "Tickets (0)", "Samples", "Add a yarn"))
+  expect tab.count(css("[title]:not(#order input)")) == 0
+}
