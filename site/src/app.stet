@@ -2,6 +2,7 @@
 import storage
 import widgets/dialog
 import widgets/toasts
+import widgets/tooltips
 import ./desk
 import ./form/entries
 import ./form/looms { LoomDialog }
@@ -53,6 +54,7 @@ view Page() {
     <TicketDialog/>
     <dialog.ConfirmDialog/>
     <toasts.ToastList/>
+    <tooltips.Tooltips/>
   </div>
 }
 

@@ -13,7 +13,7 @@ pub view Masthead() {
       <button
         class="ghost icon"
         aria-label="Undo"
-        title="Undo"
+        data-tip="Undo"
         disabled={not desk.can_undo}
         on.click={desk.step_back()}
       >
@@ -22,7 +22,7 @@ pub view Masthead() {
       <button
         class="ghost icon"
         aria-label="Redo"
-        title="Redo"
+        data-tip="Redo"
         disabled={not desk.can_redo}
         on.click={desk.step_forward()}
       >

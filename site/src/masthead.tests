@@ -41,5 +41,5 @@ test "the keyboard's focus shows what Undo's icon means" {
   enter(tab, "Finished width cm", "8")
   tab.press_in("Samples", "shift+tab")
   wait(1s)
-  expect tab.is_focused("Undo") and tab.texts(role(:tooltip)) == ["Undo"]
+  expect tab.is_focused(role(:button, "Undo")) and tab.texts(role(:tooltip)) == ["Undo"]
 }

@@ -15,7 +15,10 @@ pub view YarnFields() {
     <ul class="yarns" tabindex="-1">
       for position, yarn in yarns key position { <YarnRow position={position} yarn={yarn}/> }
     </ul>
-    <p class="hint">"Nm is the meters in a gram of yarn. A folded 2/28 is Nm 14."</p>
+    <p class="hint">
+      "Nm is the meters in a gram of yarn. A folded 2/28 is Nm 14. "
+      "A yarn can't be removed while it's in use."
+    </p>
     <menus.Menu class="add" disabled={yarns.size == max_yarns}>
       view label() { <Icon name={icons.plus}/> "Add a yarn" }
       for shade in Shade.all {
@@ -69,7 +72,7 @@ view YarnRow(position: Size, yarn: Yarn) {
       type="button"
       class="ghost icon"
       aria-label="Remove {@name}"
-      title={if @is_used { "This yarn is in use" } else { "Remove" }}
+      data-tip="Remove"
       disabled={@is_used}
       on.click={remove(position)}
     >

@@ -26,7 +26,7 @@ pub view TicketDialog() {
           type="button"
           class="ghost icon delete"
           aria-label="Delete"
-          title="Delete"
+          data-tip="Delete"
           on.click={office.delete(ticket.number)}
         >
           <Icon name={icons.trash_2}/>
