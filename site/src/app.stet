@@ -29,8 +29,8 @@ import ./warnings { Warnings }
 claim before Book.remove(_, number) { office.confirm_delete(number) returned true }
 
 // Nor does a handler go around that, by making another book or by saving in some other way.
-claim never uses Book.new except [office.first_book]
-claim never uses Book.read except [office.read_book]
+claim never uses Book.new except [office.earlier]
+claim never uses Book.read except [office.earlier, office.saved]
 
 claim never uses Storage.set except [
   storage.slot,

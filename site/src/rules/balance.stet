@@ -37,6 +37,9 @@ pub fn suggestions(plan: Plan) -> List<Plan> {
   // None exceeds the reed, the beam or any frame, and none cuts a repeat.
   claim every offered in result { is_within_loom(offered) and offered.warp.is_balanced() }
 
+  // Each could be given a ticket, so none is all selvedge or needs more frames than the loom has.
+  claim every offered in result { offered.fits() }
+
   // There are at most five, all different.
   claim if is_laid_out(plan) {
     result.size <= 5

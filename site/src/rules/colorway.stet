@@ -114,6 +114,10 @@ pub fn Colorway.remove_yarn(edit self, yarn: Size) {
   claim @stripes.size == old @stripes.size
   claim every i, stripe in @stripes { @yarns[stripe.yarn] == (old @yarns)[(old @stripes)[i].yarn] }
 
+  // Nor does the pattern change.
+  claim @is_symmetrical == old @is_symmetrical
+  claim every i, stripe in @stripes { stripe.ends == (old @stripes)[i].ends }
+
   if yarn >= @yarns.size or @uses(yarn) { return }
 
   // allow(slow-guard): there are at most 60 stripes to look at.

@@ -44,6 +44,7 @@ pub fn Book.read(saved: Str) -> Book {
   claim match json.try_decode<Book>(saved) {
     some(whole) => result.last_number >= whole.last_number
       and every ticket in whole.tickets { result.tickets.has(ticket) }
+      and every piece in whole.set_aside { result.keeps(piece) }
       and (not whole.set_aside.is_empty() or result == whole)
     none => result.last_number >= salvage.highest_number(saved)
       and not result.has_warned

@@ -11,7 +11,7 @@ import ../words
 
 // Only the `:unsent` area outlasts a crash of the browser. Earlier releases kept the book outside
 // it, so this one starts from theirs, and takes in whatever they issue after a rollback.
-live earlier = storage.slot("tickets", first_book(), from_text: read_book)
+live earlier = storage.slot("tickets", Book(), from_text: read_book)
 live saved = storage.slot("ticket-book", @earlier.value, area: :unsent, from_text: read_book)
 
 live book = {
@@ -20,8 +20,7 @@ live book = {
   whole
 }
 
-// These two are for the slots alone. No other code may make a book, as app.stet claims.
-fn first_book() -> Book { Book() }
+// This is for the slots alone, as app.stet claims.
 fn read_book(saved: Str) -> Book? { Book.read(saved) }
 
 // A second copy of the book's last number, in case the book is lost.
