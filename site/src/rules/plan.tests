@@ -1,4 +1,8 @@
+import ./balance
+import ./colorway { Count, Yarn }
 import ./examples { ribbon, snug_loom }
+import ./loom { Heddles }
+import ./winding
 
 fn failed(order: Order, loom: Loom) -> List<Check> {
   plan = Plan(order, loom)
@@ -36,4 +40,30 @@ test "each of a loom's limits is checked" {
 test "a cloth that's all selvedge isn't woven" {
   order = Order { ..ribbon(), width: 1 }
   expect failed(order, snug_loom()) == [:pattern]
+}
+
+// The claims cover only calculations that finish, and the largest numbers come at these limits.
+test "every figure can be worked out at each corner of the form's limits" {
+  set_time_limit(120s)
+  var order = Order {
+    ..ribbon(),
+    width: each(1, 600),
+    length: each(0.1, 5000),
+    width_shrinkage: each(0, 40),
+    length_shrinkage: 40,
+    ends_per_cm: each(1, 60),
+    picks_per_cm: 60,
+    selvedge_ends: each(0, 200),
+  }
+
+  count: Count = each(0.5, 200)
+  for position in 0..3 {
+    order.colors.set_yarn(position, Yarn { ..order.colors.yarns[position], count })
+  }
+
+  heddles: List<Heddles> = List.filled(32, 20_000)
+  plan = Plan(order, Loom { name: "", reed_width: 600, heddles, beam_kg: 5000, waste: 50 })
+  expect plan.weights()[order.colors.weft].weft_grams > 0
+  expect balance.suggestions(plan).all(offered => offered.fits())
+  expect winding.stretches(plan).sum(it => it.times * it.yarns.size) == plan.warp.ends()
 }
