@@ -15,10 +15,36 @@ the tickets are kept in the browser, and nothing is sent anywhere.
 
     stet run --watch    # serves it at http://127.0.0.1:8080
     stet test           # runs the tests, some of them in Chromium
+    stet test --scripts # also crashes a Chromium
     stet prove          # proves the claims
     stet release        # writes the site to site/dist
 
 It's written in Stet, whose pages are experimental. It has been tried only in Chromium.
+
+## Questions for the owner
+
+The brief doesn't settle these, and the first four could put a wrong cloth on a loom.
+
+1. **Should "symmetrical" cover the weave too?** Only the colors are mirrored, so a diamond's points
+   needn't be centered, even at a width that balances. Mirroring the threading would need a rule for
+   twills, which run one way.
+2. **Should a threading be checked against its structure?** Any list of frames is taken. A 2/2 twill
+   on `1 2 3 4 5 6` breaks every six ends, and the page still says that it balances. It could warn.
+3. **Is `1-4` a range?** A dash only separates, as in `1-2-3-4`, so it's read as frames 1 and 4, and
+   the field then shows `1 4`. It could be a range, or be refused.
+4. **Should figures be written the Italian way?** They're in English in every browser, so an Italian
+   reader could take `25.307 kg` for 25 tonnes. An Italian browser can type a decimal comma.
+5. **Should a ticket be refused when the browser can't save it?** It's issued, with a warning on it,
+   and its number can go to another. If a second tab then saves, the first saves no more tickets
+   until it's reloaded, which loses the ones that it marked.
+6. **Do tickets need a copy outside the browser?** There's no export, so clearing the site's data
+   loses them all and starts again at number 1. A site's storage holds about 6,000.
+7. **Should a sample, a copied ticket or a new structure ask before it replaces work?** They don't.
+   Undo brings it back, but not after a reload or a change in another tab.
+8. **Should the warning about unreadable looms last until it's dismissed?** It goes at the first
+   change to the form, and an order that can't be read takes the looms with it.
+9. **Does a selvedge of one end need two frames?** It's given two and leaves one empty, so a loom
+   that's one frame short is refused.
 
 ## How it works things out
 
@@ -41,11 +67,20 @@ The brief leaves these open, so a mill should check them against its own practic
   loom twice in a day opens the ticket that it already has. What's saved is its order and its loom,
   and its figures are worked out from those. So a later version has to keep today's sums for today's
   tickets, which tickets/fixed.tests holds it to.
+- **Yarns** that have no name, or whose names read alike, are told apart by their numbers.
+- **Copy to the form** moves to a loom that's just like the ticket's, or else to the only one of its
+  name. Otherwise the loom stays as it is, and the page says so.
+- **Save loom** saves just the figures that were edited, so another tab's changes to the rest stay.
+- **What's saved** outlasts a crash of the browser. Earlier releases kept it in another place, which
+  is still read and never changed. So a rollback shows the order, the looms and the tickets as that
+  release left them, and the tickets that it issues are taken in afterwards. Its other changes
+  aren't. An earlier book of over about 3,000 tickets leaves no room for the new one to be saved.
 - **A saved ticket that can't be read** is set aside with a warning. The others stay, the numbering
   goes on, and it comes back if a later version can read it. If the saved book isn't JSON at all,
   the whole of it is set aside. The highest number is also kept apart, in case the book is lost.
-- **If the saved order and looms can't be read,** the page starts from the made-up ones, and warns
-  of that until the form is changed.
+  If damage gives two tickets one number, the second is set aside until the first is deleted.
+- **If the saved order and looms can't be read,** the page starts from an earlier release's or the
+  made-up ones, and warns of that until the form is changed.
 
 Numbers belong to one browser, so there are three ways for one to be given twice: the site's data is
 cleared, two tabs issue within a few milliseconds of each other, or the browser can't save. In that
@@ -69,8 +104,9 @@ The warp (warp.stet, colorway.stet, winding.stet):
 - The selvedges take turns on two frames that the pattern doesn't use.
 - The stretches that a ticket says to wind make up the warp that was checked.
 - Removing a spare yarn removes just that one, and changes the color of no stripe, selvedge or weft.
+  Nor does it change a stripe's ends, or the symmetry.
 
-Its measures and its loom (plan.stet, measures.stet):
+Its measures and its loom (plan.stet, measures.stet, loom.stet):
 
 - The length to weave is the least, to the centimeter, that shrinks to the length ordered. The warp
   is that and the loom's waste.
@@ -78,11 +114,14 @@ Its measures and its loom (plan.stet, measures.stet):
   spare. A yarn that isn't used weighs nothing.
 - An order fits exactly when it's within the reed, the beam and each frame's heddles, has its frames
   and has some pattern.
+- The search for an earlier order's loom finds one that's just like it or the only one of its name,
+  and finds none only if there's neither.
+- If nothing else has changed a loom, its edits give just what was typed. No edits change nothing.
 
 The suggested widths (balance.stet, with lemmas in choices.stet, narrowing.stet and nearest.stet):
 
-- None exceeds the reed, the beam or any frame's heddles, and none cuts a repeat. Each is also
-  checked on every call before it's offered.
+- None exceeds the reed, the beam or any frame's heddles, and none cuts a repeat. Each could be
+  given a ticket, and is also checked on every call before it's offered.
 - There are at most five, narrowest first. A width that balances, fits and finishes at 1 cm or more
   is left out only if the five are all at least as near, counted in ends. So the list is empty only
   if there's no such width.
@@ -94,13 +133,16 @@ The book of tickets (tickets.stet, and the claims at the top of site/src/app.ste
 - No two tickets in a book share a number, and nothing that's done to a book lowers its last number.
 - Removing takes just the ticket with that number. Nothing else that's done to a book changes or
   drops a ticket.
+- Catching up with an earlier release's book adds just its tickets that are numbered above this
+  one's last, so none that was removed comes back.
 - The page removes a ticket only after a yes to "Delete ticket N?" with that ticket's number. This
   rests on Stet's model of pages, which is experimental. The compiler also checks that `Book.new`
-  and `Book.read` are reached only through the storage slot's two helpers, and that only the
-  functions listed in app.stet save anything.
-- Reading a sound book keeps all its tickets. Reading a damaged one keeps each piece that was found
-  in it, as a ticket or set aside, and numbers on from the highest number that was found. Finding
-  those pieces and numbers (salvage.stet) is only tested.
+  and `Book.read` are reached only through the storage slots, and that only the functions listed in
+  app.stet save anything. No claim stops code in tickets/office.stet from saving another book that
+  it has to hand, such as the earlier release's, in place of this one.
+- Reading a sound book keeps all its tickets, and all that it had set aside. Reading a damaged one
+  keeps each piece that was found in it, as a ticket or set aside, and numbers on from the highest
+  number that was found. Finding those pieces and numbers (salvage.stet) is only tested.
 
 These are **checked at run time**, whenever saved data is read: that an order and a loom are within
 the form's limits, that each ticket fits its loom, and that the book's numbers go up.
@@ -110,7 +152,10 @@ These are **only tested**:
 - That old tickets say what they said. A fixed book of ten from the first release is read through
   the page, before and after it's saved again, and compared line by line with what was on them.
 - That a number isn't used again across reloads, damage, a lost book and two tabs, and the warnings
-  about those. A crash of the browser hasn't been tried.
+  about those.
+- That a crash loses nothing that was saved, for which test/crash.py kills Chromium, and that an
+  earlier release's data is carried on with. A power cut hasn't been tried.
+- That each yarn has a label of its own, and that two tabs' edits to one loom are both kept.
 - Which of two equally near widths is offered, and the advice about easier repeats.
 - Editing the stripes, the yarns and the looms, reading a threading, and undo.
 - That the page hands the rules the order and the loom that are in its form.
@@ -126,7 +171,7 @@ In site/src, desk.stet holds the order and its undo history, form/ has the field
 results and the drawings, tickets/ has the ticket and the list of them, and warnings.stet says when
 saved data can't be read.
 
-It uses Stet's look, data table, sortable list, undo, dialogs, menus, toasts and icons. It leaves
-out extra/zoomable, since the close-ups already show single threads where they matter, and
+It uses Stet's look, data table, sortable list, undo, dialogs, menus, toasts, tooltips and icons. It
+leaves out extra/zoomable, since the close-ups already show single threads where they matter, and
 widgets/tabs, since a change of width should show in every part of the report at once. The lists of
 frames and of tickets are a bar chart and cards, so they aren't data tables.
