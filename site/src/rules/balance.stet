@@ -4,6 +4,7 @@ import ./measures { Width }
 import ./nearest { is_offered_or_beaten, is_out_of_reach, is_within_reach }
 import ./order { Order }
 import ./plan { Plan, is_within_loom }
+import ./weaves { is_cloth }
 
 const most_suggestions = 5
 
@@ -39,6 +40,7 @@ pub fn suggestions(plan: Plan) -> List<Plan> {
 
   // Each could be given a ticket, so none is all selvedge or needs more frames than the loom has.
   claim every offered in result { offered.fits() }
+  claim every offered in result { is_cloth(offered.order.weave, offered.order.threading) }
 
   // There are at most five, all different.
   claim if is_laid_out(plan) {

@@ -4,6 +4,7 @@ import json { Json }
 import time
 import ./plan { Plan, is_within_loom }
 import ./salvage
+import ./weaves { is_cloth }
 
 pub type Ticket {
   pub readonly number: Int,
@@ -31,6 +32,12 @@ pub type Book {
   // Nothing changes a ticket, and only `remove` takes one away.
   claim every method except [remove] {
     every ticket in old @tickets { @tickets.has(ticket) }
+  }
+  // Every new ticket weaves a cloth. These three only take in tickets that were issued before.
+  claim every method except [read_set_aside, put_back, catch_up_with] {
+    every ticket in @tickets {
+      (old @tickets).has(ticket) or is_cloth(ticket.plan.order.weave, ticket.plan.order.threading)
+    }
   }
 
 pub Ticket is Json

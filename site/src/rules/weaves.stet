@@ -35,6 +35,14 @@ pub fn Weave.is_lifted(self, frame: Size, pick: Size) -> Bool {
   row[frame % row.size] == 'x'
 }
 
+// However long the weaving goes on, each pick goes under some of these ends and over the others.
+pub spec fn is_cloth(weave: Weave, threading: Threading) -> Bool {
+  every pick: Size {
+    (any frame in threading { weave.is_lifted(frame, pick) })
+      and (any frame in threading { not weave.is_lifted(frame, pick) })
+  }
+}
+
 // Reads frame numbers with spaces, commas or dashes between them, such as "1 2 3 4 3 2".
 pub fn read_threading(text: Str) -> Threading? {
   var frames = List<Size>()
