@@ -61,6 +61,9 @@ The brief leaves these open, so a mill should check them against its own practic
 - **An order fits** if the reed is wide enough, the loom has the frames, each frame has the heddles,
   the beam takes the warp's weight, and there's room for some pattern. A cut repeat doesn't stop a
   ticket, but is written on it.
+- **A threading weaves no cloth** if any pick lifts all of its ends, or none. Selvedges don't count.
+  Such an order can't be issued, and is offered no widths. A ticket that an earlier release issued
+  for one stays as it was, with a warning.
 - **Weights** come from each yarn's metric count, and are rounded up to the gram. The warp includes
   the loom's waste. Nothing else is added for spare.
 - **A ticket** never changes, and its number isn't used again. Issuing the same order on the same
@@ -122,14 +125,16 @@ The suggested widths (balance.stet, with lemmas in choices.stet, narrowing.stet 
 
 - None exceeds the reed, the beam or any frame's heddles, and none cuts a repeat. Each could be
   given a ticket, and is also checked on every call before it's offered.
-- There are at most five, narrowest first. A width that balances, fits and finishes at 1 cm or more
-  is left out only if the five are all at least as near, counted in ends. So the list is empty only
-  if there's no such width.
+- None has a pick that lifts all of the threading's ends or none.
+- There are at most five, narrowest first. A width that weaves, balances, fits and finishes at 1 cm
+  or more is left out only if the five are all at least as near, counted in ends. So the list is
+  empty only if there's no such width.
 
 The book of tickets (tickets.stet, and the claims at the top of site/src/app.stet):
 
-- Issuing is refused for an order that doesn't fit, and for no other. It gives the next number,
-  unless the book has a ticket for the same order, loom and day.
+- Issuing is refused for an order that doesn't fit or weaves no cloth, and for no other. It gives
+  the next number, unless the book has a ticket for the same order, loom and day.
+- No ticket that weaves no cloth gets into a book, except by being read from what was saved.
 - No two tickets in a book share a number, and nothing that's done to a book lowers its last number.
 - Removing takes just the ticket with that number. Nothing else that's done to a book changes or
   drops a ticket.

@@ -5,6 +5,8 @@ import ./rules/repeats { Layout }
 import ./rules/warp
 import ./words
 
+pub const no_cloth = "This threading weaves no cloth."
+
 pub fn stripes(plan: Plan) -> Text {
   layout = plan.warp.stripes
   colors = plan.order.colors
@@ -43,6 +45,14 @@ pub fn symmetry(plan: Plan) -> Text {
   is_one_short = plan.warp.stripes.ends() < warp.room_for_pattern(plan.order)
   reason = if is_one_short { " One end is left out to keep it so." } else { "" }
   "The colors read the same from both edges.{reason}"
+}
+
+// Why a threading weaves no cloth, if that's so.
+pub fn loose_pick(plan: Plan) -> Text? {
+  order = plan.order
+  pick = try order.weave.loose_pick(order.threading)
+  amount = if order.weave.is_lifted(order.threading[0], pick) { "all" } else { "none" }
+  "Pick {pick + 1} lifts {amount} of the threading's ends."
 }
 
 // How a plan stands against one of the checks, whether it passes or not.

@@ -14,7 +14,7 @@ pub view Verdict(plan: Plan) {
   <footer class="verdict">
     <Mark tone={tone}/>
     <p role="status"><strong>{headline}</strong> " " <span>{detail}</span></p>
-    <button class="primary" form="order" disabled={not plan.fits()}>
+    <button class="primary" form="order" disabled={not plan.can_be_issued()}>
       <Icon name={icons.ticket}/>
       "Issue ticket"
     </button>
@@ -22,6 +22,7 @@ pub view Verdict(plan: Plan) {
 }
 
 fn judge(plan: Plan) -> (Tone, Text, Text) {
+  if findings.loose_pick(plan) is some(why) { return (:bad, findings.no_cloth, why) }
   if Check.all.first_where(check => not plan.passes(check)) is some(failed) {
     headline = if failed == :pattern {
       "This cloth is too narrow."

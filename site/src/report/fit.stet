@@ -3,12 +3,15 @@ import ../rules/plan { Check, Plan }
 import ./finding { Finding }
 import ./frames { FrameLoads }
 
-// The order against each of the loom's limits.
+// The order against each of the loom's limits, after anything that's wrong with its threading.
 pub view Fit(plan: Plan) {
   <section class="sheet fit">
     <h2>"On the loom"</h2>
     <div class="halves">
       <ul class="findings">
+        if findings.loose_pick(plan) is some(why) {
+          <Finding tone={:bad} subject="Threading" text={why}/>
+        }
         for check in Check.all {
           // Room for the pattern goes without saying, unless there's none.
           if check == :pattern and plan.passes(check) { continue }

@@ -50,6 +50,10 @@ fn difference(offered: Centimeters, ordered: Centimeters) -> Text {
 }
 
 fn why_none(plan: Plan) -> Text {
+  if not plan.order.weaves_cloth() {
+    return "No width will do, since the threading weaves no cloth."
+  }
+
   if not plan.passes(:frames) {
     return "No width will do, since this loom has too few frames."
   }

@@ -30,7 +30,7 @@ test "nothing wider than the reed is offered" {
 
 test "nothing that overloads a frame is offered" {
   tab = open_tab("/")
-  enter(tab, "Threading", "1 2")
+  enter(tab, "Threading", "1 3")
 
   // 13 repeats would put 936 ends on 900 heddles.
   expect tab.texts(css(".offer .hint")).last() == "12 repeats, 1,752 ends"

@@ -48,10 +48,16 @@ pub fn suggestions(plan: Plan) -> List<Plan> {
       and every i in 1..result.size { pattern_ends(result[i - 1]) < pattern_ends(result[i]) }
   }
 
-  // A width that balances and fits is left out only for five that are at least as near.
+  // A width that weaves, balances and fits is left out only for five that are at least as near.
   claim every other: Plan {
-    if is_laid_out(plan) and is_choice(other, plan) { is_offered_or_beaten(other, result, plan) }
+    if is_laid_out(plan)
+        and is_cloth(plan.order.weave, plan.order.threading)
+        and is_choice(other, plan) {
+      is_offered_or_beaten(other, result, plan)
+    }
   }
+
+  if not plan.order.weaves_cloth() { return [] }
 
   step = step_of(plan)
   closest = (plan.warp.stripes.ends() + step / 2) / step

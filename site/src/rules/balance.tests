@@ -20,7 +20,14 @@ test "two widths are offered on each side of the nearest" {
 
 test "widths that are too small to order don't take the place of others" {
   // This balances every 5 ends, which finish at 0.4 cm.
-  order = Order { ..ribbon(), width: 1, ends_per_cm: 10, selvedge_ends: 0, threading: [0] }
+  order = Order {
+    ..ribbon(),
+    width: 1,
+    ends_per_cm: 10,
+    selvedge_ends: 0,
+    threading: [0, 1, 2, 3, 0],
+  }
+
   expect widths(order, roomy_loom()) == [1.2, 1.6, 2, 2.4, 2.8]
 }
 
@@ -49,7 +56,9 @@ test "the widths are the nearest that trying every count of ends finds" (
   for ends in 1..=300 {
     finished = measures.finished_width(ends, order.ends_per_cm, order.width_shrinkage)
     other = Plan(Order { ..order, width: Width.of(finished) else continue }, loom)
-    if other.warp.ends() == ends and other.warp.is_balanced() and other.fits() { good.push(other) }
+    if other.warp.ends() == ends and other.warp.is_balanced() and other.can_be_issued() {
+      good.push(other)
+    }
   }
 
   // In a tie, the wider one is kept.

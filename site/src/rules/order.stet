@@ -2,7 +2,7 @@
 import json { Json }
 import ./colorway { Colorway, Name }
 import ./measures { Density, Length, Shrinkage, Width }
-import ./weaves { Threading, Weave }
+import ./weaves { Threading, Weave, is_cloth }
 
 pub type SelvedgeEnds = Int where 0 <= it <= 200
 
@@ -25,4 +25,10 @@ pub data Order is Json {
 pub fn Order.choose_weave(edit self, weave: Weave) {
   @weave = weave
   @threading = weave.threading()
+}
+
+pub fn Order.weaves_cloth(self) -> Bool {
+  claim result == is_cloth(@weave, @threading)
+
+  @weave.loose_pick(@threading) is none
 }

@@ -124,7 +124,7 @@ pub fn Plan.overloaded_frames(self) -> List<Size> {
   overloaded
 }
 
-// The things that an order has to pass before it gets a ticket.
+// The things that an order has to pass to fit its loom.
 pub table Check | label: Str {
   pattern       | "Pattern"
   reed          | "Reed"
@@ -161,3 +161,6 @@ pub fn Plan.fits(self) -> Bool {
 
   @passes(:pattern) and @passes(:reed) and @passes(:frames) and @passes(:heddles) and @passes(:beam)
 }
+
+// A saved ticket only has to fit, since earlier releases issued some that weave no cloth.
+pub fn Plan.can_be_issued(self) -> Bool { @order.weaves_cloth() and @fits() }

@@ -128,7 +128,8 @@ pub fn Book.catch_up_with(edit self, other: Book) {
 pub type Outcome = issued(Int) | already_issued(Int) | refused
 
 pub fn Book.issue(edit self, plan: Plan, today: time.Date) -> Outcome {
-  claim (result == :refused) == not plan.fits()
+  claim (result == :refused)
+    == not (plan.fits() and is_cloth(plan.order.weave, plan.order.threading))
   claim match result {
     :issued(number) => number == old @last_number + 1
       and number == @last_number
@@ -148,7 +149,7 @@ pub fn Book.issue(edit self, plan: Plan, today: time.Date) -> Outcome {
     :refused => true
   }
 
-  if not plan.fits() { return :refused }
+  if not plan.can_be_issued() { return :refused }
   for earlier in @tickets {
     if earlier.is_for(plan) and earlier.issued_on == today {
       return :already_issued(earlier.number)

@@ -12,6 +12,12 @@ test "an order that doesn't fit gets no ticket" {
   expect book.tickets.is_empty()
 }
 
+test "nor does one that fits and weaves no cloth" {
+  plan = Plan(Order { ..ribbon(), threading: [0, 1, 2, 3], weave: :satin }, snug_loom())
+  var book = Book()
+  expect plan.fits() and book.issue(plan, day("2027-01-09")) == :refused
+}
+
 test "the same order gets one ticket a day" {
   var book = Book()
   expect book.issue(named("A"), day("2027-01-09")) == :issued(1)

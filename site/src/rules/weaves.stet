@@ -43,6 +43,31 @@ pub spec fn is_cloth(weave: Weave, threading: Threading) -> Bool {
   }
 }
 
+// The first pick that lifts all of these ends or none, so that its weft lies loose.
+pub fn Weave.loose_pick(self, threading: Threading) -> Size? {
+  claim (result is none) == is_cloth(self, threading)
+  claim if result is some(pick) {
+    every frame in threading { @is_lifted(frame, pick) == @is_lifted(threading[0], pick) }
+  }
+
+  picks = @lifts.words().list().size
+  for pick in 0..picks {
+    is_first_lifted = @is_lifted(threading[0], pick)
+    if threading.all(frame => @is_lifted(frame, pick) == is_first_lifted) { return pick }
+  }
+
+  // The later picks only repeat those.
+  prove every pick: Size {
+    any frame in threading { @is_lifted(frame, pick) != @is_lifted(threading[0], pick) }
+  } by {
+    prove any frame in threading {
+      @is_lifted(frame, pick % picks) != @is_lifted(threading[0], pick % picks)
+    }
+  }
+
+  none
+}
+
 // Reads frame numbers with spaces, commas or dashes between them, such as "1 2 3 4 3 2".
 pub fn read_threading(text: Str) -> Threading? {
   var frames = List<Size>()

@@ -4,6 +4,7 @@ import storage
 import widgets/dialog
 import widgets/toasts
 import ../desk
+import ../findings
 import ../rules/loom
 import ../rules/plan { Plan }
 import ../rules/tickets { Book, Ticket }
@@ -72,6 +73,7 @@ pub fn issue(plan: Plan) {
       open(number)
       toasts.show("This order already got ticket {number} today.")
     }
+    :refused if not plan.order.weaves_cloth() => toasts.show(findings.no_cloth, kind: :error)
     :refused => toasts.show("This order doesn't fit the loom.", kind: :error)
   }
 }

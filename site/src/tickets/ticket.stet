@@ -68,6 +68,9 @@ view Paper(ticket: Ticket) {
         "This browser couldn't save this ticket, so its number may be given to another."
       </p>
     }
+    if findings.loose_pick(plan) is some(why) {
+      <p class="alert warning threading-warning">"{findings.no_cloth} {why}"</p>
+    }
     <RepeatBar colorway={plan.order.colors}/>
     <Particulars plan={plan}/>
     <div><h3 class="caption">"Yarn by color"</h3><YarnTable plan={plan}/></div>
