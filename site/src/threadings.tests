@@ -1,6 +1,10 @@
 // What the page makes of a threading that doesn't go with its structure.
 import test_tabs { BrowserTab, css, open_tab }
-import ./helpers { enter, fixed_book, open_book }
+import ./helpers { enter, fixed_book, open_book, open_ribbon }
+import ./rules/drafts { Draft, is_suited, is_woven }
+import ./rules/examples { ribbon, snug_loom }
+import ./rules/loom { Loom }
+import ./rules/order { Order }
 
 with test_tabs
 
@@ -113,4 +117,29 @@ test "a threading that suits its structure isn't warned of" {
   expect verdict(tab)[0] == "It fits, and it balances." and tab.count(css(".tone-doubtful")) == 0
   tab.click("Issue ticket")
   expect tab.is_visible("No. 0001") and ticket_warnings(tab).is_empty()
+}
+
+test "any threading is warned of everywhere if it doesn't suit, and nowhere if it does" (
+  draft: Draft,
+) {
+  set_time_limit(120s)
+  (weave, threading) = (draft.weave, draft.threading())
+  tab = open_ribbon(order: Order { ..ribbon(), weave, threading }, loom: Loom {
+    ..snug_loom(),
+    reed_width: 600,
+    heddles: List.filled(26, 900),
+    beam_kg: 100,
+  })
+
+  warnings = Int(not is_suited(weave, threading))
+  expect tab.count(css(".report .finding"), showing: "doesn't suit") == warnings
+  expect tab.is_enabled("Issue ticket") == is_woven(weave, threading)
+  if not is_woven(weave, threading) { return }
+
+  // At a width that balances, only the threading can keep the verdict from being good.
+  tab.click(css(".offer:first-child"))
+  expect tab.count(css(".verdict"), showing: "doesn't suit") == warnings
+  expect tab.name_of(css(".verdict .mark")) == if warnings == 0 { "Fine" } else { "Warning" }
+  tab.click("Issue ticket")
+  expect tab.is_visible("No. 0001") and ticket_warnings(tab).size == warnings
 }
