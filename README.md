@@ -64,6 +64,17 @@ The brief leaves these open, so a mill should check them against its own practic
 - **A threading weaves no cloth** if any pick lifts all of its ends, or none. Selvedges don't count.
   Such an order can't be issued, and is offered no widths. A ticket that an earlier release issued
   for one stays as it was, with a warning.
+- **A threading suits its structure** by how its ends lift as it repeats, with its first end
+  following its last. Frames that lift alike on every pick count as the same frame.
+  - For Herringbone, Chevron and Diamond, whose bands may be any width, no two neighboring ends may
+    lift alike. That's all that is asked, so the page doesn't tell these three from each other or
+    from a straight twill, and doesn't look at where their bands turn.
+  - For the other six, the ends have to lift as the structure's own threading does, started anywhere
+    and read in either direction.
+
+  Otherwise the report and the ticket warn of it, an old ticket included. So does the verdict on an
+  order that fits, ahead of any cut repeat. It's only a warning, since a designer may mean it, so
+  widths are still offered and a ticket can be issued.
 - **Weights** come from each yarn's metric count, and are rounded up to the gram. The warp includes
   the loom's waste. Nothing else is added for spare.
 - **A ticket** never changes, and its number isn't used again. Issuing the same order on the same
@@ -161,6 +172,8 @@ These are **only tested**:
 - That a crash loses nothing that was saved, for which test/crash.py kills Chromium, and that an
   earlier release's data is carried on with. A power cut hasn't been tried.
 - That each yarn has a label of its own, and that two tabs' edits to one loom are both kept.
+- Whether a threading suits its structure, and the warnings if it doesn't. A slow model checks every
+  threading of up to five ends on six frames, and longer ones that are drawn at random.
 - Which of two equally near widths is offered, and the advice about easier repeats.
 - Editing the stripes, the yarns and the looms, reading a threading, and undo.
 - That the page hands the rules the order and the loom that are in its form.

@@ -127,7 +127,7 @@ input:invalid { color: var(--bad) }
 .finding.tone-bad { color: var(--bad) }
 .mark { display: inline-flex; flex: none; align-items: center; height: 1lh }
 .mark.tone-good { color: var(--good) }
-.mark.tone-cut { color: var(--cut) }
+.mark.tone-cut, .mark.tone-doubtful { color: var(--cut) }
 .mark.tone-bad { color: var(--bad) }
 
 .yarn-table { --row-background: var(--sheet) }

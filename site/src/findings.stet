@@ -55,6 +55,19 @@ pub fn loose_pick(plan: Plan) -> Text? {
   "Pick {pick + 1} lifts {amount} of the threading's ends."
 }
 
+// The warning for a threading that doesn't suit its structure, if it needs one.
+pub fn unsuited(plan: Plan) -> Text? {
+  structure = plan.order.weave
+  if structure.is_suited_by(plan.order.threading) { return none }
+  fault = if structure.has_bands() {
+    "two neighboring ends lift alike"
+  } else {
+    "its ends don't lift as {structure.usual_threading} do"
+  }
+
+  "The threading doesn't suit the structure. As it repeats, {fault}."
+}
+
 // How a plan stands against one of the checks, whether it passes or not.
 pub fn check(plan: Plan, checked: Check) -> Text {
   loom = plan.loom

@@ -87,7 +87,7 @@ test "the verdict warns of it ahead of a cut repeat, and the report even if it d
 
   enter(tab, "Finished width cm", each("1", "300"))
   expect tab.is_disabled("Issue ticket") and tab.name_of(css(".verdict .mark")) == "Problem"
-  expect tab.count(css(".fit .tone-doubtful")) == 1
+  expect tab.count(css(".fit .finding.tone-doubtful")) == 1
 }
 
 test "each kind of structure warns of a threading that doesn't suit it" {

@@ -33,16 +33,28 @@ fn judge(plan: Plan) -> (Tone, Text, Text) {
     return (:bad, headline, findings.check(plan, failed))
   }
 
-  broken = match (plan.warp.stripes.is_whole(), plan.warp.weave.is_whole()) {
-    (true, true) => return (:good, "It fits, and it balances.", "Every repeat is whole.")
-    (true, false) => "the weave breaks"
-    (false, true) => "the stripes break"
-    (false, false) => "the stripes and the weave break"
+  if findings.unsuited(plan) is not none {
+    also = what_breaks(plan).map(broken => "Also, {broken} at the edge. ") else ""
+    return (
+      :doubtful,
+      "It fits, but the threading doesn't suit the structure.",
+      "{also}Check the threading, or issue it as it is.",
+    )
   }
 
+  broken = what_breaks(plan) else return (:good, "It fits, and it balances.", "Every repeat is whole.")
   (
     :cut,
     "It fits, but {broken} at the edge.",
     "Choose a width that balances, or issue it as it is.",
   )
+}
+
+fn what_breaks(plan: Plan) -> Text? {
+  match (plan.warp.stripes.is_whole(), plan.warp.weave.is_whole()) {
+    (true, true) => none
+    (true, false) => "the weave breaks"
+    (false, true) => "the stripes break"
+    (false, false) => "the stripes and the weave break"
+  }
 }

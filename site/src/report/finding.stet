@@ -1,9 +1,10 @@
 import icons { Icon }
 
-// A cut repeat is worth a second look, and a failed check stops the ticket.
+// A cut repeat or a doubtful threading is worth a second look, and a failed check stops the ticket.
 pub table Tone | label: Str {
   good         | "Fine"
   cut          | "Warning"
+  doubtful     | "Warning"
   bad          | "Problem"
 }
 
@@ -20,6 +21,7 @@ pub view Mark(tone: Tone) {
     match tone {
       :good => <Icon name={icons.circle_check}/>
       :cut => <Icon name={icons.scissors}/>
+      :doubtful => <Icon name={icons.triangle_alert}/>
       :bad => <Icon name={icons.circle_x}/>
     }
   </span>

@@ -12,6 +12,9 @@ pub view Fit(plan: Plan) {
         if findings.loose_pick(plan) is some(why) {
           <Finding tone={:bad} subject="Threading" text={why}/>
         }
+        if findings.unsuited(plan) is some(warning) {
+          <Finding tone={:doubtful} subject="Threading" text={warning}/>
+        }
         for check in Check.all {
           // Room for the pattern goes without saying, unless there's none.
           if check == :pattern and plan.passes(check) { continue }

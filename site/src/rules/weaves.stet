@@ -35,6 +35,9 @@ pub fn Weave.is_lifted(self, frame: Size, pick: Size) -> Bool {
   row[frame % row.size] == 'x'
 }
 
+// How many picks there are before the lifts start again.
+fn Weave.picks(self) -> Size { @lifts.words().list().size }
+
 // However long the weaving goes on, each pick goes under some of these ends and over the others.
 pub spec fn is_cloth(weave: Weave, threading: Threading) -> Bool {
   every pick: Size {
@@ -50,8 +53,7 @@ pub fn Weave.loose_pick(self, threading: Threading) -> Size? {
     every frame in threading { @is_lifted(frame, pick) == @is_lifted(threading[0], pick) }
   }
 
-  picks = @lifts.words().list().size
-  for pick in 0..picks {
+  for pick in 0..@picks() {
     is_first_lifted = @is_lifted(threading[0], pick)
     if threading.all(frame => @is_lifted(frame, pick) == is_first_lifted) { return pick }
   }
@@ -61,11 +63,40 @@ pub fn Weave.loose_pick(self, threading: Threading) -> Size? {
     any frame in threading { @is_lifted(frame, pick) != @is_lifted(threading[0], pick) }
   } by {
     prove any frame in threading {
-      @is_lifted(frame, pick % picks) != @is_lifted(threading[0], pick % picks)
+      @is_lifted(frame, pick % @picks()) != @is_lifted(threading[0], pick % @picks())
     }
   }
 
   none
+}
+
+// These turn back on themselves, in bands that may be any width.
+pub fn Weave.has_bands(self) -> Bool { self is :herringbone | :chevron | :diamond }
+
+// Whether a threading gives this structure as it repeats, with its first end following its last.
+pub fn Weave.is_suited_by(self, threading: Threading) -> Bool {
+  ends = @liftings(threading)
+  if @has_bands() {
+    return every end in 0..ends.size { ends[end] != ends[(end + 1) % ends.size] }
+  }
+
+  own = @liftings(@threading())
+  repeats_as(ends, own) or repeats_as(ends, own.reversed())
+}
+
+// The picks that lift each end. It's these that make the cloth, whichever frame an end is on.
+fn Weave.liftings(self, threading: Threading) -> List<List<Bool>> {
+  threading.map(frame => List.filled_by(@picks(), pick => @is_lifted(frame, pick)))
+}
+
+// Whether two repeats go on alike, with the second started anywhere. Once they have finished
+// together, they only do the same again.
+fn repeats_as<T: Equal>(first: [T], second: [T]) -> Bool {
+  any start in 0..second.size {
+    every end in 0..first.size * second.size {
+      first[end % first.size] == second[(start + end) % second.size]
+    }
+  }
 }
 
 // Reads frame numbers with spaces, commas or dashes between them, such as "1 2 3 4 3 2".

@@ -1,3 +1,5 @@
+import ./drafts { Draft, is_suited, is_woven }
+
 test "a threading is read with spaces, commas or dashes" {
   expect read_threading(" 1 2,3, 4-12 ") == some([0, 1, 2, 3, 11])
   expect read_threading(each("", "  ", "0 1", "1 25", "1234", "1 two", "1.5")) is none
@@ -19,4 +21,36 @@ test "every weave ties each of its threads into the cloth" (weave: Weave) {
 test "a twill steps one frame along at each pick, on extra frames too" {
   expect List.filled_by(6, frame => Weave.twill.is_lifted(frame, 1))
     == [false, true, true, false, false, true]
+}
+
+test "every structure's own threading suits it, and weaves" {
+  weave = each(Weave.all)
+  expect weave.is_suited_by(weave.threading()) and weave.loose_pick(weave.threading()) is none
+}
+
+fn expect_as_modeled(weave: Weave, threading: Threading) {
+  expect weave.is_suited_by(threading) == is_suited(weave, threading)
+  expect (weave.loose_pick(threading) is none) == is_woven(weave, threading)
+}
+
+test "every threading of up to five ends on six frames is judged as the model judges it" {
+  set_time_limit(120s)
+  weave = each(Weave.all)
+  for ends in 1..=5 {
+    for number in 0..6.pow(ends) {
+      expect_as_modeled(weave, List.filled_by(ends, end => Size(number / 6.pow(end) % 6)))
+    }
+  }
+}
+
+test "so are longer ones, with a slip or without" (draft: Draft) {
+  expect_as_modeled(draft.weave, draft.threading())
+}
+
+test "one wrong end in the longest threading is noticed, wherever it is" {
+  var threading: List<Size> = List.filled_by(400, end => end % 24)
+  expect Weave.wide_twill.is_suited_by(threading) and Weave.chevron.is_suited_by(threading)
+  end = each(0, 200, 399)
+  threading[end] = threading[(end + 1) % 400]
+  expect not Weave.wide_twill.is_suited_by(threading) and not Weave.chevron.is_suited_by(threading)
 }

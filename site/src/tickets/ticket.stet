@@ -71,6 +71,9 @@ view Paper(ticket: Ticket) {
     if findings.loose_pick(plan) is some(why) {
       <p class="alert warning threading-warning">"{findings.no_cloth} {why}"</p>
     }
+    if findings.unsuited(plan) is some(warning) {
+      <p class="alert warning threading-warning">{warning}</p>
+    }
     <RepeatBar colorway={plan.order.colors}/>
     <Particulars plan={plan}/>
     <div><h3 class="caption">"Yarn by color"</h3><YarnTable plan={plan}/></div>

@@ -43,7 +43,7 @@ test "the verdict says whether the order fits and balances" {
   expect verdict(tab) == "It fits, but the stripes break at the edge."
   enter(tab, "Finished width cm", "150.42")
   expect verdict(tab) == "It fits, and it balances."
-  enter(tab, "Threading", "1 2 3 4 5")
+  enter(tab, "Threading", "1 2 3 4 6")
   expect verdict(tab) == "It fits, but the weave breaks at the edge."
   enter(tab, "Finished width cm", "184")
   expect verdict(tab) == "This can't be woven on this loom." and tab.is_disabled("Issue ticket")
