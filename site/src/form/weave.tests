@@ -1,4 +1,4 @@
-import test_tabs { BrowserTab, css }
+import test_tabs { BrowserTab, css, wait }
 import ../helpers { enter, open_ribbon }
 
 with test_tabs
@@ -17,6 +17,24 @@ test "a threading that can't be read isn't used" {
   tab = open_ribbon()
   enter(tab, "Threading", each("", "1 2 x", "1 25", "0 1"))
   expect repeat_size(tab) == "One repeat is 4 ends."
+}
+
+test "a range is written out in the field, even if it leaves the threading as it was" {
+  (typed, shown, size) =
+    each(("1-4", "1 2 3 4", 4), ("1 - 4, 3-2", "1 2 3 4 3 2", 6), ("1-3-2-4", "1 3 2 4", 4))
+
+  tab = open_ribbon()
+  tab.type("Threading", typed)
+  tab.press(each("enter", "tab"))
+  expect tab.value("Threading") == shown and repeat_size(tab) == "One repeat is {size} ends."
+}
+
+test "a range that's unfinished or too long is marked, and isn't used" {
+  tab = open_ribbon()
+  enter(tab, "Threading", each("1-25", "1-", "1-24 ".repeat(17).trim()))
+  wait(100ms)
+  expect repeat_size(tab) == "One repeat is 4 ends." and tab.count(css("input:invalid")) == 1
+  expect tab.has_text(css(".verdict"), entries.threading)
 }
 
 test "the selvedges and the weft can be changed" {
