@@ -9,6 +9,34 @@ test "a threading reads back as it's written" (threading: Threading) {
   expect read_threading(threading_text(threading)) == some(threading)
 }
 
+type Number = Int where 1 <= it <= 24
+type Chain = List<Number> where 1 <= it.size <= 4
+type Chains = List<Chain> where 1 <= it.size <= 6
+
+// Two numbers stand for themselves and all that's between them, in the order given.
+fn meaning(chain: [Number]) -> List<Int> {
+  [from, to] = chain else return chain.map(number => Int(number))
+  between = List.filled_by(24, frame => frame + 1).filter(n => from <= n <= to or to <= n <= from)
+  between.sorted_by(number => (number - from).abs())
+}
+
+test "however numbers are joined by dashes, two are a range and more are a list" (chains: Chains) {
+  (dash, gap) = (each("-", " - ", " -", "- "), each(" ", ",", " , "))
+  typed = chains.map(chain => chain.map(number => "{number}").join(dash)).join(gap)
+  expect read_threading(typed).map(frames => frames.map(frame => frame + 1))
+    == some(chains.flat_map(chain => meaning(chain)))
+
+  // One more dash has no number on one of its sides.
+  for stray in ["-{typed}", "{typed}-", "{typed},-1", "{typed}-,1", "{typed}--1", "{typed} - - 1"] {
+    expect read_threading(stray) is none
+  }
+}
+
+test "the limit of 400 ends counts ranges written out" {
+  expect read_threading("1-24 ".repeat(16) + "16-1").map(frames => frames.size) == 400
+  expect read_threading("1-24 ".repeat(16) + "17-1") is none
+}
+
 test "every weave ties each of its threads into the cloth" (weave: Weave) {
   frames = frames_needed(weave.threading())
   expect weave.lifts.words().list().all(row => row.size == frames)
