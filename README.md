@@ -61,6 +61,10 @@ The brief leaves these open, so a mill should check them against its own practic
 - **An order fits** if the reed is wide enough, the loom has the frames, each frame has the heddles,
   the beam takes the warp's weight, and there's room for some pattern. A cut repeat doesn't stop a
   ticket, but is written on it.
+- **A threading is typed** as frame numbers with spaces or commas between them. Two that are joined
+  by a dash (`-`), with or without spaces, are a range, up or down, so `1-4, 3-2` is `1 2 3 4 3 2`.
+  Three or more, as in `1-3-2-4`, are a list. A dash without a number on each side is refused. The
+  field shows ranges written out, and the limit of 400 ends counts them so.
 - **A threading weaves no cloth** if any pick lifts all of its ends, or none. Selvedges don't count.
   Such an order can't be issued, and is offered no widths. A ticket that an earlier release issued
   for one stays as it was, with a warning.

@@ -99,16 +99,27 @@ fn repeats_as<T: Equal>(first: [T], second: [T]) -> Bool {
   }
 }
 
-// Reads frame numbers with spaces, commas or dashes between them, such as "1 2 3 4 3 2".
+// Reads frame numbers with spaces or commas between them, such as "1 2 3 4 3 2". Two that are
+// joined by a dash are a range, as in "1-4, 3-2", and three or more are just a list.
 pub fn read_threading(text: Str) -> Threading? {
+  closed_up = text.words().list().join(" ").replace(" -", "-").replace("- ", "-")
   var frames = List<Size>()
-  for word in text.replace(",", " ").replace("-", " ").words() {
-    number = try word.parse_digits(10)
-    if not (1 <= number <= max_weave_frames) { return none }
-    frames.push(number - 1)
+  for word in closed_up.replace(",", " ").words() {
+    var joined = List<Size>()
+    for number in word.split('-') { joined.push(try read_frame(number)) }
+    frames += if joined is [from, to] { frames_between(from, to) } else { joined }
   }
 
   Threading.of(frames)
+}
+
+fn read_frame(text: Str) -> Size? {
+  number = try text.parse_digits(10)
+  if 1 <= number <= max_weave_frames { number - 1 } else { none }
+}
+
+fn frames_between(from: Size, to: Size) -> List<Size> {
+  List.filled_by((to - from).abs() + 1, step => if from <= to { from + step } else { from - step })
 }
 
 pub fn threading_text(threading: Threading) -> Text {

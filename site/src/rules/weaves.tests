@@ -1,7 +1,7 @@
 import ./drafts { Draft, is_suited, is_woven }
 
 test "a threading is read with spaces, commas or dashes" {
-  expect read_threading(" 1 2,3, 4-12 ") == some([0, 1, 2, 3, 11])
+  expect read_threading(" 1 2,3, 4-12-7 9-11") == some([0, 1, 2, 3, 11, 6, 8, 9, 10])
   expect read_threading(each("", "  ", "0 1", "1 25", "1234", "1 two", "1.5")) is none
 }
 
