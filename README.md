@@ -15,7 +15,7 @@ the tickets are kept in the browser, and nothing is sent anywhere.
 
     stet run --watch    # serves it at http://127.0.0.1:8080
     stet test           # runs the tests, some of them in Chromium
-    stet test --scripts # also crashes a Chromium
+    stet test --scripts # also crashes a Chromium, and prints from one
     stet prove          # proves the claims
     stet release        # writes the site to site/dist
 
@@ -81,7 +81,11 @@ The brief leaves these open, so a mill should check them against its own practic
   widths are still offered and a ticket can be issued.
 - **Weights** come from each yarn's metric count, and are rounded up to the gram. The warp includes
   the loom's waste. Nothing else is added for spare.
-- **A ticket** never changes, and its number isn't used again. Issuing the same order on the same
+- **Figures** are written alike in every browser. A weight that's worked out is "25 kg 307 g", always
+  with three digits of grams. Kilograms and counts of ends have a space between their thousands, as
+  in "2 608 ends", and other decimals have a point. No figure breaks across lines. An Italian
+  browser can type a decimal comma.
+- **A ticket** never changes its counts, sizes or weights, and its number isn't used again. Issuing the same order on the same
   loom twice in a day opens the ticket that it already has. What's saved is its order and its loom,
   and its figures are worked out from those. So a later version has to keep today's sums for today's
   tickets, which tickets/fixed.tests holds it to.
@@ -171,6 +175,7 @@ These are **only tested**:
 
 - That old tickets say what they said. A fixed book of ten from the first release is read through
   the page, before and after it's saved again, and compared line by line with what was on them.
+  The only differences allowed are how figures are written, and the warnings about a threading.
 - That a number isn't used again across reloads, damage, a lost book and two tabs, and the warnings
   about those.
 - That a crash loses nothing that was saved, for which test/crash.py kills Chromium, and that an
@@ -181,6 +186,8 @@ These are **only tested**:
 - Which of two equally near widths is offered, and the advice about easier repeats.
 - Editing the stripes, the yarns and the looms, reading a threading, and undo.
 - That the page hands the rules the order and the loom that are in its form.
+- That no figure breaks across lines or overflows, from a phone 360 pixels wide up, and the sheets
+  that each sample's ticket takes in print. test/layout.py looks at those in Chromium.
 - Everything that's shown: the figures, the sentences, the drawings and the ticket. Page tests read
   them back, and also try bad entries, double clicks, two tabs, a phone, printing and the form's
   limits.

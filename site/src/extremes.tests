@@ -26,8 +26,8 @@ test "the widest, densest and longest cloth, in stripes of one end" {
 
   order.colors.stripes = [Stripe { id: 1, yarn: 0, ends: 1 }, Stripe { id: 2, yarn: 1, ends: 1 }]
   tab = open_ribbon(order: order, loom: largest_loom())
-  expect figures(tab) == ["600 cm", "1000 cm", "60,000 ends", "8383.34 m"]
-  expect yarn_rows(tab, ".report")[0] == "Red|Nm 10|29,997|25,147.505 kg|–|25,147.505 kg"
+  expect figures(tab) == ["600 cm", "1000 cm", "60 000 ends", "8383.34 m"]
+  expect yarn_rows(tab, ".report")[0] == "Red|Nm 10|29 997|25 147 kg 505 g|–|25 147 kg 505 g"
   expect tab.count(css(".offer")) == 5 and tab.is_disabled("Issue ticket")
 }
 
@@ -37,7 +37,8 @@ test "repeats that are far wider than any loom" {
   order.colors.stripes = List.filled_by(60, id => Stripe { id, yarn: id % 3, ends: 2000 })
   order.colors.is_symmetrical = true
   tab = open_ribbon(order: order, loom: largest_loom())
-  expect tab.is_visible("None fits this loom. A balanced cloth has at least 94,486,006 ends.")
+  expect tab.texts(css(".no-offers"))
+    == ["None fits this loom. A balanced cloth has at least 94 486 006 ends."]
   expect tab.is_disabled("Add a stripe")
   tab.click("Issue ticket")
   expect tab.texts(css(".bundle")) == ["3 White", "9 Red", "9 Red", "3 White"]

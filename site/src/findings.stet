@@ -19,7 +19,7 @@ pub fn stripes(plan: Plan) -> Text {
   place = if cut.kept == stripe.ends {
     "just after {name}"
   } else {
-    "after {cut.kept} of the {stripe.ends} ends of {name}"
+    "after {cut.kept} of the {words.unbroken("{stripe.ends} ends")} of {name}"
   }
 
   "{with_leftover(layout)} It breaks {place}."
@@ -84,7 +84,7 @@ pub fn check(plan: Plan, checked: Check) -> Text {
     )
     :beam => (
       "The warp weighs {words.kg(plan.warp_grams())}",
-      "the beam takes {words.short(loom.beam_kg)} kg",
+      "the beam takes {words.unbroken("{words.short(loom.beam_kg)} kg")}",
     )
   }
 

@@ -36,7 +36,7 @@ test "an earlier release's order and looms are carried on with" {
   expect figures(tab)[2] == "25 ends"
   enter(tab, "Finished width cm", "8")
   tab.reload()
-  expect figures(tab)[2] == "20 ends" and tab.is_visible("Snug, 12.5 cm reed")
+  expect figures(tab)[2] == "20 ends" and tab.texts(css(".reed-width")) == ["Snug, 12.5 cm reed"]
 }
 
 test "if they can't be read, the page warns until the form is changed" {

@@ -42,7 +42,8 @@ fn judge(plan: Plan) -> (Tone, Text, Text) {
     )
   }
 
-  broken = what_breaks(plan) else return (:good, "It fits, and it balances.", "Every repeat is whole.")
+  broken =
+    what_breaks(plan) else return (:good, "It fits, and it balances.", "Every repeat is whole.")
   (
     :cut,
     "It fits, but {broken} at the edge.",

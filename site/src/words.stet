@@ -1,8 +1,16 @@
-// How figures are written on the page.
+// How figures are written on the page. A comma or a point before three digits means a thousand
+// times more in some countries than in others, so no figure has either.
 import unicode
 import ./rules/colorway { Colorway }
 import ./rules/loom { Loom }
 import ./rules/order { Order }
+
+pub const no_break_space = "\u{a0}"
+
+// Keeps a figure on one line.
+pub fn unbroken(figure: Str) -> Text { figure.replace(" ", no_break_space) }
+
+pub fn grouped(number: Int) -> Text { number.with_commas().replace(",", no_break_space) }
 
 // Leaves off the zeros after the point, so 150.00 is "150" and 2.50 is "2.5".
 pub fn short<D: Decimal>(number: D) -> Text {
@@ -12,12 +20,12 @@ pub fn short<D: Decimal>(number: D) -> Text {
   text.strip_suffix(".") else text
 }
 
-pub fn cm<D: Decimal>(width: D) -> Text { "{short(width)} cm" }
+pub fn cm<D: Decimal>(width: D) -> Text { unbroken("{short(width)} cm") }
 
-pub fn meters<D: Decimal>(length: D) -> Text { "{short(length)} m" }
+pub fn meters<D: Decimal>(length: D) -> Text { unbroken("{short(length)} m") }
 
 pub fn counted(count: Int, noun: Str) -> Text {
-  "{count.with_commas()} {noun}{if count == 1 { "" } else { "s" }}"
+  "{grouped(count)}{no_break_space}{noun}{if count == 1 { "" } else { "s" }}"
 }
 
 pub fn ends(count: Int) -> Text { counted(count, "end") }
@@ -41,12 +49,12 @@ fn with_place(name: Str, yarn: Size) -> Text {
 
 // Labels that read alike give the same text. A browser draws several spaces as one.
 fn look_of(label: Str) -> Text {
-  unicode.name_key(label.replace("\u{a0}", " ").words().list().join(" "))
+  unicode.name_key(label.replace(no_break_space, " ").words().list().join(" "))
 }
 
 // Every gram is shown, so that a column of weights adds up to its total.
 pub fn kg(grams: Int) -> Text {
-  "{(grams / 1000).with_commas()}.{(grams % 1000).zero_pad(3)} kg"
+  unbroken("{grouped(grams / 1000)} kg {(grams % 1000).zero_pad(3)} g")
 }
 
 pub fn loom_name(loom: Loom) -> Text {

@@ -2,10 +2,16 @@ import ./rules/colorway { Yarn }
 import ./rules/examples { ribbon }
 import ./rules/measures { Centimeters }
 
-expect cm(Centimeters.units(15_000)) == "150 cm" and cm(Centimeters.units(250)) == "2.5 cm"
+// Shows each no-break space as a tilde.
+fn tied(text: Str) -> Text { text.replace("\u{a0}", "~") }
+
+expect tied(cm(Centimeters.units(15_000))) == "150~cm"
+  and tied(cm(Centimeters.units(250))) == "2.5~cm"
+
 expect short(Centimeters.units(0)) == "0" and short(Centimeters.units(1005)) == "10.05"
-expect ends(1) == "1 end" and ends(2609) == "2,609 ends"
-expect kg(31) == "0.031 kg" and kg(1_234_500) == "1,234.500 kg"
+expect tied(ends(1)) == "1~end" and tied(ends(2609)) == "2~609~ends"
+expect tied(kg(31)) == "0~kg~031~g" and tied(kg(1_234_500)) == "1~234~kg~500~g"
+expect tied(kg(999)) == "0~kg~999~g" and tied(kg(1000)) == "1~kg~000~g"
 
 // Names are made of these, which can look alike or like what the page adds.
 table Piece      | typed: Str  | seen: Str {

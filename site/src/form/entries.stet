@@ -9,7 +9,9 @@ pub const density = "A density can be 1 to 60 threads per cm, with one decimal."
 pub const stripe = "A stripe can have 1 to 2000 ends."
 pub const count = "A yarn's count can be Nm 0.5 to 200, with one decimal."
 pub const selvedge = "A selvedge can have 0 to 200 ends."
-pub const threading = "A threading is up to 400 frame numbers from 1 to 24, with spaces between. 1-4 counts as 1 2 3 4."
+
+pub const threading =
+  "A threading is up to 400 frame numbers from 1 to 24, with spaces between. 1-4 counts as 1 2 3 4."
 
 // The title of the first such field.
 pub var problem: Text? = none

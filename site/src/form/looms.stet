@@ -29,7 +29,7 @@ fn describe(plan: Plan) -> Text {
   // A cloth that has no room for its pattern isn't the loom's fault.
   is_too_small = Check.all.any(check => check != :pattern and not plan.passes(check))
   verdict = if is_too_small { " (too small)" } else { "" }
-  "{words.loom_name(plan.loom)}, {words.cm(plan.loom.reed_width)}{verdict}"
+  "{words.loom_name(plan.loom)}, {words.short(plan.loom.reed_width)} cm{verdict}"
 }
 
 // This has a form of its own, so it's drawn outside the order's. A click beside it leaves it

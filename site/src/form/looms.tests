@@ -5,6 +5,8 @@ with test_tabs
 
 fn choices(tab: BrowserTab) -> List<Text> { tab.texts(css(".loom-choice option")) }
 
+fn findings(tab: BrowserTab) -> List<Text> { tab.texts(css(".fit .said")) }
+
 test "the list of looms says which are too small, and the report follows the choice" {
   tab = open_tab("/")
   expect choices(tab) == [
@@ -34,8 +36,8 @@ test "a loom is changed to match the mill's, and is kept" {
   tab.reload()
   expect choices(tab)[..2] == ["Rapier loom, 190 cm", "Number 7, 163 cm"]
   expect tab.texts(css(".loads .load"))[2..4] == ["646 of 646", "646 of 650"]
-  expect tab.is_visible("The cloth needs 6 frames, and the loom has 7.")
-  expect tab.is_visible("The warp weighs 24.964 kg, and the beam takes 30 kg.")
+  expect findings(tab).has("The cloth needs 6 frames, and the loom has 7.")
+  expect findings(tab).has("The warp weighs 24 kg 964 g, and the beam takes 30 kg.")
 }
 
 test "a loom isn't saved with a field that can't be read, or after Cancel" {
@@ -46,7 +48,7 @@ test "a loom isn't saved with a field that can't be read, or after Cancel" {
   tab.click("Save loom")
   expect tab.is_visible(role(:dialog, "Edit loom"))
   tab.click("Cancel")
-  expect tab.is_visible("The cloth needs 6 frames, and the loom has 12.")
+  expect findings(tab).has("The cloth needs 6 frames, and the loom has 12.")
   tab.click("Edit loom")
   expect tab.value("Reed width cm") == "190.00" and tab.value("Frame 12") == "300"
 }

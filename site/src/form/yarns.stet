@@ -16,7 +16,7 @@ pub view YarnFields() {
       for position, yarn in yarns key position { <YarnRow position={position} yarn={yarn}/> }
     </ul>
     <p class="hint">
-      "Nm is the meters in a gram of yarn. A folded 2/28 is Nm 14. "
+      "Nm is the meters in a gram of yarn. A folded 2/28 is Nm{words.no_break_space}14. "
       "A yarn can't be removed while it's in use."
     </p>
     <menus.Menu class="add" disabled={yarns.size == max_yarns}>

@@ -1,4 +1,5 @@
 import ../rules/plan { Plan }
+import ../words
 import ./interlacing { Side, Span, ends_shown, picks_shown }
 
 // One edge of the cloth as it will be woven, with its threading above it.
@@ -25,7 +26,7 @@ pub view CloseUp(plan: Plan, side: Side) {
     </svg>
     <figcaption>
       <strong>"{title} "</strong>
-      "ends {min(shown.from + 1, shown.to).with_commas()} to {shown.to.with_commas()}"
+      "ends {words.grouped(min(shown.from + 1, shown.to))} to {words.grouped(shown.to)}"
     </figcaption>
   </figure>
 }

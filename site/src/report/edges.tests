@@ -38,7 +38,7 @@ test "symmetrical stripes break at both edges" {
   expect marked(tab, ".side-left .cut-stripes") == (some("12"), some("68"))
   expect marked(tab, ".side-right .cut-stripes") == (some("2528"), some("68"))
   expect tab.texts(css("figcaption"))
-    == ["Left edge ends 1 to 88", "Right edge ends 2,521 to 2,608"]
+    == ["Left edge ends 1 to 88", "Right edge ends 2 521 to 2 608"]
 }
 
 test "a balanced width has no marks" {
@@ -63,7 +63,7 @@ test "a wide selvedge doesn't crowd the pattern out of the close-ups" {
   tab = open_tab("/")
   enter(tab, "Each selvedge ends", "116")
   expect tab.texts(css("figcaption"))
-    == ["Left edge ends 101 to 188", "Right edge ends 2,421 to 2,508"]
+    == ["Left edge ends 101 to 188", "Right edge ends 2 421 to 2 508"]
   expect tab.attribute(css(".side-left svg"), "viewBox") == "100 -7 88 33"
   expect tab.attribute(css(".side-right svg"), "viewBox") == "2420 -7 88 33"
 }

@@ -14,10 +14,10 @@ test "the ends by frame and by color come to the same total" {
   expect tab.texts(css(".loads .frame"))[3..] == ["Frame 4", "Frame 5 selvedge", "Frame 6 selvedge"]
   expect (tab.attribute(css(".loads li:first-child .fill"), "style") else "").contains(" 50%")
   expect yarn_rows(tab, ".report") == [
-    "Red|Nm 10|12|0.123 kg|–|0.123 kg",
-    "Blue|Nm 7|7|0.102 kg|0.536 kg|0.638 kg",
-    "White|Nm 20|6|0.031 kg|–|0.031 kg",
-    "All yarns||25|0.256 kg|0.536 kg|0.792 kg",
+    "Red|Nm 10|12|0 kg 123 g|–|0 kg 123 g",
+    "Blue|Nm 7|7|0 kg 102 g|0 kg 536 g|0 kg 638 g",
+    "White|Nm 20|6|0 kg 031 g|–|0 kg 031 g",
+    "All yarns||25|0 kg 256 g|0 kg 536 g|0 kg 792 g",
   ]
   expect is_blue(tab, ".yarn-table tr:nth-child(2) .swatch")
 }
@@ -29,9 +29,9 @@ test "a yarn that's only in the weft is listed, and one that's unused isn't" {
   enter(tab, "Weft density picks/cm", "7")
   enter(tab, "Count of Red", "5")
   expect yarn_rows(tab, ".report") == [
-    "Red|Nm 5|25|0.510 kg|–|0.510 kg",
-    "Blue|Nm 7|0|–|1.250 kg|1.250 kg",
-    "All yarns||25|0.510 kg|1.250 kg|1.760 kg",
+    "Red|Nm 5|25|0 kg 510 g|–|0 kg 510 g",
+    "Blue|Nm 7|0|–|1 kg 250 g|1 kg 250 g",
+    "All yarns||25|0 kg 510 g|1 kg 250 g|1 kg 760 g",
   ]
 }
 
@@ -42,7 +42,7 @@ test "an order that just fits passes each check" {
     "The warp is 12.5 cm wide, and the reed takes 12.5 cm.",
     "The cloth needs 6 frames, and the loom has 6.",
     "Every frame has a heddle for each of its ends.",
-    "The warp weighs 0.256 kg, and the beam takes 0.3 kg.",
+    "The warp weighs 0 kg 256 g, and the beam takes 0.3 kg.",
   ]
 }
 
@@ -53,7 +53,7 @@ test "each limit that's passed is explained" {
   expect problems(tab) == [
     "The warp is 13 cm wide, but the reed takes 12.5 cm.",
     "Frame 4 has 5 ends and 4 heddles.",
-    "The warp weighs 0.535 kg, but the beam takes 0.3 kg.",
+    "The warp weighs 0 kg 535 g, but the beam takes 0.3 kg.",
   ]
   expect tab.texts(css(".loads .over .frame")) == ["Frame 4"]
 }

@@ -19,7 +19,7 @@ pub view FrameLoads(plan: Plan) {
         <span class="track">
           <span class="fill" style.width="{percent(ends, max(ends, heddles))}%"></span>
         </span>
-        <span class="load"><b>{ends.with_commas()}</b> " of {heddles.with_commas()}"</span>
+        <span class="load"><b>{words.grouped(ends)}</b> " of {words.grouped(heddles)}"</span>
       </li>
     }
     <li class="total">

@@ -66,7 +66,7 @@ fn why_none(plan: Plan) -> Text {
 fn advice(plan: Plan) -> Text? {
   easier = balance.easier_repeats(plan)
   if easier.is_empty() { return none }
-  sizes = easier.map(size => size.with_commas()).join(" or ")
+  sizes = easier.map(size => words.grouped(size)).join(" or ")
   "The stripes and the weave finish together only every {words.ends(balance.step_of(plan))}. "
-    + "With a stripe repeat of {sizes} ends, every whole repeat would balance."
+    + "With a stripe repeat of {sizes}{words.no_break_space}ends, every whole repeat would balance."
 }

@@ -22,7 +22,7 @@ pub view YarnTable(plan: Plan) {
   ]
   live table = data_table.table(lines(plan), line => "{line.yarn else -1}", @columns)
 
-  <data_table.Table table={@table} label="Yarn by color" class="yarn-table">
+  <data_table.Table table={@table} label="Yarn by color" class="yarn-table in-pane">
     view cell(line, field) {
       if field == "name"
           and line.yarn is some(position)
@@ -44,7 +44,7 @@ fn lines(plan: Plan) -> List<Line> {
   var found = List<Line>()
   for yarn, weight in weights {
     if weight.grams() == 0 { continue }
-    count = "Nm {words.short(colors.yarns[yarn].count)}"
+    count = words.unbroken("Nm {words.short(colors.yarns[yarn].count)}")
     found.push(line(yarn, words.yarn_name(colors, yarn), count, plan.warp.by_yarn[yarn], weight))
   }
 
@@ -57,7 +57,7 @@ fn line(yarn: Int?, name: Str, count: Str, ends: Int, weight: Weight) -> Line {
     yarn,
     name,
     count,
-    ends: ends.with_commas(),
+    ends: words.grouped(ends),
     warp: kg_or_dash(weight.warp_grams),
     weft: kg_or_dash(weight.weft_grams),
     total: words.kg(weight.grams()),

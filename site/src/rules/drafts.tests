@@ -9,7 +9,7 @@ table letters(weave: Weave) -> (Str, Str) {
   :prunelle                                      => ("abc", "ab bc ca")
   :hopsack                                       => ("aabb", "a b")
   :satin                                         => ("abcde", "bcde abde abcd acde abce")
-  :wide_twill => ("abcdefgh", "abcd bcde cdef defg efgh fgha ghab habc")
+  :wide_twill                                    => ("abcdefgh", "abcd bcde cdef defg efgh fgha ghab habc")
 }
 
 fn spelled(weave: Weave, threading: [Size]) -> List<u8> {
@@ -39,13 +39,7 @@ type Slip = drop(Place) | add(Place, Place) | change(Place, Place)
 
 // Few random threadings suit anything, so this is a structure's own, varied in ways that do no
 // harm, and then perhaps with a slip.
-pub data Draft {
-  weave: Weave,
-  start: Place,
-  is_reversed: Bool,
-  is_spread: Bool,
-  slip: Slip?,
-}
+pub data Draft { weave: Weave, start: Place, is_reversed: Bool, is_spread: Bool, slip: Slip? }
 
 pub fn Draft.threading(self) -> Threading {
   own = @weave.threading()

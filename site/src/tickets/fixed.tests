@@ -9,14 +9,31 @@ import ../helpers { enter, fixed_book, open_book, yarn_rows }
 
 with test_tabs
 
-const fixed_papers: Str = embed "fixed/papers.txt"
+const first_papers: Str = embed "fixed/papers.txt"
+
+const satin_notes = "Threading: 1 3 5 2 7"
+const satin_warnings = """
+  This threading weaves no cloth. Pick 5 lifts all of the threading's ends.
+  The threading doesn't suit the structure. As it repeats, its ends don't lift as 1 2 3 4 5 do.
+  """
+
+// All that has changed on them is how figures are written, and that No. 0007 has gained warnings.
+fn fixed_papers() -> Text {
+  var text: Text = first_papers
+  for grams in 0..1000 {
+    digits = grams.zero_pad(3)
+    text = text.replace(".{digits} kg", " kg {digits} g").replace(",{digits}", " {digits}")
+  }
+
+  text.replace(satin_notes, "{satin_warnings}\n{satin_notes}")
+}
 
 // Everything that the open ticket says, a line at a time.
 fn paper(tab: BrowserTab) -> Text {
   heading = tab.texts(css(".ticket :is(.stamp, h2, .issued)"))
   particulars = tab.texts(css(".particulars > div"))
   winding = tab.texts(css(".winding > *"))
-  drawing_in = tab.texts(css(".ticket .loads li, .notes p"))
+  drawing_in = tab.texts(css(".ticket .loads li")) + tab.texts(css(".ticket .alert, .notes p"))
   (heading + particulars + yarn_rows(tab, ".ticket") + winding + drawing_in).join("\n")
 }
 
@@ -38,7 +55,7 @@ fn expect_papers(found: [Text], expected: [Str]) {
 
 test "tickets that the first release saved still say what they said" {
   set_time_limit(120s)
-  expect_papers(papers(open_book(fixed_book)), fixed_papers.split_text("\n\n"))
+  expect_papers(papers(open_book(fixed_book)), fixed_papers().split_text("\n\n"))
 }
 
 test "they say the same once the book has been saved again, and its numbers go on" {
@@ -51,5 +68,5 @@ test "they say the same once the book has been saved again, and its numbers go o
   expect tab.texts(css(".stamp")) == ["No. 0013"]
   added = paper(tab)
   tab.reload()
-  expect_papers(papers(tab), "{fixed_papers}\n{added}".split_text("\n\n"))
+  expect_papers(papers(tab), "{fixed_papers()}\n{added}".split_text("\n\n"))
 }

@@ -26,7 +26,7 @@ test "tickets are kept, newest first, and don't change with the form or the loom
   tab.reload()
   tab.click("Tickets (2)")
   expect tab.texts(css(".stub strong")) == ["No. 0002, Second", "No. 0001, First"]
-  expect tab.texts(css(".stub .hint"))[2] == "10 cm × 90 m, 0.792 kg of yarn"
+  expect tab.texts(css(".stub .hint"))[2] == "10 cm × 90 m, 0 kg 792 g of yarn"
   tab.click(css("li:last-child .stub"))
   expect tab.texts(css(".particulars dd"))[2] == "25 ends × 102 m"
 }

@@ -87,6 +87,8 @@ view Paper(ticket: Ticket) {
 
 view Particulars(plan: Plan) {
   order = plan.order
+  ends = words.unbroken("{words.short(order.ends_per_cm)} ends")
+  picks = words.unbroken("{words.short(order.picks_per_cm)} picks")
   across = "{words.short(order.width_shrinkage)}% in width"
   along = "{words.short(order.length_shrinkage)}% in length"
 
@@ -105,7 +107,7 @@ view Particulars(plan: Plan) {
     </div>
     <div>
       <dt>"Per cm on the loom"</dt>
-      <dd>"{words.short(order.ends_per_cm)} ends, {words.short(order.picks_per_cm)} picks"</dd>
+      <dd>"{ends}, {picks}"</dd>
     </div>
     <div><dt>"Shrinkage"</dt><dd>"{across}, {along}"</dd></div>
     <div><dt>"Weave"</dt><dd>{order.weave.label}</dd></div>

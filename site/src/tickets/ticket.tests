@@ -19,13 +19,14 @@ test "a ticket has the order's measures, yarn, winding and frames" {
     "20% in width, 10% in length",
     "2/2 twill",
   ]
-  expect yarn_rows(tab, ".ticket")[1] == "Blue|Nm 7|7|0.102 kg|0.536 kg|0.638 kg"
+  expect yarn_rows(tab, ".ticket")[1] == "Blue|Nm 7|7|0 kg 102 g|0 kg 536 g|0 kg 638 g"
   expect tab.texts(css(".winding dt"))
     == ["Left selvedge", "Repeat × 3", "Part repeat", "Right selvedge"]
   expect tab.texts(css(".bundle")) == ["3 White", "3 Red", "2 Blue", "3 Red", "1 Blue", "3 White"]
   expect is_blue(tab, ".winding dd:nth-of-type(2) .bundle:last-child .swatch")
   expect tab.texts(css(".ticket .load b")) == ["5", "5", "5", "4", "4", "2", "25 ends"]
-  expect tab.has_text(css(".notes"), "It breaks after 1 of the 2 ends of stripe 2 (Blue).")
+  expect tab.texts(css(".notes p"))[2]
+    .ends_with("It breaks after 1 of the 2 ends of stripe 2 (Blue).")
 }
 
 test "a ticket has the width that will be woven, and the threading that was typed" {
@@ -47,7 +48,7 @@ test "the verdict says whether the order fits and balances" {
   expect verdict(tab) == "It fits, but the weave breaks at the edge."
   enter(tab, "Finished width cm", "184")
   expect verdict(tab) == "This can't be woven on this loom." and tab.is_disabled("Issue ticket")
-  expect tab.has_text(css(".verdict"), "but the reed takes 190 cm.")
+  expect tab.texts(css(".verdict p"))[0].ends_with("but the reed takes 190 cm.")
 }
 
 test "Enter in a field doesn't issue a ticket" {
