@@ -39,10 +39,12 @@ test "an earlier release's order and looms are carried on with" {
   expect figures(tab)[2] == "20 ends" and tab.texts(css(".reed-width")) == ["Snug, 12.5 cm reed"]
 }
 
-test "if they can't be read, the page warns until the form is changed" {
+test "if they can't be read, the page warns until that's dismissed" {
   tab = open_earlier_desk("junk")
   expect tab.is_visible("The saved order and looms can't be read.")
   enter(tab, "Finished width cm", "140")
+  tab.reload()
+  tab.click("Dismiss")
   tab.reload()
   expect tab.count(css(".saved-warning")) == 0
 }

@@ -3,6 +3,8 @@ import ./helpers { enter, fixed_book, open_book, open_ribbon }
 
 with test_tabs
 
+const desk_warning: List<Text> = ["The saved order and looms can't be read."]
+
 fn warnings(tab: BrowserTab) -> List<Text> { tab.texts(css(".saved-warning strong")) }
 
 // Issues a ticket for a cloth of this name, and returns its stamp.
@@ -99,7 +101,23 @@ test "the page warns when the mill's looms have given way to the made-up ones" {
   saved = tab.stored(:unsent, "order-desk") else ""
   tab.store(:unsent, "order-desk", saved.replace(`"weft":1`, `"weft":9`), is_heard: false)
   tab.reload()
-  expect warnings(tab) == ["The saved order and looms can't be read."]
+  expect warnings(tab) == desk_warning
+}
+
+test "that warning stays until it's dismissed, and comes back with more damage" {
+  tab = open_tab("/")
+  tab.store(:unsent, "order-desk", "junk", is_heard: false)
+  tab.reload()
   enter(tab, "Finished width cm", "140")
-  expect warnings(tab).is_empty()
+  expect warnings(tab) == desk_warning
+  tab.reload()
+  expect warnings(tab) == desk_warning
+
+  tab.click("Dismiss")
+  tab.reload()
+  expect warnings(tab).is_empty() and tab.value("Finished width cm") == "140.00"
+
+  tab.store(:unsent, "order-desk", "junk", is_heard: false)
+  tab.reload()
+  expect warnings(tab) == desk_warning
 }
