@@ -1,4 +1,4 @@
-import test_tabs { BrowserTab, css, open_tab }
+import test_tabs { BrowserTab, css, open_tab, role }
 import ./helpers { enter, fixed_book, open_book, open_ribbon }
 
 with test_tabs
@@ -120,4 +120,59 @@ test "that warning stays until it's dismissed, and comes back with more damage" 
   tab.store(:unsent, "order-desk", "junk", is_heard: false)
   tab.reload()
   expect warnings(tab) == desk_warning
+}
+
+type Step =
+  | damage
+  | damage_unheard
+  | dismiss
+  | change
+  | edit_loom
+  | sample
+  | copy_ticket
+  | undo
+  | redo
+  | reload
+
+type Steps = List<(Step, Bool)> where it.size <= 8
+
+fn take_step(tab: BrowserTab, step: Step, turn: Int) {
+  match step {
+    :damage => tab.store(:unsent, "order-desk", "junk")
+    // A tab that was frozen meets the damage only when it next saves.
+    :damage_unheard => {
+      tab.store(:unsent, "order-desk", "junk", is_heard: false)
+      enter(tab, "Name of the cloth", "Cloth {turn}")
+    }
+    :dismiss => if tab.is_visible("Dismiss") { tab.click("Dismiss") }
+    :change => enter(tab, "Name of the cloth", "Cloth {turn}")
+    :edit_loom => {
+      tab.click("Edit loom")
+      tab.type("Name of the loom", "Loom {turn}")
+      tab.click("Save loom")
+    }
+    :sample => {
+      tab.click("Samples")
+      tab.click(role(:menuitem, "Chianti scarf"))
+    }
+    :copy_ticket => {
+      tab.click("Issue ticket")
+      tab.click("Copy to the form")
+    }
+    :undo => if tab.is_enabled("Undo") { tab.click("Undo") }
+    :redo => if tab.is_enabled("Redo") { tab.click("Redo") }
+    :reload => tab.reload()
+  }
+}
+
+test "whatever is done in two tabs, it shows from the damage until it's dismissed" (steps: Steps) {
+  set_time_limit(120s)
+  tabs = [open_tab("/"), open_tab("/")]
+  var is_due = false
+  for turn, (step, is_in_second) in [(Step.damage, false)] + steps {
+    take_step(tabs[Int(is_in_second)], step, turn)
+    if step is :damage | :damage_unheard { is_due = true }
+    if step == :dismiss { is_due = false }
+    for tab in tabs { expect (warnings(tab) == desk_warning) == is_due }
+  }
 }
