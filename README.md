@@ -102,7 +102,8 @@ The brief leaves these open, so a mill should check them against its own practic
   the whole of it is set aside. The highest number is also kept apart, in case the book is lost.
   If damage gives two tickets one number, the second is set aside until the first is deleted.
 - **If the saved order and looms can't be read,** the page starts from an earlier release's or the
-  made-up ones, and warns of that until the form is changed.
+  made-up ones. It warns of that until the warning is dismissed, through changes, Undo and reloads
+  and in every tab, and warns again if they're damaged again.
 
 Numbers belong to one browser, so there are three ways for one to be given twice: the site's data is
 cleared, two tabs issue within a few milliseconds of each other, or the browser can't save. In that

@@ -36,9 +36,8 @@ claim never uses Storage.set except [
   storage.slot,
   office.change_book,
   office.note_highest,
-  desk.change,
-  desk.step_back,
-  desk.step_forward,
+  desk.save,
+  desk.dismiss_warning,
 ]
 
 view Page() {

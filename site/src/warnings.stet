@@ -12,12 +12,13 @@ pub view Warnings() {
       <button type="button" on.click={office.dismiss_warning()}>"Dismiss"</button>
     </div>
   }
-  if desk.is_unreadable {
+  if desk.should_warn {
     <div class="alert warning saved-warning" role="alert">
       <p>
         <strong>"The saved order and looms can't be read."</strong>
         " These are made up or out of date, so check the loom before you issue a ticket."
       </p>
+      <button type="button" on.click={desk.dismiss_warning()}>"Dismiss"</button>
     </div>
   }
 }

@@ -124,6 +124,7 @@ test "that warning stays until it's dismissed, and comes back with more damage" 
 
 type Step =
   | damage
+  | damage_and_reload
   | damage_unheard
   | dismiss
   | change
@@ -139,12 +140,16 @@ type Steps = List<(Step, Bool)> where it.size <= 8
 fn take_step(tab: BrowserTab, step: Step, turn: Int) {
   match step {
     :damage => tab.store(:unsent, "order-desk", "junk")
+    :damage_and_reload => {
+      tab.store(:unsent, "order-desk", "junk")
+      tab.reload()
+    }
     // A tab that was frozen meets the damage only when it next saves.
     :damage_unheard => {
       tab.store(:unsent, "order-desk", "junk", is_heard: false)
       enter(tab, "Name of the cloth", "Cloth {turn}")
     }
-    :dismiss => if tab.is_visible("Dismiss") { tab.click("Dismiss") }
+    :dismiss => if not warnings(tab).is_empty() { tab.click(css(".saved-warning button")) }
     :change => enter(tab, "Name of the cloth", "Cloth {turn}")
     :edit_loom => {
       tab.click("Edit loom")
@@ -171,8 +176,43 @@ test "whatever is done in two tabs, it shows from the damage until it's dismisse
   var is_due = false
   for turn, (step, is_in_second) in [(Step.damage, false)] + steps {
     take_step(tabs[Int(is_in_second)], step, turn)
-    if step is :damage | :damage_unheard { is_due = true }
+    if step is :damage | :damage_and_reload | :damage_unheard { is_due = true }
     if step == :dismiss { is_due = false }
     for tab in tabs { expect (warnings(tab) == desk_warning) == is_due }
   }
+}
+
+test "Undo brings back neither a dismissed warning nor the time before it" {
+  tab = open_tab("/")
+  tab.store(:unsent, "order-desk", "junk")
+  for width in ["140", "130"] { enter(tab, "Finished width cm", width) }
+  tab.click("Undo")
+  expect warnings(tab) == desk_warning
+  tab.click("Dismiss")
+  tab.click("Undo")
+  expect warnings(tab).is_empty() and tab.value("Finished width cm") == "150.00"
+  expect tab.is_disabled("Undo")
+}
+
+test "with the storage full, changes add up and the warning stays until it's dismissed" {
+  tab = open_tab("/")
+  tab.store(:unsent, "order-desk", "junk")
+  tab.set_storage_full(true)
+  enter(tab, "Finished width cm", "140")
+  enter(tab, "Finished length m", "30")
+  expect warnings(tab) == desk_warning and tab.texts(css(".workings .hint"))[0] == "140 cm ordered"
+  tab.click(css(".saved-warning button"))
+  expect warnings(tab).is_empty()
+  enter(tab, "Finished length m", "40")
+  expect warnings(tab).is_empty() and tab.texts(css(".workings .hint"))[0] == "140 cm ordered"
+}
+
+test "it can be dismissed before any change, and damage that a tab hasn't heard of brings it back" {
+  tab = open_tab("/")
+  take_step(tab, :damage_and_reload, 0)
+  tab.click("Dismiss")
+  tab.reload()
+  expect warnings(tab).is_empty()
+  take_step(tab, :damage_unheard, 1)
+  expect warnings(tab) == desk_warning
 }
