@@ -21,42 +21,19 @@ the tickets are kept in the browser, and nothing is sent anywhere.
 
 It's written in Stet, whose pages are experimental. It has been tried only in Chromium.
 
-## Questions for the owner
-
-The brief doesn't settle these, and the first four could put a wrong cloth on a loom.
-
-1. **Should "symmetrical" cover the weave too?** Only the colors are mirrored, so a diamond's points
-   needn't be centered, even at a width that balances. Mirroring the threading would need a rule for
-   twills, which run one way.
-2. **Should a threading be checked against its structure?** Any list of frames is taken. A 2/2 twill
-   on `1 2 3 4 5 6` breaks every six ends, and the page still says that it balances. It could warn.
-3. **Is `1-4` a range?** A dash only separates, as in `1-2-3-4`, so it's read as frames 1 and 4, and
-   the field then shows `1 4`. It could be a range, or be refused.
-4. **Should figures be written the Italian way?** They're in English in every browser, so an Italian
-   reader could take `25.307 kg` for 25 tonnes. An Italian browser can type a decimal comma.
-5. **Should a ticket be refused when the browser can't save it?** It's issued, with a warning on it,
-   and its number can go to another. If a second tab then saves, the first saves no more tickets
-   until it's reloaded, which loses the ones that it marked.
-6. **Do tickets need a copy outside the browser?** There's no export, so clearing the site's data
-   loses them all and starts again at number 1. A site's storage holds about 6,000.
-7. **Should a sample, a copied ticket or a new structure ask before it replaces work?** They don't.
-   Undo brings it back, but not after a reload or a change in another tab.
-8. **Should the warning about unreadable looms last until it's dismissed?** It goes at the first
-   change to the form, and an order that can't be read takes the looms with it.
-9. **Does a selvedge of one end need two frames?** It's given two and leaves one empty, so a loom
-   that's one frame short is refused.
-
 ## How it works things out
 
-The brief leaves these open, so a mill should check them against its own practice.
+The brief leaves these open, and the owner has settled them.
 
 - **Shrinkage** is a share of the size on the loom, and covers take-up and finishing together. So
   150 cm at 20% is 187.5 cm in the reed. Both densities are those on the loom.
 - **Selvedges** are part of the finished width. They have the same density as the rest, and are in
-  plain weave on two frames of their own.
-- **Symmetrical** is about the colors. Stripes A B C give the repeat A B C B A. The whole repeats
-  are centered, the ends left over are shared between the edges, and an odd one is left out. The
-  threading isn't mirrored, since a twill runs one way. It starts at the left, as other stripes do.
+  plain weave on two frames of their own. A selvedge of one end takes two as well, and leaves one
+  empty, so a loom that's one frame short is refused.
+- **Symmetrical** is about the colors only. Stripes A B C give the repeat A B C B A. The whole
+  repeats are centered, the ends left over are shared between the edges, and an odd one is left out.
+  The threading isn't mirrored, since a twill runs one way. It starts at the left, as other stripes
+  do, so a diamond's points needn't be centered, even at a width that balances.
 - **A width balances** if it has whole stripe repeats and whole weave repeats between its selvedges.
 - **An order fits** if the reed is wide enough, the loom has the frames, each frame has the heddles,
   the beam takes the warp's weight, and there's room for some pattern. A cut repeat doesn't stop a
@@ -81,14 +58,21 @@ The brief leaves these open, so a mill should check them against its own practic
   widths are still offered and a ticket can be issued.
 - **Weights** come from each yarn's metric count, and are rounded up to the gram. The warp includes
   the loom's waste. Nothing else is added for spare.
-- **Figures** are written alike in every browser. A weight that's worked out is "25 kg 307 g", always
-  with three digits of grams. Kilograms and counts of ends have a space between their thousands, as
-  in "2 608 ends", and other decimals have a point. No figure breaks across lines. An Italian
-  browser can type a decimal comma.
-- **A ticket** never changes its counts, sizes or weights, and its number isn't used again. Issuing the same order on the same
-  loom twice in a day opens the ticket that it already has. What's saved is its order and its loom,
-  and its figures are worked out from those. So a later version has to keep today's sums for today's
-  tickets, which tickets/fixed.tests holds it to.
+- **Figures** are written alike in every browser. A weight that's worked out is "25 kg 307 g",
+  always with three digits of grams. Where thousands are grouped, it's by a space, as in
+  "2 608 ends", and other decimals have a point. No figure breaks across lines. An Italian browser
+  can type a decimal comma.
+- **A ticket** never changes its counts, sizes or weights, and its number isn't used again. Issuing
+  the same order on the same loom twice in a day opens the ticket that it already has. What's saved
+  is its order and its loom, and its figures are worked out from those. So a later version has to
+  keep today's sums for today's tickets, which tickets/fixed.tests holds it to.
+- **A ticket that the browser can't save** is still issued, with a warning on it, and its number can
+  go to another. If a second tab then saves, the first saves no more tickets until it's reloaded,
+  which loses the ones that it marked.
+- **There's no export,** so clearing the site's data loses every ticket and starts again at
+  number 1. A site's storage holds about 6 000.
+- **A sample, a copied ticket or a new structure** replaces work without asking. Undo brings it
+  back, but not after a reload or a change in another tab.
 - **Yarns** that have no name, or whose names read alike, are told apart by their numbers.
 - **Copy to the form** moves to a loom that's just like the ticket's, or else to the only one of its
   name. Otherwise the loom stays as it is, and the page says so.
@@ -96,14 +80,15 @@ The brief leaves these open, so a mill should check them against its own practic
 - **What's saved** outlasts a crash of the browser. Earlier releases kept it in another place, which
   is still read and never changed. So a rollback shows the order, the looms and the tickets as that
   release left them, and the tickets that it issues are taken in afterwards. Its other changes
-  aren't. An earlier book of over about 3,000 tickets leaves no room for the new one to be saved.
+  aren't. An earlier book of over about 3 000 tickets leaves no room for the new one to be saved.
 - **A saved ticket that can't be read** is set aside with a warning. The others stay, the numbering
   goes on, and it comes back if a later version can read it. If the saved book isn't JSON at all,
   the whole of it is set aside. The highest number is also kept apart, in case the book is lost.
   If damage gives two tickets one number, the second is set aside until the first is deleted.
 - **If the saved order and looms can't be read,** the page starts from an earlier release's or the
-  made-up ones. It warns of that until the warning is dismissed, through changes, Undo and reloads
-  and in every tab, and warns again if they're damaged again.
+  made-up ones, since an order that can't be read takes the looms with it. The warning about that
+  stays until it's dismissed, through changes, Undo and reloads and in every tab. It comes back if
+  they're damaged again.
 
 Numbers belong to one browser, so there are three ways for one to be given twice: the site's data is
 cleared, two tabs issue within a few milliseconds of each other, or the browser can't save. In that
@@ -154,7 +139,8 @@ The book of tickets (tickets.stet, and the claims at the top of site/src/app.ste
 
 - Issuing is refused for an order that doesn't fit or weaves no cloth, and for no other. It gives
   the next number, unless the book has a ticket for the same order, loom and day.
-- No ticket that weaves no cloth gets into a book, except by being read from what was saved.
+- No new ticket has a pick that lifts all of the threading's ends or none. One that an earlier
+  release issued is still read.
 - No two tickets in a book share a number, and nothing that's done to a book lowers its last number.
 - Removing takes just the ticket with that number. Nothing else that's done to a book changes or
   drops a ticket.
@@ -182,13 +168,15 @@ These are **only tested**:
 - That a crash loses nothing that was saved, for which test/crash.py kills Chromium, and that an
   earlier release's data is carried on with. A power cut hasn't been tried.
 - That each yarn has a label of its own, and that two tabs' edits to one loom are both kept.
+- Which frames each pick lifts, which the claims about weaving a cloth take as given.
 - Whether a threading suits its structure, and the warnings if it doesn't. A slow model checks every
   threading of up to five ends on six frames, and longer ones that are drawn at random.
+- That the warning about an unreadable order and looms lasts until it's dismissed.
 - Which of two equally near widths is offered, and the advice about easier repeats.
 - Editing the stripes, the yarns and the looms, reading a threading, and undo.
 - That the page hands the rules the order and the loom that are in its form.
-- That no figure breaks across lines or overflows, from a phone 360 pixels wide up, and the sheets
-  that each sample's ticket takes in print. test/layout.py looks at those in Chromium.
+- That no figure breaks across lines or overflows, from a phone 360 pixels wide up, and how many
+  sheets each sample's ticket takes in print. test/layout.py tries the samples and one heavy order.
 - Everything that's shown: the figures, the sentences, the drawings and the ticket. Page tests read
   them back, and also try bad entries, double clicks, two tabs, a phone, printing and the form's
   limits.
