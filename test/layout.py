@@ -83,6 +83,10 @@ def samples(browser):
 def heavy_order(browser):
     """Has thousands of kilograms and of heddles, and a repeat that's out of step with its weave."""
     browser.enter("#order input", "Heavy")
+    browser.enter('[title^="The width"]', "900")
+    browser.shows(".verdict strong", ["The figures leave out the entry that's marked in red."])
+    yield from look_at(browser, "A width that can't be used")
+
     browser.enter('[title^="The width"]', "540")
     browser.enter('[title^="The length"]', "4000")
     browser.enter('[title^="A stripe"]', "1001")

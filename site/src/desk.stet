@@ -28,7 +28,8 @@ live saved =
   storage.slot("order-desk", @earlier.value, area: :unsent, on.outside_change: @history.clear())
 
 // A save that fails leaves the damage in storage, but this tab's desk then has the warning.
-live is_unreadable = (@saved.is_unreadable and not @saved.has_failed) or (@saved.found is none and @earlier.is_unreadable)
+live is_unreadable = (@saved.is_unreadable and not @saved.has_failed)
+  or (@saved.found is none and @earlier.is_unreadable)
 
 pub live order = @saved.value.order
 pub live looms = @saved.value.looms
