@@ -28,7 +28,7 @@ def main():
         with contextlib.closing(Browser(profile, url)) as browser:
             browser.click(".tools > button:last-child")
             browser.shows(".stub strong", ["No. 0002, Second", "No. 0001, First"])
-            browser.shows(".reed-width", ["Number 7, 190 cm reed"])
+            browser.shows(".reed-width", ["Number 7, 190\N{NO-BREAK SPACE}cm reed"])
             browser.expect("document.querySelector('#order input').value", "Second")
             browser.shows(".saved-warning", [])
 
