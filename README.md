@@ -7,7 +7,8 @@ loom before any thread is wound. *Ordito* is Italian for warp.
    sample. A field takes effect when you press Enter or leave it.
 2. The page works back to the width on the loom, counts the ends (warp threads) on each frame, and
    draws both edges thread by thread, with any cut repeat marked.
-3. Press one of the widths that balance, if you want every repeat whole.
+3. If you want whole repeats, press one of the widths that balance, or keep your width with plain
+   borders.
 4. Issue a ticket, which has the yarn weights by color and the order of winding, and can be printed.
 
 The four looms are made up, and **Edit loom** changes one to match yours. The order, the looms and
@@ -32,9 +33,28 @@ The brief leaves these open, and the owner has settled them.
   empty, so a loom that's one frame short is refused.
 - **Symmetrical** is about the colors only. Stripes A B C give the repeat A B C B A. The whole
   repeats are centered, the ends left over are shared between the edges, and an odd one is left out.
-  The threading isn't mirrored, since a twill runs one way. It starts at the left, as other stripes
-  do, so a diamond's points needn't be centered, even at a width that balances.
-- **A width balances** if it has whole stripe repeats and whole weave repeats between its selvedges.
+  The threading isn't mirrored, since a twill runs one way. Without borders it starts at the left,
+  as other stripes do, so a diamond's points needn't be centered, even at a width that balances.
+- **A width balances** if neither repeat breaks. Without borders, that takes whole stripe repeats
+  and whole weave repeats between its selvedges.
+- **Plain borders** keep the width, and fill it out in one yarn, inside each selvedge. They start in
+  the first stripe's yarn with a least border of 0, which can be up to 2000 ends on each side.
+  Turning them off forgets both. While the stripes break, the report has a button that turns them
+  on, if the order could then be issued.
+  - There are as many whole stripe repeats as leave the least border on both sides, and the rest is
+    border. If not one fits, it's all border, and the order can't be issued.
+  - Symmetrical stripes get equal borders, and an odd end is left out. For others, an edge's plain
+    ground is its border and any run of the border yarn that the stripes have there. The two grounds
+    are as near equal as the least border lets them be, and a tie gives the right the extra end.
+  - The borders are woven as the pattern is. The threading starts at the first stripe repeat, and
+    runs on both ways to the selvedges, so the ticket says at which of its ends to start.
+  - The stripes never break. The weave breaks only if a selvedge cuts a weave repeat that holds an
+    end of a stripe repeat, which can happen only on the right. Orange marks nothing else.
+  - The widths that are offered have both borders at exactly the least, with whole stripe repeats
+    and whole weave repeats between them. Other widths may balance too.
+  - The borders count like any other ends, and their yarn is in use even if both are empty.
+  - No ticket with borders has a cut stripe repeat or a border under the least. Winding and drawing
+    in as it says gives the warp that was checked against the loom.
 - **An order fits** if the reed is wide enough, the loom has the frames, each frame has the heddles,
   the beam takes the warp's weight, and there's room for some pattern. A cut repeat doesn't stop a
   ticket, but is written on it.
