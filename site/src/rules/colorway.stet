@@ -8,6 +8,7 @@ pub const max_stripes = 60
 
 pub type Name = Text where it.char_count() <= 60, "Keep it to 60 characters."
 pub type StripeEnds = Int where 1 <= it <= 2000
+pub type LeastBorder = Int where 0 <= it <= 2000
 
 // The metric count, Nm, which is how many meters of the yarn weigh a gram.
 pub type Count = Decimal(1) where 0.5 <= it <= 200
@@ -17,18 +18,23 @@ pub data Yarn is Json { name: Name, color: Color, count: Count }
 // `yarn` is a position in the list of yarns. The id lets a stripe be followed as it's moved.
 pub data Stripe is Json { id: Size, yarn: Size, ends: StripeEnds }
 
+// Plain ground inside each selvedge, which fills out the width around whole repeats.
+pub data Borders is Json { yarn: Size, least: LeastBorder }
+
 pub data Colorway is Json {
   yarns: List<Yarn>,
   stripes: List<Stripe>,
   selvedge: Size,
   weft: Size,
   is_symmetrical: Bool,
+  borders: Borders? = none,
 }
   where 1 <= stripes.size <= max_stripes
     and yarns.size <= max_yarns
     and selvedge < yarns.size
     and weft < yarns.size
     and stripes.all(stripe => stripe.yarn < yarns.size)
+    and (if borders is some(plain) { plain.yarn < yarns.size } else { true })
 
 // The stripes of one repeat. A symmetrical one turns at its last stripe, so A B C gives A B C B A.
 pub fn Colorway.repeat_stripes(self) -> List<Stripe> {
@@ -83,8 +89,20 @@ fn threads_of(stripes: [Stripe]) -> List<Size> {
   threads
 }
 
+pub fn Colorway.least_border(self) -> Size { @borders?.least else 0 }
+
+// The threads of a border, which can have no ends unless the borders are on.
+pub fn Colorway.border(self, ends: Size) -> List<Size> {
+  require @borders is not none or ends == 0
+
+  if @borders is some(plain) { List.filled(ends, plain.yarn) } else { [] }
+}
+
 pub fn Colorway.uses(self, yarn: Size) -> Bool {
-  @selvedge == yarn or @weft == yarn or @stripes.any(stripe => stripe.yarn == yarn)
+  @selvedge == yarn
+    or @weft == yarn
+    or @borders?.yarn == yarn
+    or @stripes.any(stripe => stripe.yarn == yarn)
 }
 
 // Does nothing if the list is full.
@@ -104,6 +122,20 @@ pub fn Colorway.set_weft(edit self, yarn: Size) {
   if yarn < @yarns.size { @weft = yarn }
 }
 
+// Borders that are already on stay as they are.
+pub fn Colorway.add_borders(edit self) {
+  if @borders is none { @borders = Borders { yarn: @stripes[0].yarn, least: 0 } }
+}
+
+// This and the next do nothing if the borders are off.
+pub fn Colorway.set_border_yarn(edit self, yarn: Size) {
+  if @borders is some(plain) and yarn < @yarns.size { @borders = Borders { ..plain, yarn } }
+}
+
+pub fn Colorway.set_least_border(edit self, least: LeastBorder) {
+  if @borders is some(plain) { @borders = Borders { ..plain, least } }
+}
+
 // Does nothing if the yarn is in use.
 pub fn Colorway.remove_yarn(edit self, yarn: Size) {
   spec is_spare = yarn < old @yarns.size and not old @uses(yarn)
@@ -113,9 +145,10 @@ pub fn Colorway.remove_yarn(edit self, yarn: Size) {
   claim @yarns[@weft] == old @yarns[@weft] and @yarns[@selvedge] == old @yarns[@selvedge]
   claim @stripes.size == old @stripes.size
   claim every i, stripe in @stripes { @yarns[stripe.yarn] == (old @yarns)[(old @stripes)[i].yarn] }
+  claim @borders.map(it => @yarns[it.yarn]) == (old @borders).map(it => (old @yarns)[it.yarn])
 
   // Nor does the pattern change.
-  claim @is_symmetrical == old @is_symmetrical
+  claim @is_symmetrical == old @is_symmetrical and @borders?.least == (old @borders)?.least
   claim every i, stripe in @stripes { stripe.ends == (old @stripes)[i].ends }
 
   if yarn >= @yarns.size or @uses(yarn) { return }
@@ -127,6 +160,7 @@ pub fn Colorway.remove_yarn(edit self, yarn: Size) {
     selvedge: moved_up(@selvedge, yarn),
     weft: moved_up(@weft, yarn),
     is_symmetrical: @is_symmetrical,
+    borders: @borders.map(plain => Borders { ..plain, yarn: moved_up(plain.yarn, yarn) }),
   }
 }
 

@@ -60,3 +60,26 @@ test "stripes are added, moved and removed, but one always stays" {
   for id in [2, 3, 4] { colorway.remove_stripe(id) }
   expect colorway.stripes.map(stripe => stripe.id) == [4]
 }
+
+test "borders start in the first stripe's yarn, and can be changed only while they're on" {
+  var colorway = three_stripes()
+  colorway.move_stripe(3, 0)
+  colorway.set_border_yarn(1)
+  colorway.set_least_border(5)
+  expect colorway.borders is none
+  colorway.add_borders()
+  expect colorway.borders == Borders { yarn: 3, least: 0 }
+  colorway.set_least_border(5)
+  for yarn in [1, 4] { colorway.set_border_yarn(yarn) }
+  colorway.add_borders()
+  expect colorway.borders == Borders { yarn: 1, least: 5 }
+}
+
+test "the border yarn is in use, and keeps its color when an earlier yarn is removed" {
+  var colorway = Colorway { ..three_stripes(), borders: Borders { yarn: 2, least: 7 } }
+  colorway.remove_yarn(2)
+  expect colorway.yarns.size == 4
+  colorway.remove_stripe(1)
+  colorway.remove_yarn(0)
+  expect colorway.yarns[1].name == "spare" and colorway.borders == Borders { yarn: 1, least: 7 }
+}

@@ -1,6 +1,6 @@
 // Orders for the tests of the rules, with numbers that can be followed by hand.
 import colors { rgb }
-import ./colorway { Colorway, Stripe, Yarn }
+import ./colorway { Borders, Colorway, LeastBorder, Stripe, Yarn }
 import ./loom { Loom }
 import ./measures { Density, Shrinkage, Width }
 import ./order { Order }
@@ -66,5 +66,24 @@ pub fn Variation.order(self) -> Order {
     Stripe { id: 2, yarn: 1, ends: @stripes.1 },
     Stripe { id: 3, yarn: 2, ends: @stripes.2 },
   ]
+  order
+}
+
+type Place = Int where 0 <= it <= 2
+
+// The same with borders. A yarn may be in several stripes, so that its runs are of every kind.
+pub data Bordered { base: Variation, yarn: Place, least: Few, later_yarns: (Place, Place) }
+
+pub fn Bordered.order(self) -> Order {
+  var order = @base.order()
+  order.colors.borders = Borders { yarn: @yarn, least: (@least - 1) * (@least - 1) / 2 }
+  order.colors.set_stripe(Stripe { ..order.colors.stripes[1], yarn: @later_yarns.0 })
+  order.colors.set_stripe(Stripe { ..order.colors.stripes[2], yarn: @later_yarns.1 })
+  order
+}
+
+pub fn bordered_ribbon(yarn: Size, least: LeastBorder) -> Order {
+  var order = ribbon()
+  order.colors.borders = Borders { yarn, least }
   order
 }

@@ -1,8 +1,8 @@
 // Laying a repeat across the cloth. A repeat is a list with a number for each thread: its yarn in a
 // stripe repeat, and its frame in a weave repeat.
 
-// How a repeat of `size` ends fills the space between the selvedges. `left` and `right` are the
-// ends at each edge that belong to a repeat which is cut short.
+// How a repeat of `size` ends fills a part of the cloth. `left` and `right` are the ends at each
+// edge that belong to a repeat which is cut short.
 pub data Layout { size: Size, whole: Size, left: Size, right: Size }
   where left < size and right < size
 
@@ -30,6 +30,22 @@ pub fn centered(size: Size, ends: Size) -> Layout {
   Layout { size, whole: ends / size, left: each_edge, right: each_edge }
 }
 
+// Leaves out the ends that are left over.
+pub fn whole_only(size: Size, ends: Size) -> Layout {
+  require size > 0
+  claim result.size == size and result.is_whole() and result.ends() <= ends < result.ends() + size
+
+  Layout { size, whole: ends / size, left: 0, right: 0 }
+}
+
+// Starts a repeat with `before` ends on its left, and runs on both ways from there.
+pub fn from_inside(size: Size, before: Size, after: Size) -> Layout {
+  require size > 0
+  claim result.size == size and result.ends() == before + after
+
+  Layout { size, whole: before / size + after / size, left: before % size, right: after % size }
+}
+
 // Where in the repeat the thread at this position falls.
 pub fn Layout.place_of(self, position: Size) -> Size {
   claim result < @size
@@ -42,7 +58,7 @@ pub spec fn is_palindrome(threads: [Size]) -> Bool {
   every i in 0..threads.size { threads[i] == threads[threads.size - 1 - i] }
 }
 
-// Every thread between the selvedges, from left to right.
+// Every thread, from left to right.
 pub fn Layout.spread(self, repeat: [Size]) -> List<Size> {
   require repeat.size == @size
   claim result.size == @ends()

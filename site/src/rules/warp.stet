@@ -1,15 +1,19 @@
 // An order's warp, thread by thread, with its counts by color and by frame.
+import ./borders { Sides }
+import ./colorway { Colorway }
 import ./measures
 import ./order { Order }
 import ./repeats { Layout, is_palindrome }
 import ./weaves
 
-// `yarns` and `frames` have an item for every end from left to right, selvedges included.
+// `yarns` and `frames` have an item for every end from left to right, selvedges included. The
+// stripes lie between the borders, which are empty when they're off, and the weave runs under both.
 pub type Warp {
   pub readonly yarns: List<Size>,
   pub readonly frames: List<Size>,
   pub readonly by_yarn: List<Size>,
   pub readonly by_frame: List<Size>,
+  pub readonly borders: Sides,
   pub readonly stripes: Layout,
   pub readonly weave: Layout,
 }
@@ -23,7 +27,12 @@ pub type Warp {
 
 pub fn Warp.ends(self) -> Size { @yarns.size }
 
-pub fn Warp.is_balanced(self) -> Bool { @stripes.is_whole() and @weave.is_whole() }
+pub fn Warp.inner_ends(self) -> Size { @borders.left + @stripes.ends() + @borders.right }
+
+// A cut that's wholly within a border doesn't matter, and one on the left always is.
+pub fn Warp.weave_breaks(self) -> Bool { @weave.right > @borders.right }
+
+pub fn Warp.is_balanced(self) -> Bool { @stripes.is_whole() and not @weave_breaks() }
 
 // The ends that the order's width calls for between its selvedges.
 pub fn room_for_pattern(order: Order) -> Size {
@@ -47,28 +56,35 @@ pub fn Warp.new(order: Order) -> Warp {
   claim if order.colors.is_symmetrical { is_palindrome(result.yarns) }
 
   // The warp is the two selvedges and the pattern, which loses an end only for symmetry's sake.
-  claim result.ends() == edge + result.stripes.ends() + edge
-  claim room - Int(order.colors.is_symmetrical) <= result.stripes.ends() <= room
-  claim result.weave.ends() == result.stripes.ends()
+  claim result.ends() == edge + result.inner_ends() + edge
+  claim room - Int(order.colors.is_symmetrical) <= result.inner_ends() <= room
+  claim result.weave.ends() == result.inner_ends()
   claim result.stripes.size == order.colors.repeat().size
   claim result.weave.size == order.threading.size
   claim result.by_yarn.size == order.colors.yarns.size
 
-  // Both repeats start at the left selvedge, except that symmetrical stripes are centered. Then an
-  // end is left out only if an odd number would be left over.
+  // Without borders, both repeats start at the left selvedge, except that symmetrical stripes are
+  // centered. Then an end is left out only if an odd number would be left over.
   spec size = order.colors.repeat().size
-  spec lead = if order.colors.is_symmetrical { (room % size) / 2 } else { 0 }
-  claim result.stripes.left == lead and result.weave.left == 0
-  claim result.stripes.ends()
-    == room - if order.colors.is_symmetrical { (room % size) % 2 } else { 0 }
-
-  // Each end has the yarn and the frame that were ordered for its place.
-  claim every i in 0..result.stripes.ends() {
-    result.yarns[edge + i] == order.colors.repeat()[(size - lead + i) % size]
+  spec is_bordered = order.colors.borders is not none
+  spec lead = if order.colors.is_symmetrical and not is_bordered { (room % size) / 2 } else { 0 }
+  claim result.stripes.left == lead
+  claim if not is_bordered {
+    result.borders == Sides { left: 0, right: 0 }
+      and result.weave.left == 0
+      and result.stripes.ends()
+        == room - if order.colors.is_symmetrical { (room % size) % 2 } else { 0 }
   }
 
+  // Each end has the yarn and the frame that were ordered for its place.
+  spec start = edge + result.borders.left
   claim every i in 0..result.stripes.ends() {
-    result.frames[edge + i] == order.threading[i % order.threading.size]
+    result.yarns[start + i] == order.colors.repeat()[(size - lead + i) % size]
+  }
+
+  claim every i in 0..result.inner_ends() {
+    result.frames[edge + i]
+      == order.threading[(i - result.borders.left).floor_mod(order.threading.size)]
   }
 
   claim every i in 0..edge {
@@ -89,18 +105,18 @@ pub fn Warp.new(order: Order) -> Warp {
       and not order.threading.has(result.frames[result.ends() - 1 - i])
   }
 
-  // It balances just when it has a whole number of both repeats.
+  // It balances just when its stripes are whole repeats, and the weave repeat that they end in is
+  // finished by the selvedge.
+  spec unfinished = (-result.stripes.ends()).floor_mod(order.threading.size)
   claim result.is_balanced()
-    == (result.stripes.ends() % size == 0 and result.stripes.ends() % order.threading.size == 0)
+    == (result.stripes.ends() % size == 0 and unfinished <= result.borders.right)
 
-  repeat = order.colors.repeat()
-  stripes = if order.colors.is_symmetrical {
-    repeats.centered(repeat.size, room_for_pattern(order))
-  } else {
-    repeats.from_left(repeat.size, room_for_pattern(order))
-  }
-
-  weave = repeats.from_left(order.threading.size, stripes.ends())
+  colors = order.colors
+  repeat = colors.repeat()
+  stripes = lay_out_stripes(colors, repeat.size, room_for_pattern(order))
+  sides = borders.share(colors, room_for_pattern(order), stripes.ends())
+  pattern = colors.border(sides.left) + stripes.spread(repeat) + colors.border(sides.right)
+  weave = repeats.from_inside(order.threading.size, sides.left, stripes.ends() + sides.right)
 
   // The selvedges are in plain weave, on two frames of their own behind the others.
   weave_frames = weaves.frames_needed(order.threading)
@@ -108,11 +124,23 @@ pub fn Warp.new(order: Order) -> Warp {
   edge_yarns = List.filled(order.selvedge_ends, order.colors.selvedge)
   edge_frames: List<Size> = List.filled_by(order.selvedge_ends, i => weave_frames + i % 2)
 
-  yarns = between_selvedges(edge_yarns, stripes.spread(repeat))
+  yarns = between_selvedges(edge_yarns, pattern)
   frames = between_selvedges(edge_frames, weave.spread(order.threading))
   by_yarn = repeats.tally(yarns, order.colors.yarns.size)
   by_frame = repeats.tally(frames, frames_used)
-  Warp { yarns, frames, by_yarn, by_frame, stripes, weave }
+  Warp { yarns, frames, by_yarn, by_frame, borders: sides, stripes, weave }
+}
+
+fn lay_out_stripes(colors: Colorway, size: Size, room: Size) -> Layout {
+  require size > 0
+
+  if colors.borders is some(plain) {
+    repeats.whole_only(size, max(0, room - 2 * plain.least))
+  } else if colors.is_symmetrical {
+    repeats.centered(size, room)
+  } else {
+    repeats.from_left(size, room)
+  }
 }
 
 fn between_selvedges(left_selvedge: [Size], pattern: [Size]) -> List<Size> {

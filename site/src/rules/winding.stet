@@ -1,4 +1,4 @@
-// The order in which a warper winds the colors, from the left edge to the right.
+// The order in which a warper winds the colors and draws them in, from the left edge to the right.
 import ./choices { is_laid_out }
 import ./plan { Plan }
 
@@ -23,26 +23,45 @@ pub fn stretches(plan: Plan) -> List<Stretch> {
   (layout, colors) = (plan.warp.stripes, plan.order.colors)
   repeat = colors.repeat()
   selvedge = List.filled(plan.order.selvedge_ends, colors.selvedge)
-  spec edge = selvedge
+  left_border = colors.border(plan.warp.borders.left)
+  right_border = colors.border(plan.warp.borders.right)
+  spec before = selvedge + left_border
+  spec after = right_border + selvedge
   all = [
     Stretch { label: "Left selvedge", times: 1, yarns: selvedge },
+    Stretch { label: "Left border", times: 1, yarns: left_border },
     Stretch { label: "Part repeat", times: 1, yarns: repeat[repeat.size - layout.left..] },
     Stretch { label: "Repeat", times: layout.whole, yarns: repeat },
     Stretch { label: "Part repeat", times: 1, yarns: repeat[..layout.right] },
+    Stretch { label: "Right border", times: 1, yarns: right_border },
     Stretch { label: "Right selvedge", times: 1, yarns: selvedge },
   ]
 
   spec pattern =
     repeat[repeat.size - layout.left..] + repeated(repeat, layout.whole) + repeat[..layout.right]
-  prove wound(all) == edge + pattern + edge
+  prove wound(all) == before + pattern + after
   proof if is_laid_out(plan) { goes_round(repeat, layout.left, layout.whole, layout.right) }
-  prove if is_laid_out(plan) { plan.warp.yarns == edge + pattern + edge }
+  prove if is_laid_out(plan) { plan.warp.yarns == before + pattern + after }
   proof filter_flat_map(
     all,
     stretch => stretch.times > 0 and not stretch.yarns.is_empty(),
     stretch => repeated(stretch.yarns, stretch.times),
   )
   all.filter(stretch => stretch.times > 0 and not stretch.yarns.is_empty())
+}
+
+// The end of the threading, counted from 1, at which to start after the left selvedge.
+pub fn threading_start(plan: Plan) -> Size {
+  // Drawing in from there, round and round, gives the frames that were checked against the loom.
+  spec threading = plan.order.threading
+  spec edge = plan.order.selvedge_ends
+  claim if is_laid_out(plan) {
+    1 <= result <= threading.size and every i in 0..plan.warp.frames.size - 2 * edge {
+      plan.warp.frames[edge + i] == threading[(result - 1 + i) % threading.size]
+    }
+  }
+
+  plan.warp.weave.place_of(0) + 1
 }
 
 // The end of a repeat, some whole ones and the start of another go round it without a gap.

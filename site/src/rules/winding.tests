@@ -1,7 +1,22 @@
-import ./examples { Variation, snug_loom }
+import ./examples { Bordered, Variation, snug_loom }
 
 test "winding as the ticket says gives the warp that was checked" (varied: Variation) {
+  expect_wound(Plan(varied.order(), snug_loom()))
+}
+
+test "so do winding and drawing in with borders" (varied: Bordered) {
   plan = Plan(varied.order(), snug_loom())
+  expect_wound(plan)
+
+  (threading, edge) = (plan.order.threading, plan.order.selvedge_ends)
+  var next = threading_start(plan)
+  for frame in plan.warp.frames[edge..plan.warp.ends() - edge] {
+    expect frame == threading[next - 1]
+    next = if next == threading.size { 1 } else { next + 1 }
+  }
+}
+
+fn expect_wound(plan: Plan) {
   var wound = List<Size>()
   for stretch in stretches(plan) {
     for _ in 0..stretch.times { wound.extend(stretch.yarns) }
