@@ -1,5 +1,8 @@
-// Finds widths near the one that was ordered at which both repeats come out whole.
-import ./choices { finishes_at, is_choice, is_laid_out, is_resized, is_too_narrow, pattern_ends }
+// Finds widths near the one that was ordered at which both repeats come out whole. Any borders
+// are then exactly the least.
+import ./choices {
+  finishes_at, is_choice, is_exact, is_laid_out, is_resized, is_too_narrow, pattern_ends,
+}
 import ./measures { Width }
 import ./nearest { is_offered_or_beaten, is_out_of_reach, is_within_reach }
 import ./order { Order }
@@ -26,6 +29,9 @@ pub fn common_repeat(stripe_ends: Size, weave_ends: Size) -> Size {
 // How many ends there are from one balanced width to the next.
 pub fn step_of(plan: Plan) -> Size { common_repeat(plan.warp.stripes.size, plan.warp.weave.size) }
 
+// The ends outside the repeats at a width that's offered.
+pub fn margins(order: Order) -> Size { 2 * (order.selvedge_ends + order.colors.least_border()) }
+
 // The balanced widths that fit the loom and are nearest to this plan's, narrowest first. Each comes
 // as the plan that choosing it would give.
 pub fn suggestions(plan: Plan) -> List<Plan> {
@@ -35,8 +41,13 @@ pub fn suggestions(plan: Plan) -> List<Plan> {
       and offered.order == Order { ..plan.order, width: offered.order.width }
   }
 
-  // None exceeds the reed, the beam or any frame, and none cuts a repeat.
+  // None exceeds the reed, the beam or any frame, and none breaks a repeat.
   claim every offered in result { is_within_loom(offered) and offered.warp.is_balanced() }
+
+  // Any borders are exactly the least, and both repeats are whole between them.
+  claim if is_laid_out(plan) {
+    every offered in result { is_exact(offered) }
+  }
 
   // Each could be given a ticket, so none is all selvedge or needs more frames than the loom has.
   claim every offered in result { offered.fits() }
@@ -48,7 +59,7 @@ pub fn suggestions(plan: Plan) -> List<Plan> {
       and every i in 1..result.size { pattern_ends(result[i - 1]) < pattern_ends(result[i]) }
   }
 
-  // A width that weaves, balances and fits is left out only for five that are at least as near.
+  // Such a width, if it weaves and fits, is left out only for five that are at least as near.
   claim every other: Plan {
     if is_laid_out(plan)
         and is_cloth(plan.order.weave, plan.order.threading)
@@ -60,7 +71,7 @@ pub fn suggestions(plan: Plan) -> List<Plan> {
   if not plan.order.weaves_cloth() { return [] }
 
   step = step_of(plan)
-  closest = (plan.warp.stripes.ends() + step / 2) / step
+  closest = (max(0, plan.warp.ends() - margins(plan.order)) + step / 2) / step
   fewest = fewest_steps(plan)
   last = most_steps(plan, max(closest + most_suggestions / 2, fewest + most_suggestions - 1))
 
@@ -69,7 +80,9 @@ pub fn suggestions(plan: Plan) -> List<Plan> {
   for steps in first..last + 1 {
     invariant if is_laid_out(plan) { found.size == steps - first }
     invariant if is_laid_out(plan) {
-      every i, offered in found { pattern_ends(offered) == (first + i) * step }
+      every i, offered in found {
+        is_exact(offered) and pattern_ends(offered) == (first + i) * step
+      }
     }
 
     proof if is_laid_out(plan) {
@@ -145,14 +158,14 @@ fn with_steps(plan: Plan, steps: Size) -> Plan? {
   claim (result is none) == not (100 <= finishes_at(plan.order, ends) <= 60_000)
   claim if result is some(other) { is_resized(other, plan) }
   claim if result is some(other) and is_laid_out(plan) {
-    other.warp.is_balanced() and pattern_ends(other) == ends
+    is_exact(other) and pattern_ends(other) == ends
   }
 
   order = plan.order
   width = try Width.of(width_of(plan, steps))
   other = Plan(Order { ..order, width }, plan.loom)
   proof measures.width_gives_ends_back(
-    ends + 2 * order.selvedge_ends,
+    ends + margins(order),
     order.ends_per_cm,
     order.width_shrinkage,
   )
@@ -167,7 +180,7 @@ fn width_of(plan: Plan, steps: Size) -> measures.Centimeters {
   claim result.units == finishes_at(plan.order, steps * step_of(plan))
 
   order = plan.order
-  ends = steps * step_of(plan) + 2 * order.selvedge_ends
+  ends = steps * step_of(plan) + margins(order)
   measures.finished_width(ends, order.ends_per_cm, order.width_shrinkage)
 }
 

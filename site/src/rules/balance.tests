@@ -1,4 +1,4 @@
-import ./examples { Variation, ribbon, snug_loom }
+import ./examples { Bordered, Variation, bordered_ribbon, ribbon, snug_loom }
 import ./loom { Loom }
 
 fn roomy_loom() -> Loom {
@@ -48,7 +48,29 @@ test "the widths are the nearest that trying every count of ends finds" (
   varied: Variation,
   heddles: u8,
 ) {
-  order = varied.order()
+  expect_nearest(varied.order(), heddles)
+}
+
+test "so are the widths with borders" (varied: Bordered, heddles: u8) {
+  expect_nearest(varied.order(), heddles)
+}
+
+// Borders of 5 add 4 cm. The ribbon itself is too narrow for borders of 50, which add 40.
+test "the widths leave room for the least borders, even if the cloth is too narrow for them" {
+  expect widths(Order { ..bordered_ribbon(0, 5), width: 51 }, roomy_loom())
+    == [38.4, 46.4, 54.4, 62.4, 70.4]
+  expect widths(bordered_ribbon(0, 50), roomy_loom()) == [50.4, 58.4, 66.4, 74.4, 82.4]
+}
+
+fn is_wanted(plan: Plan) -> Bool {
+  plain = plan.order.colors.borders else return plan.warp.is_balanced()
+  between = plan.warp.ends() - 2 * plan.order.selvedge_ends - 2 * plain.least
+  (plan.warp.borders.left, plan.warp.borders.right) == (plain.least, plain.least)
+    and between % plan.order.colors.repeat().size == 0
+    and between % plan.order.threading.size == 0
+}
+
+fn expect_nearest(order: Order, heddles: u8) {
   loom = Loom { ..roomy_loom(), reed_width: 45, heddles: List.filled(10, Int(heddles) + 1) }
   plan = Plan(order, loom)
 
@@ -56,9 +78,7 @@ test "the widths are the nearest that trying every count of ends finds" (
   for ends in 1..=300 {
     finished = measures.finished_width(ends, order.ends_per_cm, order.width_shrinkage)
     other = Plan(Order { ..order, width: Width.of(finished) else continue }, loom)
-    if other.warp.ends() == ends and other.warp.is_balanced() and other.can_be_issued() {
-      good.push(other)
-    }
+    if other.warp.ends() == ends and is_wanted(other) and other.can_be_issued() { good.push(other) }
   }
 
   // In a tie, the wider one is kept.

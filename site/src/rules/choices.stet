@@ -16,22 +16,36 @@ pub spec fn is_resized(other: Plan, plan: Plan) -> Bool {
     and is_laid_out(other)
 }
 
-// It also cuts no repeat, fits the loom, and finishes wide enough for the form to take.
+// Any borders are exactly the least, with whole stripe repeats and whole weave repeats between
+// them. Without borders, that's just to balance.
+pub spec fn is_exact(plan: Plan) -> Bool {
+  least = plan.order.colors.least_border()
+  plan.warp.is_balanced()
+    and plan.warp.borders.left == least
+    and plan.warp.borders.right == least
+    and plan.warp.stripes.ends() % plan.order.threading.size == 0
+}
+
+// It's resized and exact, fits the loom, and finishes wide enough for the form to take.
 pub spec fn is_choice(other: Plan, plan: Plan) -> Bool {
   is_resized(other, plan)
-    and other.warp.is_balanced()
+    and is_exact(other)
     and other.fits() returns _
     and other.fits()
     and not is_too_narrow(plan.order, pattern_ends(other))
 }
 
-pub spec fn pattern_ends(plan: Plan) -> Int { plan.warp.yarns.size - 2 * plan.order.selvedge_ends }
+// A selvedge and the least border.
+pub spec fn margin(order: Order) -> Int { order.selvedge_ends + order.colors.least_border() }
 
-// The finished width with this many ends between the selvedges, in hundredths of a centimeter.
+// The ends between the margins, which is negative if the cloth is too narrow even for those.
+pub spec fn pattern_ends(plan: Plan) -> Int { plan.warp.yarns.size - 2 * margin(plan.order) }
+
+// The finished width with this many ends between the margins, in hundredths of a centimeter.
 pub spec fn finishes_at(order: Order, ends: Int) -> Int {
   left = 1000 - order.width_shrinkage.units
   density = order.ends_per_cm.units
-  (2 * (ends + 2 * order.selvedge_ends) * left + density) / (2 * density)
+  (2 * (ends + 2 * margin(order)) * left + density) / (2 * density)
 }
 
 pub spec fn is_too_narrow(order: Order, ends: Int) -> Bool {
@@ -75,8 +89,8 @@ proof fn same_remainder(ends: Int, multiple: Int, size: Int) {
 
 pub proof fn whole_steps_balance(other: Plan, plan: Plan, step: Int, steps: Int) {
   require is_laid_out(plan) and is_resized(other, plan) and is_step(step, plan) and steps >= 0
-  require warp.room_for_pattern(other.order) == steps * step
-  claim other.warp.is_balanced() and pattern_ends(other) == steps * step
+  require warp.room_for_pattern(other.order) == steps * step + 2 * plan.order.colors.least_border()
+  claim is_exact(other) and pattern_ends(other) == steps * step
 
   index_splits(steps, 0, step)
   finish_together(step, plan.warp.stripes.size, plan.warp.weave.size, steps * step)

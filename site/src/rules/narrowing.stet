@@ -1,12 +1,12 @@
 // The proof that a cloth which fits a loom still fits with fewer repeats. None of this runs.
-import ./choices { is_choice, is_resized, pattern_ends }
+import ./choices { is_choice, is_exact, is_resized, margin, pattern_ends }
 import ./plan { Plan, is_within_loom }
 import ./weights { Weight }
 
-// A balanced warp asks no more of any part of a loom than a wider one does. It's the wider one with
+// An exact warp asks no more of any part of a loom than a wider one does. It's the wider one with
 // some repeats cut out.
 pub proof fn narrower_fits(narrow: Plan, wide: Plan, plan: Plan) {
-  require is_resized(narrow, plan) and narrow.warp.is_balanced() and is_choice(wide, plan)
+  require is_resized(narrow, plan) and is_exact(narrow) and is_choice(wide, plan)
   require 0 < pattern_ends(narrow) <= pattern_ends(wide) and narrow.fits() returns _
   claim narrow.fits()
 
@@ -24,13 +24,13 @@ pub proof fn narrower_fits(narrow: Plan, wide: Plan, plan: Plan) {
 }
 
 proof fn narrower_has_fewer(narrow: Plan, wide: Plan, plan: Plan) {
-  require is_resized(narrow, plan) and narrow.warp.is_balanced()
-  require is_resized(wide, plan) and wide.warp.is_balanced()
+  require is_resized(narrow, plan) and is_exact(narrow)
+  require is_resized(wide, plan) and is_exact(wide)
   require pattern_ends(narrow) <= pattern_ends(wide)
   claim has_fewer(narrow.warp.by_yarn, wide.warp.by_yarn)
   claim has_fewer(narrow.warp.by_frame, wide.warp.by_frame)
 
-  edge = plan.order.selvedge_ends
+  edge = margin(plan.order)
   (from, to) = (narrow.warp.ends() - edge, wide.warp.ends() - edge)
   prove narrow.warp.stripes.left == 0 and wide.warp.stripes.left == 0
   prove narrow.warp.yarns == wide.warp.yarns[..from] + wide.warp.yarns[to..]

@@ -1,11 +1,11 @@
 // The proof that the search in balance.stet misses no width. None of this runs.
 import ./choices {
-  finishes_at, is_choice, is_laid_out, is_resized, is_step, is_too_narrow, pattern_ends,
+  finishes_at, is_choice, is_exact, is_laid_out, is_resized, is_step, is_too_narrow, pattern_ends,
 }
 import ./narrowing
 import ./plan { Plan }
 
-// Some choice has this many ends between its selvedges, unless that's too few for the form.
+// Some choice has this many ends between its margins, unless that's too few for the form.
 pub spec fn is_within_reach(plan: Plan, ends: Int) -> Bool {
   is_too_narrow(plan.order, ends)
     or any other: Plan { is_choice(other, plan) and pattern_ends(other) == ends }
@@ -19,7 +19,7 @@ pub spec fn is_out_of_reach(plan: Plan, ends: Int) -> Bool {
 }
 
 pub proof fn none_is_past_a_misfit(misfit: Plan, plan: Plan) {
-  require is_resized(misfit, plan) and misfit.warp.is_balanced() and pattern_ends(misfit) > 0
+  require is_resized(misfit, plan) and is_exact(misfit) and pattern_ends(misfit) > 0
   require misfit.fits() returns _ and not misfit.fits()
   claim is_out_of_reach(plan, pattern_ends(misfit))
 
@@ -53,7 +53,7 @@ pub proof fn all_between_fit(plan: Plan, fewest: Int, ends: Int, most: Int) {
     and finishes_at(plan.order, ends) <= plan.loom.reed_width.units
   claim every narrow: Plan {
     if is_resized(narrow, plan)
-        and narrow.warp.is_balanced()
+        and is_exact(narrow)
         and pattern_ends(narrow) == ends
         and narrow.fits() returns _ {
       narrow.fits()
@@ -91,7 +91,7 @@ pub proof fn window_misses_none(
   first: Int,
   last: Int,
 ) {
-  spec nearest = (pattern_ends(plan) + step / 2) / step
+  spec nearest = (max(0, pattern_ends(plan)) + step / 2) / step
   spec limit = max(nearest + 2, fewest + 4)
 
   require is_laid_out(plan) and is_step(step, plan) and is_choice(other, plan)
@@ -121,9 +121,9 @@ pub proof fn window_misses_none(
 }
 
 proof fn is_no_nearer(ends: Int, step: Int, inside: Int, outside: Int) {
-  require ends >= 0 and step > 0
+  require inside > 0 and outside > 0 and step > 0
 
-  spec nearest = (ends + step / 2) / step
+  spec nearest = (max(0, ends) + step / 2) / step
 
   require (inside < outside and inside + outside > 2 * nearest)
     or (outside < inside and inside + outside < 2 * nearest)
