@@ -4,6 +4,7 @@ import widgets/dialog
 import widgets/toasts
 import widgets/tooltips
 import ./desk
+import ./form/borders { BorderFields }
 import ./form/entries
 import ./form/looms { LoomDialog }
 import ./form/size { SizeFields }
@@ -69,6 +70,7 @@ view OrderForm() {
     <button disabled hidden>"Check"</button>
     <SizeFields/>
     <StripeFields/>
+    <BorderFields/>
     <YarnFields/>
     <WeaveFields/>
   </form>

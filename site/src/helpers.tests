@@ -31,6 +31,13 @@ pub fn enter(tab: BrowserTab, label: Str, text: Str) {
   tab.press("enter")
 }
 
+// Turns the borders on, and fills in their fields.
+pub fn add_borders(tab: BrowserTab, yarn: Str, least: Int) {
+  tab.click("Plain borders")
+  tab.type("Border yarn", yarn)
+  enter(tab, "Least border ends", "{least}")
+}
+
 pub fn figures(tab: BrowserTab) -> List<Text> { tab.texts(css(".workings .figure")) }
 
 // The rows of the yarn table that's inside this element, with a bar between their cells.

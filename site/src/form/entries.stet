@@ -7,6 +7,7 @@ pub const length = "The length can be 0.1 to 5000\u{a0}m, with one decimal."
 pub const shrinkage = "Shrinkage can be 0 to 40%, with one decimal."
 pub const density = "A density can be 1 to 60 threads per cm, with one decimal."
 pub const stripe = "A stripe can have 1 to 2000\u{a0}ends."
+pub const border = "The least border can be a whole number from 0 to 2000\u{a0}ends."
 pub const count = "A yarn's count can be Nm\u{a0}0.5 to 200, with one decimal."
 pub const selvedge = "A selvedge can have 0 to 200\u{a0}ends."
 

@@ -13,7 +13,7 @@ pub view Workings(plan: Plan) {
       "before it shrinks {words.short(order.width_shrinkage)}%"
     </Figure>
     <Figure name="Warp threads" figure={words.ends(plan.warp.ends())}>
-      "{words.grouped(plan.warp.stripes.ends())} + 2 × {order.selvedge_ends} selvedge"
+      "{words.grouped(plan.warp.inner_ends())} + 2 × {order.selvedge_ends} selvedge"
     </Figure>
     <Figure name="Warp length" figure={words.meters(plan.warp_length())}>
       "with {words.meters(plan.loom.waste)} of loom waste"
