@@ -1,5 +1,6 @@
 // What the page has found out about a plan, in sentences. The report and the ticket share them.
 import ./rules/breaks
+import ./rules/measures
 import ./rules/plan { Check, Plan }
 import ./rules/repeats { Layout }
 import ./rules/warp
@@ -22,18 +23,22 @@ pub fn stripes(plan: Plan) -> Text {
     "after {cut.kept} of the {words.unbroken("{stripe.ends} ends")} of {name}"
   }
 
-  "{with_leftover(layout)} It breaks {place}."
+  edges = if layout.left > 0 { "each edge" } else { "the right edge" }
+  "{with_leftover(layout, edges)} It breaks {place}."
 }
 
 pub fn weave(plan: Plan) -> Text {
   layout = plan.warp.weave
   if layout.is_whole() { return "{whole_repeats(layout)}." }
+  if not plan.warp.weave_breaks() {
+    return "{whole_repeats(layout)}. It's cut only within a border, which doesn't matter."
+  }
+
   last_frame = plan.order.threading[layout.right - 1] + 1
-  "{with_leftover(layout)} It breaks after frame {last_frame}."
+  "{with_leftover(layout, "the right edge")} It breaks after frame {last_frame}."
 }
 
-fn with_leftover(layout: Layout) -> Text {
-  edges = if layout.left > 0 { "each edge" } else { "the right edge" }
+fn with_leftover(layout: Layout, edges: Str) -> Text {
   "{whole_repeats(layout)}, with {words.ends(layout.right)} over at {edges}."
 }
 
@@ -41,8 +46,20 @@ fn whole_repeats(layout: Layout) -> Text {
   "{words.counted(layout.whole, "whole repeat")} of {words.ends(layout.size)}"
 }
 
+// Each border's ends and finished width, if the borders are on.
+pub fn borders(plan: Plan) -> Text? {
+  (colors, sides) = (plan.order.colors, plan.warp.borders)
+  name = words.yarn_name(colors, (try colors.borders).yarn)
+  "{name}, {border(plan, sides.left)} on the left and {border(plan, sides.right)} on the right."
+}
+
+fn border(plan: Plan, ends: Size) -> Text {
+  width = measures.finished_width(ends, plan.order.ends_per_cm, plan.order.width_shrinkage)
+  "{words.ends(ends)} ({words.cm(width)})"
+}
+
 pub fn symmetry(plan: Plan) -> Text {
-  is_one_short = plan.warp.stripes.ends() < warp.room_for_pattern(plan.order)
+  is_one_short = plan.warp.inner_ends() < warp.room_for_pattern(plan.order)
   reason = if is_one_short { " One end is left out to keep it so." } else { "" }
   "The colors read the same from both edges.{reason}"
 }
@@ -72,7 +89,7 @@ pub fn unsuited(plan: Plan) -> Text? {
 pub fn check(plan: Plan, checked: Check) -> Text {
   loom = plan.loom
   (need, limit) = match checked {
-    :pattern => return "The selvedges fill the whole width, and leave no room for stripes."
+    :pattern => return no_pattern(plan)
     :heddles => return heddles(plan)
     :reed => (
       "The warp is {words.cm(plan.width_on_loom())} wide",
@@ -89,6 +106,14 @@ pub fn check(plan: Plan, checked: Check) -> Text {
   }
 
   if plan.passes(checked) { "{need}, and {limit}." } else { "{need}, but {limit}." }
+}
+
+fn no_pattern(plan: Plan) -> Text {
+  plain = plan.order.colors.borders
+    else return "The selvedges fill the whole width, and leave no room for stripes."
+  need = words.ends(plan.warp.stripes.size + 2 * plain.least)
+  room = words.grouped(warp.room_for_pattern(plan.order))
+  "One repeat and its borders take {need}, but there's room for {room} between the selvedges."
 }
 
 fn heddles(plan: Plan) -> Text {

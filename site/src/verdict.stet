@@ -23,8 +23,11 @@ pub view Verdict(plan: Plan) {
 
 fn judge(plan: Plan) -> (Tone, Text, Text) {
   if findings.loose_pick(plan) is some(why) { return (:bad, findings.no_cloth, why) }
+  has_borders = plan.order.colors.borders is not none
   if Check.all.first_where(check => not plan.passes(check)) is some(failed) {
-    headline = if failed == :pattern {
+    headline = if failed == :pattern and has_borders {
+      "This cloth is too narrow for one repeat and its borders."
+    } else if failed == :pattern {
       "This cloth is too narrow."
     } else {
       "This can't be woven on this loom."
@@ -42,8 +45,13 @@ fn judge(plan: Plan) -> (Tone, Text, Text) {
     )
   }
 
-  broken =
-    what_breaks(plan) else return (:good, "It fits, and it balances.", "Every repeat is whole.")
+  whole = if has_borders {
+    "Every stripe repeat is whole, and the weave doesn't break."
+  } else {
+    "Every repeat is whole."
+  }
+
+  broken = what_breaks(plan) else return (:good, "It fits, and it balances.", whole)
   (
     :cut,
     "It fits, but {broken} at the edge.",
@@ -52,7 +60,7 @@ fn judge(plan: Plan) -> (Tone, Text, Text) {
 }
 
 fn what_breaks(plan: Plan) -> Text? {
-  match (plan.warp.stripes.is_whole(), plan.warp.weave.is_whole()) {
+  match (plan.warp.stripes.is_whole(), not plan.warp.weave_breaks()) {
     (true, true) => none
     (true, false) => "the weave breaks"
     (false, true) => "the stripes break"

@@ -1,6 +1,5 @@
 import ../findings
 import ../rules/plan { Plan }
-import ../rules/repeats { Layout }
 import ./close_up { CloseUp }
 import ./finding { Finding, Tone }
 
@@ -9,17 +8,32 @@ pub view Edges(plan: Plan) {
   <section class="sheet edges">
     <header>
       <h2>"At the edges"</h2>
-      <p class="hint">
-        "Thread by thread, with each end's frame above it. Orange marks a cut repeat."
-      </p>
+      <p class="hint">"Thread by thread, with each end's frame above it. Orange marks a break."</p>
     </header>
     <div class="halves">
       <CloseUp plan={plan} side={:left}/>
       <CloseUp plan={plan} side={:right}/>
     </div>
     <ul class="findings">
-      <Finding tone={tone_of(plan.warp.stripes)} subject="Stripes" text={findings.stripes(plan)}/>
-      <Finding tone={tone_of(plan.warp.weave)} subject="Weave" text={findings.weave(plan)}/>
+      if plan.passes(:pattern) {
+        <Finding
+          tone={tone_of(not plan.warp.stripes.is_whole())}
+          subject="Stripes"
+          text={findings.stripes(plan)}
+        />
+        <Finding
+          tone={tone_of(plan.warp.weave_breaks())}
+          subject="Weave"
+          text={findings.weave(plan)}
+        />
+      }
+      if findings.borders(plan) is some(sizes) {
+        <Finding
+          tone={if plan.passes(:pattern) { :good } else { :bad }}
+          subject="Borders"
+          text={sizes}
+        />
+      }
       if plan.order.colors.is_symmetrical {
         <Finding tone={:good} subject="Symmetry" text={findings.symmetry(plan)}/>
       }
@@ -27,6 +41,6 @@ pub view Edges(plan: Plan) {
   </section>
 }
 
-fn tone_of(layout: Layout) -> Tone {
-  if layout.is_whole() { :good } else { :cut }
+fn tone_of(is_broken: Bool) -> Tone {
+  if is_broken { :cut } else { :good }
 }

@@ -30,12 +30,13 @@ pub fn window(plan: Plan, side: Side) -> Span {
   }
 }
 
-// The ends at one edge that belong to a cut repeat.
+// The ends at one edge that belong to a cut repeat, unless they're all in the border.
 pub fn cut(plan: Plan, layout: Layout, side: Side) -> Span {
   (first, last) = (plan.order.selvedge_ends, plan.order.selvedge_ends + layout.ends())
   match side {
-    :left => Span { from: first, to: first + layout.left }
-    :right => Span { from: last - layout.right, to: last }
+    :left if layout.left > plan.warp.borders.left => Span { from: first, to: first + layout.left }
+    :right if layout.right > plan.warp.borders.right => Span { from: last - layout.right, to: last }
+    else => Span { from: first, to: first }
   }
 }
 

@@ -1,5 +1,5 @@
 import test_tabs { BrowserTab, css }
-import ../helpers { enter, open_ribbon, style }
+import ../helpers { add_borders, enter, open_ribbon, style }
 import ../rules/examples { snug_loom }
 import ../rules/loom { Loom }
 
@@ -15,6 +15,13 @@ test "each stripe is drawn in its yarn's color, from the end where it starts" {
   expect band_starts(tab, "#ffffff") == ["0", "22"]
   expect band_starts(tab, "#ff0000") == ["3", "8", "13", "18"]
   expect band_starts(tab, "#0000ff") == ["6", "11", "16", "21"]
+}
+
+test "the borders are drawn inside the selvedges" {
+  tab = open_ribbon()
+  add_borders(tab, "Blue", 3)
+  expect band_starts(tab, "#0000ff") == ["3", "11", "16"]
+  expect band_starts(tab, "#ff0000") == ["8", "13"] and band_starts(tab, "#ffffff") == ["0", "22"]
 }
 
 test "the reed, the warp and the finished cloth are to one scale" {

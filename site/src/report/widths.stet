@@ -11,7 +11,14 @@ pub view Widths(plan: Plan) {
   <section class="sheet widths">
     <header>
       <h2>"Widths that balance"</h2>
-      <p class="hint">"Whole stripes, whole weave, and within this loom."</p>
+      <p class="hint">
+        if plan.order.colors.borders is none {
+          "Whole stripes, whole weave, and within this loom."
+        } else {
+          "Both borders exactly the least, whole stripes and whole weave between them, "
+          "and within this loom."
+        }
+      </p>
     </header>
     if @offers.is_empty() {
       <p class="no-offers">{why_none(plan)}</p>
@@ -58,8 +65,9 @@ fn why_none(plan: Plan) -> Text {
     return "No width will do, since this loom has too few frames."
   }
 
-  fewest = balance.step_of(plan) + 2 * plan.order.selvedge_ends
-  "None fits this loom. A balanced cloth has at least {words.ends(fewest)}."
+  fewest = balance.step_of(plan) + balance.margins(plan.order)
+  cloth = if plan.order.colors.borders is none { "A balanced cloth" } else { "Such a cloth" }
+  "None fits this loom. {cloth} has at least {words.ends(fewest)}."
 }
 
 // Explains why the widths are several stripe repeats apart, and how to bring them closer.
