@@ -137,7 +137,13 @@ view Winding(plan: Plan) {
 
 view Notes(plan: Plan) {
   <p><b>"Threading: "</b> {weaves.threading_text(plan.order.threading)}</p>
+  if plan.order.colors.borders is not none {
+    start = words.unbroken("end {winding.threading_start(plan)}")
+
+    <p><b>"Start: "</b> "After the left selvedge, start at {start} of the threading."</p>
+  }
   <p><b>"Weave: "</b> {findings.weave(plan)}</p>
   <p><b>"Stripes: "</b> {findings.stripes(plan)}</p>
+  if findings.borders(plan) is some(sizes) { <p><b>"Borders: "</b> {sizes}</p> }
   if plan.order.colors.is_symmetrical { <p><b>"Symmetry: "</b> {findings.symmetry(plan)}</p> }
 }

@@ -1,5 +1,7 @@
 import test_tabs { BrowserTab, css, open_tab }
-import ../helpers { enter, is_blue, open_ribbon, yarn_rows }
+import ../helpers { add_borders, enter, is_blue, open_ribbon, yarn_rows }
+import ../rules/examples { snug_loom }
+import ../rules/loom { Loom }
 
 with test_tabs
 
@@ -105,4 +107,63 @@ test "two yarns whose names only look alike are told apart on a ticket" {
   enter(tab, "Name of yarn 2", second)
   tab.click("Issue ticket")
   expect tab.texts(css(".bundle"))[1..3].join(", ") == bundles
+}
+
+test "a ticket winds the borders in their places, and says where the threading starts" {
+  tab = open_tab("/")
+  tab.click("Samples")
+  tab.click(css(".sample:nth-child(2)"))
+  tab.click("Plain borders")
+  tab.click("Issue ticket")
+  expect tab.texts(css(".winding dt"))
+    == ["Left selvedge", "Left border", "Repeat × 47", "Right border", "Right selvedge"]
+  expect tab.texts(css(".bundle")).join(", ")
+    == "16 Celeste, 2 Antracite, 34 Antracite, 2 Perla, 34 Antracite, 2 Celeste, 37 Antracite, 16 Celeste"
+  expect tab.texts(css(".notes p")) == [
+    "Threading: 1 2 3 4",
+    "Start: After the left selvedge, start at end 3 of the threading.",
+    "Weave: 855 whole repeats of 4 ends. It's cut only within a border, which doesn't matter.",
+    "Stripes: 47 whole repeats of 72 ends.",
+    "Borders: Antracite, 2 ends (0.09 cm) on the left and 37 ends (1.63 cm) on the right.",
+  ]
+}
+
+test "an empty border isn't wound" {
+  tab = open_ribbon(loom: Loom { ..snug_loom(), heddles: List.filled(6, 9) })
+  tab.click("Plain borders")
+  tab.click("Issue ticket")
+  expect tab.texts(css(".winding dt"))
+    == ["Left selvedge", "Repeat × 3", "Right border", "Right selvedge"]
+  expect tab.texts(css(".notes p"))[1].ends_with("start at end 1 of the threading.")
+}
+
+test "tickets with borders and without keep their own, and bring them back to the form" {
+  tab = open_tab("/")
+  tab.click("Issue ticket")
+  plain_notes = tab.texts(css(".notes p"))
+  tab.click("Close")
+  add_borders(tab, "Robbia", 100)
+  tab.click("Issue ticket")
+  expect stamp(tab) == "No. 0002"
+  tab.click("Close")
+  tab.click("Samples")
+  tab.click(css(".sample:nth-child(3)"))
+  tab.reload()
+
+  tab.click("Tickets (2)")
+  tab.click(css("li:first-child .stub"))
+  expect tab.texts(css(".winding dd:is(:nth-of-type(2), :nth-of-type(4))"))
+    == ["140 Robbia", "140 Robbia"]
+  expect tab.texts(css(".notes p"))[1].ends_with("start at end 5 of the threading.")
+  tab.click("Copy to the form")
+  expect tab.is_checked("Plain borders")
+  expect tab.value("Border yarn") == "2" and tab.value("Least border ends") == "100"
+
+  tab.click("Tickets (2)")
+  tab.click(css("li:last-child .stub"))
+  expect tab.texts(css(".winding dt"))
+    == ["Left selvedge", "Part repeat", "Repeat × 17", "Part repeat", "Right selvedge"]
+  expect tab.texts(css(".notes p")) == plain_notes and not tab.has_text(css(".ticket"), "border")
+  tab.click("Copy to the form")
+  expect not tab.is_checked("Plain borders")
 }
