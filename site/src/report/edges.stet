@@ -1,11 +1,15 @@
+import ../desk
 import ../findings
+import ../rules/balance
 import ../rules/plan { Plan }
 import ./close_up { CloseUp }
 import ./finding { Finding, Tone }
 
 // How the repeats meet the selvedges.
 pub view Edges(plan: Plan) {
-  <section class="sheet edges">
+  live can_keep_width = balance.can_keep_width(plan)
+
+  <section class="sheet edges" tabindex="-1">
     <header>
       <h2>"At the edges"</h2>
       <p class="hint">"Thread by thread, with each end's frame above it. Orange marks a break."</p>
@@ -38,6 +42,12 @@ pub view Edges(plan: Plan) {
         <Finding tone={:good} subject="Symmetry" text={findings.symmetry(plan)}/>
       }
     </ul>
+    // It's well away from the offered widths, one of which could slide under a double click.
+    if @can_keep_width {
+      <button type="button" class="add" on.click={desk.change_colors(it => it.add_borders())}>
+        "Keep this width with plain borders"
+      </button>
+    }
   </section>
 }
 

@@ -1,4 +1,4 @@
-import test_tabs { BrowserTab, css, open_tab }
+import test_tabs { BrowserTab, css, open_tab, wait }
 import ../helpers { add_borders, enter, figures, open_ribbon, yarn_rows }
 
 with test_tabs
@@ -125,4 +125,79 @@ test "stripes that aren't symmetrical are centered by their plain ground" {
   expect said(tab)[0] == "47 whole repeats of 72 ends."
   expect said(tab)[2] == "Perla, 19 ends (0.84 cm) on the left and 20 ends (0.88 cm) on the right."
   expect yarn_rows(tab, ".report")[1] == "Perla|Nm 20|133|1 kg 831 g|–|1 kg 831 g"
+}
+
+const keep = "Keep this width with plain borders"
+
+test "one press keeps the width with plain borders, and one Undo takes them off" {
+  tab = open_tab("/")
+  tab.click(keep)
+  expect not tab.is_visible(keep) and tab.is_focused(css(".edges"))
+  expect tab.is_checked("Plain borders")
+  expect tab.texts(css(".verdict strong")) == ["It fits, and it balances."]
+  expect figures(tab)[..3] == ["149.96 cm", "163 cm", "2 608 ends"]
+  expect tab.texts(css(".workings .hint"))[2] == "2 584 + 2 × 12 selvedge"
+  expect said(tab) == [
+    "17 whole repeats of 144 ends.",
+    "161 whole repeats of 16 ends. It's cut only within a border, which doesn't matter.",
+    "Blu notte, 68 ends (3.91 cm) on the left and 68 ends (3.91 cm) on the right.",
+    "The colors read the same from both edges. One end is left out to keep it so.",
+  ]
+  expect yarn_rows(tab, ".report")[..4] == [
+    "Blu notte|Nm 14|1 564|15 kg 176 g|23 kg 287 g|38 kg 463 g",
+    "Ecru|Nm 14|296|2 kg 873 g|–|2 kg 873 g",
+    "Robbia|Nm 14|612|5 kg 939 g|–|5 kg 939 g",
+    "Ocra|Nm 14|136|1 kg 320 g|–|1 kg 320 g",
+  ]
+  expect tab.texts(css(".fit .load b")) == ["646", "646", "646", "646", "12", "12", "2 608 ends"]
+
+  tab.click("Issue ticket")
+  expect tab.texts(css(".winding dt"))
+    == ["Left selvedge", "Left border", "Repeat × 17", "Right border", "Right selvedge"]
+  expect tab.texts(css(".notes p"))[1].ends_with("start at end 13 of the threading.")
+  tab.click("Close")
+
+  tab.click("Undo")
+  expect tab.is_visible(keep) and not tab.is_checked("Plain borders")
+  expect yarn_rows(tab, ".report")[4].starts_with("All yarns||2 608|25 kg 307 g|")
+}
+
+test "borders aren't suggested if the warp would then be too heavy" {
+  tab = open_tab("/")
+  enter(tab, "Finished length m", "434")
+  enter(tab, "Count of Blu notte", "9")
+  expect tab.texts(css(".verdict strong"))
+    == ["It fits, but the stripes and the weave break at the edge."]
+  expect not tab.is_visible(keep)
+}
+
+test "borders are suggested if they'd make the warp light enough" {
+  tab = open_tab("/")
+  enter(tab, "Finished length m", "465")
+  enter(tab, "Count of Robbia", "7")
+  expect tab.is_disabled("Issue ticket")
+  tab.click(keep)
+  expect tab.is_enabled("Issue ticket")
+}
+
+test "borders aren't suggested for whole stripes, less than a repeat or a threading that's no cloth" {
+  tab = open_tab("/")
+  (label, text) =
+    each(("Finished width cm", "150.42"), ("Finished width cm", "8"), ("Threading", "1 2"))
+
+  enter(tab, label, text)
+  expect not tab.is_visible(keep)
+}
+
+test "a double click on the button for borders keeps the width" {
+  tab = open_tab("/")
+  tab.resize(each(360, 960, 1280), 1000)
+  tab.point_at(keep, 20.0, 3.0)
+  for _ in 0..2 {
+    tab.pointer_down()
+    tab.pointer_up()
+    wait(100ms)
+  }
+
+  expect tab.is_checked("Plain borders") and tab.value("Finished width cm") == "150.00"
 }

@@ -184,6 +184,14 @@ fn width_of(plan: Plan, steps: Size) -> measures.Centimeters {
   measures.finished_width(ends, order.ends_per_cm, order.width_shrinkage)
 }
 
+// Whether the stripes break, and turning the borders on would give an order that can be issued.
+pub fn can_keep_width(plan: Plan) -> Bool {
+  if plan.warp.stripes.is_whole() { return false }
+  var order = plan.order
+  order.colors.add_borders()
+  Plan(order, plan.loom).can_be_issued()
+}
+
 // The stripe repeats just below and just above this plan's that hold a whole number of weave
 // repeats. With either, every whole stripe repeat would balance.
 pub fn easier_repeats(plan: Plan) -> List<Size> {
