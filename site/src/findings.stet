@@ -23,23 +23,31 @@ pub fn stripes(plan: Plan) -> Text {
     "after {cut.kept} of the {words.unbroken("{stripe.ends} ends")} of {name}"
   }
 
-  edges = if layout.left > 0 { "each edge" } else { "the right edge" }
-  "{with_leftover(layout, edges)} It breaks {place}."
+  "{with_leftover(layout)} It breaks {place}."
 }
 
 pub fn weave(plan: Plan) -> Text {
   layout = plan.warp.weave
   if layout.is_whole() { return "{whole_repeats(layout)}." }
   if not plan.warp.weave_breaks() {
-    return "{whole_repeats(layout)}. It's cut only within a border, which doesn't matter."
+    return "{with_leftover(layout)} It's cut only within a border, which doesn't matter."
   }
 
   last_frame = plan.order.threading[layout.right - 1] + 1
-  "{with_leftover(layout, "the right edge")} It breaks after frame {last_frame}."
+  side = if layout.left > 0 { " on the right," } else { "" }
+  "{with_leftover(layout)} It breaks{side} after frame {last_frame}."
 }
 
-fn with_leftover(layout: Layout, edges: Str) -> Text {
-  "{whole_repeats(layout)}, with {words.ends(layout.right)} over at {edges}."
+fn with_leftover(layout: Layout) -> Text {
+  (left, right) = (words.ends(layout.left), words.ends(layout.right))
+  over = match (layout.left, layout.right) {
+    (0, _) => "{right} over at the right edge"
+    (_, 0) => "{left} over at the left edge"
+    _ if layout.left == layout.right => "{right} over at each edge"
+    else => "{left} over at the left edge and {right} at the right"
+  }
+
+  "{whole_repeats(layout)}, with {over}."
 }
 
 fn whole_repeats(layout: Layout) -> Text {
@@ -113,7 +121,7 @@ fn no_pattern(plan: Plan) -> Text {
     else return "The selvedges fill the whole width, and leave no room for stripes."
   need = words.ends(plan.warp.stripes.size + 2 * plain.least)
   room = words.grouped(warp.room_for_pattern(plan.order))
-  "One repeat and its borders take {need}, but there's room for {room} between the selvedges."
+  "One repeat and its borders take {need}, but there's room for {room}."
 }
 
 fn heddles(plan: Plan) -> Text {

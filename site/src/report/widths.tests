@@ -85,7 +85,7 @@ test "a cloth that's too narrow for a repeat and its borders is offered widths, 
   expect tab.is_disabled("Issue ticket")
   expect tab.texts(css(".verdict p > *")) == [
     "This cloth is too narrow for one repeat and its borders.",
-    "One repeat and its borders take 2 586 ends, but there's room for 2 585 between the selvedges.",
+    "One repeat and its borders take 2 586 ends, but there's room for 2 585.",
   ]
   expect yarn_rows(tab, ".report").map(row => row.split('|').list()[2]) == ["2 584", "24", "2 608"]
   expect tab.texts(css(".edges .finding.tone-bad .said"))

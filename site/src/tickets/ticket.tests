@@ -122,7 +122,8 @@ test "a ticket winds the borders in their places, and says where the threading s
   expect tab.texts(css(".notes p")) == [
     "Threading: 1 2 3 4",
     "Start: After the left selvedge, start at end 3 of the threading.",
-    "Weave: 855 whole repeats of 4 ends. It's cut only within a border, which doesn't matter.",
+    "Weave: 855 whole repeats of 4 ends, with 2 ends over at the left edge and 1 end at the right. "
+      + "It's cut only within a border, which doesn't matter.",
     "Stripes: 47 whole repeats of 72 ends.",
     "Borders: Antracite, 2 ends (0.09 cm) on the left and 37 ends (1.63 cm) on the right.",
   ]
