@@ -15,13 +15,23 @@ pub fn Plan.new(order: Order, loom: Loom) -> Plan {
   Plan { order, loom, warp: Warp(order) }
 }
 
-// Only the order and the loom are saved, and the warp is laid out again when they're read.
-pub data Saved is Json { order: Order, loom: Loom }
+// Only the order and the loom are saved, and the warp is laid out again when they're read. An
+// earlier release would skip an order's borders, show another cloth and then save that. So such an
+// order goes by a name that it can't read, and it sets the ticket aside, whole.
+pub data Saved is Json { order: Order? = none, bordered_order: Order? = none, loom: Loom }
 
 pub Plan is StandIn {
-  fn stand_in(self) -> Saved { Saved { order: @order, loom: @loom } }
+  fn stand_in(self) -> Saved {
+    if @order.colors.borders is none {
+      Saved { order: @order, loom: @loom }
+    } else {
+      Saved { bordered_order: @order, loom: @loom }
+    }
+  }
 
-  fn from_stand_in(take saved: Saved) -> Plan? { Plan(saved.order, saved.loom) }
+  fn from_stand_in(take saved: Saved) -> Plan? {
+    Plan(saved.order else try saved.bordered_order, saved.loom)
+  }
 }
 
 // What's saved of a plan is enough to make the same one again.

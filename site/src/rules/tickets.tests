@@ -1,4 +1,5 @@
-import ./examples { ribbon, snug_loom }
+import ./examples { bordered_ribbon, ribbon, snug_loom }
+import ./loom { Loom }
 import ./order { Order }
 
 fn day(text: Str) -> time.Date { time.Date.parse(text) else panic("not a date") }
@@ -66,6 +67,22 @@ test "a ticket that was set aside comes back in its place once it can be read" {
   whole = book_of(["A", "B", "C"])
   saved_again = json.encode(Book.read(spoiled(json.encode(whole), "B")))
   expect Book.read(saved_again.replace(":11.00", ":10.00")) == whole
+}
+
+// What the releases before borders need of a saved ticket. They skip any field that they don't
+// know.
+data EarlierPlan is Json { order: json.RawJson, loom: Loom }
+data EarlierTicket is Json { number: Int, plan: EarlierPlan }
+
+test "a release without borders can't read a ticket that has them, which then comes back whole" {
+  var whole = book_of(["A"])
+  loom = Loom { ..snug_loom(), heddles: List.filled(6, 9) }
+  expect whole.issue(Plan(bordered_ribbon(2, 3), loom), day("2027-01-09")) == :issued(2)
+  pieces = salvage.pieces(json.encode(whole))
+  expect pieces.map(piece => json.try_decode<EarlierTicket>(piece) is none) == [false, true]
+
+  rolled_back = Book { tickets: whole.tickets[..1], last_number: 2, set_aside: pieces[1..] }
+  expect Book.read(json.encode(rolled_back)) == whole
 }
 
 test "what's set aside outlasts more damage, which is warned of afresh" {
