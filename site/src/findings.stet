@@ -29,9 +29,7 @@ pub fn stripes(plan: Plan) -> Text {
 pub fn weave(plan: Plan) -> Text {
   layout = plan.warp.weave
   if layout.is_whole() { return "{whole_repeats(layout)}." }
-  if not plan.warp.weave_breaks() {
-    return "{with_leftover(layout)} It's cut only within a border, which doesn't matter."
-  }
+  if not plan.warp.weave_breaks() { return "{with_leftover(layout)} It doesn't break." }
 
   last_frame = plan.order.threading[layout.right - 1] + 1
   side = if layout.left > 0 { " on the right," } else { "" }

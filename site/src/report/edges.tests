@@ -73,8 +73,7 @@ test "a close-up draws the borders, and doesn't mark a cut that's within one" {
   add_borders(tab, "Blue", 0)
   expect said(tab) == [
     "3 whole repeats of 5 ends.",
-    "4 whole repeats of 4 ends, with 3 ends over at the left edge. "
-      + "It's cut only within a border, which doesn't matter.",
+    "4 whole repeats of 4 ends, with 3 ends over at the left edge. It doesn't break.",
     "Blue, 3 ends (1.2 cm) on the left and 1 end (0.4 cm) on the right.",
   ]
   expect tab.count(css(".cut-stripes, .cut-weave, .edges .tone-cut")) == 0
@@ -141,8 +140,7 @@ test "one press keeps the width with plain borders, and one Undo takes them off"
   expect tab.texts(css(".workings .hint"))[2] == "2 584 + 2 × 12 selvedge"
   expect said(tab) == [
     "17 whole repeats of 144 ends.",
-    "161 whole repeats of 16 ends, with 4 ends over at each edge. "
-      + "It's cut only within a border, which doesn't matter.",
+    "161 whole repeats of 16 ends, with 4 ends over at each edge. It doesn't break.",
     "Blu notte, 68 ends (3.91 cm) on the left and 68 ends (3.91 cm) on the right.",
     "The colors read the same from both edges. One end is left out to keep it so.",
   ]

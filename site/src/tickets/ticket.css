@@ -18,7 +18,7 @@ dl, dd { margin: 0 }
 .winding { display: grid; grid-template-columns: auto minmax(0, 1fr); gap: 0.375rem 1rem }
 .winding dd { display: flex; flex-wrap: wrap; gap: 0.125rem 0.875rem }
 .bundle { display: inline-flex; align-items: center; gap: 0.3125rem }
-.notes p + p { margin-top: 0.375rem }
+.borders, .notes p + p { margin-top: 0.375rem }
 
 @media print {
   .actions { display: none }

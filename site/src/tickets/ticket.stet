@@ -133,6 +133,7 @@ view Winding(plan: Plan) {
       </dd>
     }
   </dl>
+  if findings.borders(plan) is some(sizes) { <p class="borders"><b>"Borders: "</b> {sizes}</p> }
 }
 
 view Notes(plan: Plan) {
@@ -144,6 +145,5 @@ view Notes(plan: Plan) {
   }
   <p><b>"Weave: "</b> {findings.weave(plan)}</p>
   <p><b>"Stripes: "</b> {findings.stripes(plan)}</p>
-  if findings.borders(plan) is some(sizes) { <p><b>"Borders: "</b> {sizes}</p> }
   if plan.order.colors.is_symmetrical { <p><b>"Symmetry: "</b> {findings.symmetry(plan)}</p> }
 }

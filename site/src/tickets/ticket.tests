@@ -123,10 +123,11 @@ test "a ticket winds the borders in their places, and says where the threading s
     "Threading: 1 2 3 4",
     "Start: After the left selvedge, start at end 3 of the threading.",
     "Weave: 855 whole repeats of 4 ends, with 2 ends over at the left edge and 1 end at the right. "
-      + "It's cut only within a border, which doesn't matter.",
+      + "It doesn't break.",
     "Stripes: 47 whole repeats of 72 ends.",
-    "Borders: Antracite, 2 ends (0.09 cm) on the left and 37 ends (1.63 cm) on the right.",
   ]
+  expect tab.texts(css(".ticket .borders"))
+    == ["Borders: Antracite, 2 ends (0.09 cm) on the left and 37 ends (1.63 cm) on the right."]
 }
 
 test "an empty border isn't wound" {
@@ -164,7 +165,7 @@ test "tickets with borders and without keep their own, and bring them back to th
   tab.click(css("li:last-child .stub"))
   expect tab.texts(css(".winding dt"))
     == ["Left selvedge", "Part repeat", "Repeat × 17", "Part repeat", "Right selvedge"]
-  expect tab.texts(css(".notes p")) == plain_notes and not tab.has_text(css(".ticket"), "border")
+  expect tab.texts(css(".notes p")) == plain_notes and tab.count(css(".ticket .borders")) == 0
   tab.click("Copy to the form")
   expect not tab.is_checked("Plain borders")
 }
