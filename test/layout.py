@@ -17,6 +17,9 @@ SAMPLES = ["Biella blazer stripe", "Chalk stripe flannel", "Casentino blanket", 
 # A paper's size in inches, and the most sheets of it that each sample's ticket may take.
 PAPERS = {"A4": (8.27, 11.69, [1, 1, 1, 1]), "Letter": (8.5, 11, [1, 1, 2, 1])}
 
+# A ticket with borders has three more lines.
+BORDERED_PAPERS = {**PAPERS, "Letter": (8.5, 11, [2, 1, 2, 2])}
+
 # Phones, both sides of the change to two columns, and a desk. 717 is the width of A4 in print.
 SCREENS = [("screen", width) for width in (360, 390, 480, 640, 768, 959, 960, 1280)]
 SCREENS += [("print", 717)]
@@ -65,19 +68,30 @@ def issue(browser, name):
     time.sleep(0.3)  # The dialog grows as it opens.
 
 
-def samples(browser):
+def samples(browser, with_borders=False):
+    papers = BORDERED_PAPERS if with_borders else PAPERS
     for position, name in enumerate(SAMPLES):
         browser.click(".tools [aria-haspopup]")
         browser.expect(f"document.querySelectorAll('.sample')[{position}].click(); true", True)
         browser.expect("document.querySelector('#order input').value", name)
+        if with_borders:
+            browser.click(".edges button")
+            browser.shows(".edges button", [])
+        what = f"{name} with borders" if with_borders else name
         issue(browser, name)
-        yield from look_at(browser, name)
-        for paper, (width, height, most) in PAPERS.items():
+        yield from look_at(browser, what)
+        for paper, (width, height, most) in papers.items():
             pdf = browser.send("Page.printToPDF", paperWidth=width, paperHeight=height)
             sheets = len(re.findall(rb"/Type\s*/Page\b", base64.b64decode(pdf["data"])))
             if not 1 <= sheets <= most[position]:
-                yield f"{name} takes {sheets} sheets of {paper}"
+                yield f"{what} takes {sheets} sheets of {paper}"
         browser.click("[aria-label=Close]")
+
+
+def wide_borders(browser):
+    browser.enter('[title^="The least border"]', "2000")
+    browser.shows(".verdict strong", ["This cloth is too narrow for one repeat and its borders."])
+    yield from look_at(browser, "A cloth that's all border")
 
 
 def heavy_order(browser):
@@ -107,7 +121,8 @@ def main():
     url = serve_site()
     with tempfile.TemporaryDirectory(ignore_cleanup_errors=True) as profile:
         with contextlib.closing(Browser(profile, url)) as browser:
-            faults = [*samples(browser), *heavy_order(browser)]
+            faults = [*samples(browser, with_borders=True), *wide_borders(browser)]
+            faults += [*samples(browser), *heavy_order(browser)]
     if faults:
         sys.exit("\n".join(faults))
 

@@ -1,6 +1,6 @@
 // The page at the limits of what its form takes.
 import test_tabs { css }
-import ./helpers { enter, figures, open_ribbon, yarn_rows }
+import ./helpers { add_borders, enter, figures, open_ribbon, yarn_rows }
 import ./rules/colorway { Stripe }
 import ./rules/examples { ribbon }
 import ./rules/loom { Loom }
@@ -29,6 +29,11 @@ test "the widest, densest and longest cloth, in stripes of one end" {
   expect figures(tab) == ["600 cm", "1000 cm", "60 000 ends", "8383.34 m"]
   expect yarn_rows(tab, ".report")[0] == "Red|Nm 10|29 997|25 147 kg 505 g|–|25 147 kg 505 g"
   expect tab.count(css(".offer")) == 5 and tab.is_disabled("Issue ticket")
+
+  add_borders(tab, "Blue", 2000)
+  expect figures(tab)[2] == "60 000 ends" and tab.count(css(".offer")) == 5
+  expect tab.texts(css(".edges .said"))[2]
+    == "Blue, 2 000 ends (20 cm) on the left and 2 000 ends (20 cm) on the right."
 }
 
 test "repeats that are far wider than any loom" {
@@ -48,5 +53,7 @@ test "a cloth that has no ends at all" {
   tab = open_ribbon(order: Order { ..ribbon(), selvedge_ends: 0, ends_per_cm: 1 })
   tab.click("Symmetrical")
   enter(tab, "Finished width cm", "1")
+  expect figures(tab)[2] == "0 ends" and tab.is_disabled("Issue ticket")
+  tab.click("Plain borders")
   expect figures(tab)[2] == "0 ends" and tab.is_disabled("Issue ticket")
 }

@@ -1,5 +1,5 @@
 import ./balance
-import ./colorway { Count, Yarn }
+import ./colorway { Borders, Count, Yarn }
 import ./examples { ribbon, snug_loom }
 import ./loom { Heddles }
 import ./winding
@@ -56,6 +56,7 @@ test "every figure can be worked out at each corner of the form's limits" {
     selvedge_ends: each(0, 200),
   }
 
+  order.colors.borders = each(none, some(Borders { yarn: 0, least: 2000 }))
   count: Count = each(0.5, 200)
   for position in 0..3 {
     order.colors.set_yarn(position, Yarn { ..order.colors.yarns[position], count })
