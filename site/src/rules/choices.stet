@@ -94,6 +94,9 @@ pub proof fn whole_steps_balance(other: Plan, plan: Plan, step: Int, steps: Int)
 
   index_splits(steps, 0, step)
   finish_together(step, plan.warp.stripes.size, plan.warp.weave.size, steps * step)
+  prove other.warp.stripes.size == plan.warp.stripes.size
+  prove other.warp.stripes.ends() % plan.warp.stripes.size == 0
+  prove other.warp.stripes.ends() == steps * step
 }
 
 pub proof fn choice_is_whole_steps(other: Plan, plan: Plan, step: Int) {

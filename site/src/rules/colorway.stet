@@ -94,6 +94,8 @@ pub fn Colorway.least_border(self) -> Size { @borders?.least else 0 }
 // The threads of a border, which can have no ends unless the borders are on.
 pub fn Colorway.border(self, ends: Size) -> List<Size> {
   require @borders is not none or ends == 0
+  claim result.size == ends
+    and every yarn in result { @borders?.yarn == yarn and yarn < @yarns.size }
 
   if @borders is some(plain) { List.filled(ends, plain.yarn) } else { [] }
 }

@@ -1,6 +1,7 @@
 // The proof that a cloth which fits a loom still fits with fewer repeats. None of this runs.
 import ./choices { is_choice, is_exact, is_resized, margin, pattern_ends }
 import ./plan { Plan, is_within_loom }
+import ./warp
 import ./weights { Weight }
 
 // An exact warp asks no more of any part of a loom than a wider one does. It's the wider one with
@@ -34,6 +35,10 @@ proof fn narrower_has_fewer(narrow: Plan, wide: Plan, plan: Plan) {
   (from, to) = (narrow.warp.ends() - edge, wide.warp.ends() - edge)
   prove narrow.warp.stripes.left == 0 and wide.warp.stripes.left == 0
   prove narrow.warp.yarns == wide.warp.yarns[..from] + wide.warp.yarns[to..]
+  prove every i in 0..edge { narrow.warp.frames[from + i] == wide.warp.frames[to + i] } by {
+    ends_alike(narrow, wide, plan, i)
+  }
+
   prove narrow.warp.frames == wide.warp.frames[..from] + wide.warp.frames[to..]
   prove every yarn, count in narrow.warp.by_yarn { count <= wide.warp.by_yarn[yarn] } by {
     cutting_adds_none(wide.warp.yarns, from, to, yarn)
@@ -42,6 +47,31 @@ proof fn narrower_has_fewer(narrow: Plan, wide: Plan, plan: Plan) {
   prove every frame, count in narrow.warp.by_frame { count <= wide.warp.by_frame[frame] } by {
     cutting_adds_none(wide.warp.frames, from, to, frame)
   }
+}
+
+// Both have whole weave repeats between their borders, so their right margins are threaded alike.
+proof fn ends_alike(narrow: Plan, wide: Plan, plan: Plan, i: Int) {
+  require is_resized(narrow, plan) and is_exact(narrow)
+  require is_resized(wide, plan) and is_exact(wide)
+
+  spec edge = margin(plan.order)
+
+  require 0 <= i < edge
+
+  claim narrow.warp.frames[narrow.warp.ends() - edge + i]
+    == wide.warp.frames[wide.warp.ends() - edge + i]
+
+  if i < plan.order.colors.least_border() {
+    warp.threading_keeps_its_place(narrow.order, narrow.warp.stripes.ends() + i)
+    warp.threading_keeps_its_place(wide.order, wide.warp.stripes.ends() + i)
+    whole_repeats_change_nothing(narrow.warp.stripes.ends(), i, plan.order.threading.size)
+    whole_repeats_change_nothing(wide.warp.stripes.ends(), i, plan.order.threading.size)
+  }
+}
+
+proof fn whole_repeats_change_nothing(whole: Int, rest: Int, size: Int) {
+  require size > 0 and whole >= 0 and whole % size == 0 and rest >= 0
+  claim (whole + rest).floor_mod(size) == rest % size
 }
 
 spec fn has_fewer(counts: [Size], others: [Size]) -> Bool {

@@ -41,7 +41,7 @@ pub fn whole_only(size: Size, ends: Size) -> Layout {
 // Starts a repeat with `before` ends on its left, and runs on both ways from there.
 pub fn from_inside(size: Size, before: Size, after: Size) -> Layout {
   require size > 0
-  claim result.size == size and result.ends() == before + after
+  claim result.size == size and result.ends() == before + after and result.left == before % size
 
   Layout { size, whole: before / size + after / size, left: before % size, right: after % size }
 }

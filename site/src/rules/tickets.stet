@@ -2,6 +2,7 @@
 // the form can't reach it.
 import json { Json }
 import time
+import ./choices { is_laid_out }
 import ./plan { Plan, is_within_loom }
 import ./salvage
 import ./weaves { is_cloth }
@@ -14,6 +15,24 @@ pub type Ticket {
 
 // No ticket asks more of its loom than the loom can take.
 pub proof fn can_be_woven(ticket: Ticket) { claim is_within_loom(ticket.plan) }
+
+// With borders on, a ticket's threads are a selvedge, a border of at least the least, one or more
+// whole stripe repeats, another such border and a selvedge.
+pub proof fn has_whole_stripes_and_borders(ticket: Ticket) {
+  spec order = ticket.plan.order
+  spec yarns = ticket.plan.warp.yarns
+  spec edge = order.selvedge_ends
+  spec repeat = order.colors.repeat()
+  spec from = edge + ticket.plan.warp.borders.left
+  spec to = yarns.size - edge - ticket.plan.warp.borders.right
+  claim if order.colors.borders is some(plain) and is_laid_out(ticket.plan) {
+    edge + plain.least <= from < to <= yarns.size - edge - plain.least
+      and (to - from) % repeat.size == 0
+      and (every i in 0..to - from { yarns[from + i] == repeat[i % repeat.size] })
+      and (every i in edge..from { yarns[i] == plain.yarn })
+      and (every i in to..yarns.size - edge { yarns[i] == plain.yarn })
+  }
+}
 
 pub type Book {
   pub readonly tickets: List<Ticket>,

@@ -76,15 +76,33 @@ pub fn Warp.new(order: Order) -> Warp {
         == room - if order.colors.is_symmetrical { (room % size) % 2 } else { 0 }
   }
 
+  // With them, there are as many whole stripe repeats as leave the least border on both sides, and
+  // the borders share the rest.
+  spec least = order.colors.least_border()
+  claim if is_bordered {
+    result.stripes.is_whole() and room < result.stripes.ends() + size + 2 * least
+  }
+
+  claim result.stripes.ends() == 0 or min(result.borders.left, result.borders.right) >= least
+  claim result.borders == borders.share(order.colors, room, result.stripes.ends())
+
   // Each end has the yarn and the frame that were ordered for its place.
   spec start = edge + result.borders.left
   claim every i in 0..result.stripes.ends() {
     result.yarns[start + i] == order.colors.repeat()[(size - lead + i) % size]
   }
 
+  claim if order.colors.borders is some(plain) {
+    (every i in edge..start { result.yarns[i] == plain.yarn })
+      and every i in start + result.stripes.ends()..edge + result.inner_ends() {
+        result.yarns[i] == plain.yarn
+      }
+  }
+
+  spec weave_size = order.threading.size
+  claim result.weave.left == result.borders.left % weave_size
   claim every i in 0..result.inner_ends() {
-    result.frames[edge + i]
-      == order.threading[(i - result.borders.left).floor_mod(order.threading.size)]
+    result.frames[edge + i] == order.threading[(weave_size - result.weave.left + i) % weave_size]
   }
 
   claim every i in 0..edge {
@@ -107,15 +125,17 @@ pub fn Warp.new(order: Order) -> Warp {
 
   // It balances just when its stripes are whole repeats, and the weave repeat that they end in is
   // finished by the selvedge.
-  spec unfinished = (-result.stripes.ends()).floor_mod(order.threading.size)
+  spec over = result.stripes.ends() % weave_size
   claim result.is_balanced()
-    == (result.stripes.ends() % size == 0 and unfinished <= result.borders.right)
+    == (result.stripes.ends() % size == 0
+      and (over == 0 or over + result.borders.right >= weave_size))
 
   colors = order.colors
   repeat = colors.repeat()
   stripes = lay_out_stripes(colors, repeat.size, room_for_pattern(order))
   sides = borders.share(colors, room_for_pattern(order), stripes.ends())
   pattern = colors.border(sides.left) + stripes.spread(repeat) + colors.border(sides.right)
+  prove every yarn in pattern { yarn < colors.yarns.size }
   weave = repeats.from_inside(order.threading.size, sides.left, stripes.ends() + sides.right)
 
   // The selvedges are in plain weave, on two frames of their own behind the others.
@@ -129,6 +149,15 @@ pub fn Warp.new(order: Order) -> Warp {
   by_yarn = repeats.tally(yarns, order.colors.yarns.size)
   by_frame = repeats.tally(frames, frames_used)
   Warp { yarns, frames, by_yarn, by_frame, borders: sides, stripes, weave }
+}
+
+// The threading starts at the first end inside the left border, and runs on unbroken both ways.
+pub proof fn threading_keeps_its_place(order: Order, offset: Int) {
+  claim if Warp(order) returns made
+      and -made.borders.left <= offset < made.stripes.ends() + made.borders.right {
+    made.frames[order.selvedge_ends + made.borders.left + offset]
+      == order.threading[offset.floor_mod(order.threading.size)]
+  }
 }
 
 fn lay_out_stripes(colors: Colorway, size: Size, room: Size) -> Layout {
