@@ -115,4 +115,13 @@ pub proof fn choice_is_within_reed(other: Plan, plan: Plan) {
   require is_choice(other, plan)
   claim pattern_ends(other) > 0
   claim finishes_at(plan.order, pattern_ends(other)) <= plan.loom.reed_width.units
+
+  prove pattern_ends(other) + 2 * margin(plan.order) == other.warp.yarns.size
+
+  shrinking_widens_nothing(plan.order, pattern_ends(other), plan.loom.reed_width.units)
+}
+
+proof fn shrinking_widens_nothing(order: Order, ends: Int, reed: Int) {
+  require ends >= 0 and (ends + 2 * margin(order)) * 1000 <= reed * order.ends_per_cm.units
+  claim finishes_at(order, ends) <= reed
 }
