@@ -123,8 +123,8 @@ fn most_steps(plan: Plan, limit: Size) -> Size {
 
   var low = 0, high = limit
   while low < high {
-    // The loom takes `low` steps, and no more than `high`.
     invariant low <= high <= limit
+    // The loom takes `low` steps, and no more than `high`.
     invariant if is_laid_out(plan) and low > 0 { is_within_reach(plan, low * step) }
     invariant if is_laid_out(plan) and high < limit { is_out_of_reach(plan, (high + 1) * step) }
 

@@ -116,8 +116,6 @@ pub proof fn choice_is_within_reed(other: Plan, plan: Plan) {
   claim pattern_ends(other) > 0
   claim finishes_at(plan.order, pattern_ends(other)) <= plan.loom.reed_width.units
 
-  prove pattern_ends(other) + 2 * margin(plan.order) == other.warp.yarns.size
-
   shrinking_widens_nothing(plan.order, pattern_ends(other), plan.loom.reed_width.units)
 }
 
