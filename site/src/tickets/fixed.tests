@@ -3,13 +3,15 @@
 //
 // fixed/book.json is a book as the first release saved it, and fixed/papers.txt is what its tickets
 // said. Never make either again to get a test to pass. Keep the old sums for the old tickets, and
-// add another book for the new ones.
+// add another book for the new ones. The bordered_ files are the first tickets that had borders.
 import test_tabs { BrowserTab, css }
 import ../helpers { enter, fixed_book, open_book, yarn_rows }
 
 with test_tabs
 
 const first_papers: Str = embed "fixed/papers.txt"
+const bordered_book: Str = embed "fixed/bordered_book.json"
+const bordered_papers: Str = embed "fixed/bordered_papers.txt"
 
 const satin_notes = "Threading: 1 3 5 2 7"
 const satin_warnings = """
@@ -33,7 +35,8 @@ fn paper(tab: BrowserTab) -> Text {
   heading = tab.texts(css(".ticket :is(.stamp, h2, .issued)"))
   particulars = tab.texts(css(".particulars > div"))
   winding = tab.texts(css(".winding > *"))
-  drawing_in = tab.texts(css(".ticket .loads li")) + tab.texts(css(".ticket .alert, .notes p"))
+  drawing_in =
+    tab.texts(css(".ticket .loads li")) + tab.texts(css(".ticket :is(.alert, .borders), .notes p"))
   (heading + particulars + yarn_rows(tab, ".ticket") + winding + drawing_in).join("\n")
 }
 
@@ -69,4 +72,8 @@ test "they say the same once the book has been saved again, and its numbers go o
   added = paper(tab)
   tab.reload()
   expect_papers(papers(tab), "{fixed_papers()}\n{added}".split_text("\n\n"))
+}
+
+test "the first tickets with borders still say what they said" {
+  expect_papers(papers(open_book(bordered_book)), bordered_papers.split_text("\n\n"))
 }
