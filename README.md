@@ -42,7 +42,7 @@ The brief leaves these open, and the owner has settled them.
   Turning them off forgets both. While the stripes break, the report has a button that turns them
   on, if the order could then be issued.
   - There are as many whole stripe repeats as leave the least border on both sides, and the rest is
-    border. If not one fits, it's all border, and the order can't be issued.
+    border. If not one fits, it's all border, shared evenly, and the order can't be issued.
   - Symmetrical stripes get equal borders, and an odd end is left out. For others, an edge's plain
     ground is its border and any run of the border yarn that the stripes have there. The two grounds
     are as near equal as the least border lets them be, and a tie gives the right the extra end.
@@ -101,6 +101,9 @@ The brief leaves these open, and the owner has settled them.
   is still read and never changed. So a rollback shows the order, the looms and the tickets as that
   release left them, and the tickets that it issues are taken in afterwards. Its other changes
   aren't. An earlier book of over about 3 000 tickets leaves no room for the new one to be saved.
+- **A release from before borders,** after a rollback or in a tab that's still open, can't read a
+  ticket that has them. It sets the ticket aside with a warning, and this release brings it back.
+  It does read the order in the form, without its borders, and loses them if it saves.
 - **A saved ticket that can't be read** is set aside with a warning. The others stay, the numbering
   goes on, and it comes back if a later version can read it. If the saved book isn't JSON at all,
   the whole of it is set aside. The highest number is also kept apart, in case the book is lost.
@@ -119,20 +122,28 @@ last case the ticket says so.
 The rules are in site/src/rules, which has no vars or views. These are **proved** for every order,
 provided that the calculation finishes without a panic.
 
-The warp (warp.stet, colorway.stet, winding.stet):
+The warp (warp.stet, borders.stet, colorway.stet, winding.stet):
 
-- The ends by color and the ends by frame each add up to the same total, selvedges included, and
-  each count is the true number of such threads.
+- The ends by color and the ends by frame each add up to the same total, selvedges and borders
+  included, and each count is the true number of such threads.
 - When the stripes are marked symmetrical, the colors of the whole warp read the same from both
   sides, at any width.
 - The warp has the number of ends that finishes nearest to the width, less an odd one for symmetry's
   sake, and never fewer than its selvedges.
-- A repeat has each stripe's ends in the order listed, and then back again if it's symmetrical. Both
-  repeats start at the left selvedge, except that symmetrical stripes are centered.
+- A repeat has each stripe's ends in the order listed, and then back again if it's symmetrical.
+  Without borders, both repeats start at the left selvedge, except that symmetrical stripes are
+  centered.
+- With borders, there are as many whole stripe repeats as leave the least on both sides, and the
+  rest is in the border yarn. Symmetrical stripes get equal borders. For others, no sharing that
+  keeps to the least gives more equal grounds, and a tie goes to the right.
+- With borders, the threading starts at the first stripe repeat, and runs on unbroken through both.
+- A warp balances just when its stripes are whole, and the weave repeat that they end in is finished
+  before the selvedge.
 - The selvedges take turns on two frames that the pattern doesn't use.
-- The stretches that a ticket says to wind make up the warp that was checked.
-- Removing a spare yarn removes just that one, and changes the color of no stripe, selvedge or weft.
-  Nor does it change a stripe's ends, or the symmetry.
+- The stretches that a ticket says to wind make up the warp that was checked, borders included.
+  Drawing in from the end that it names gives that warp's frames between the selvedges.
+- Removing a spare yarn removes just that one, and changes the color of no stripe, border, selvedge
+  or weft. Nor does it change a stripe's ends, the least border or the symmetry.
 
 Its measures and its loom (plan.stet, measures.stet, loom.stet):
 
@@ -148,12 +159,13 @@ Its measures and its loom (plan.stet, measures.stet, loom.stet):
 
 The suggested widths (balance.stet, with lemmas in choices.stet, narrowing.stet and nearest.stet):
 
-- None exceeds the reed, the beam or any frame's heddles, and none cuts a repeat. Each could be
+- None exceeds the reed, the beam or any frame's heddles, and none breaks a repeat. Each could be
   given a ticket, and is also checked on every call before it's offered.
+- With borders, each has both at exactly the least, and whole repeats of both kinds between them.
 - None has a pick that lifts all of the threading's ends or none.
-- There are at most five, narrowest first. A width that weaves, balances, fits and finishes at 1 cm
-  or more is left out only if the five are all at least as near, counted in ends. So the list is
-  empty only if there's no such width.
+- There are at most five, narrowest first. A width that weaves, balances, fits, finishes at 1 cm or
+  more and has any borders in that way is left out only if the five are all at least as near,
+  counted in ends. So the list is empty only if there's no such width.
 
 The book of tickets (tickets.stet, and the claims at the top of site/src/app.stet):
 
@@ -161,6 +173,8 @@ The book of tickets (tickets.stet, and the claims at the top of site/src/app.ste
   the next number, unless the book has a ticket for the same order, loom and day.
 - No new ticket has a pick that lifts all of the threading's ends or none. One that an earlier
   release issued is still read.
+- A ticket with borders has one or more whole stripe repeats and no cut one, and neither border is
+  under the least.
 - No two tickets in a book share a number, and nothing that's done to a book lowers its last number.
 - Removing takes just the ticket with that number. Nothing else that's done to a book changes or
   drops a ticket.
@@ -183,6 +197,8 @@ These are **only tested**:
 - That old tickets say what they said. A fixed book of ten from the first release is read through
   the page, before and after it's saved again, and compared line by line with what was on them.
   The only differences allowed are how figures are written, and the warnings about a threading.
+  A second book has two tickets with borders.
+- That a release from before borders can't read a ticket that has them.
 - That a number isn't used again across reloads, damage, a lost book and two tabs, and the warnings
   about those.
 - That a crash loses nothing that was saved, for which test/crash.py kills Chromium, and that an
@@ -193,10 +209,12 @@ These are **only tested**:
   threading of up to five ends on six frames, and longer ones that are drawn at random.
 - That the warning about an unreadable order and looms lasts until it's dismissed.
 - Which of two equally near widths is offered, and the advice about easier repeats.
-- Editing the stripes, the yarns and the looms, reading a threading, and undo.
+- When the button for borders is shown, and which ends are marked in orange.
+- Editing the stripes, the borders, the yarns and the looms, reading a threading, and undo.
 - That the page hands the rules the order and the loom that are in its form.
 - That no figure breaks across lines or overflows, from a phone 360 pixels wide up, and how many
-  sheets each sample's ticket takes in print. test/layout.py tries the samples and one heavy order.
+  sheets each sample's ticket takes in print. test/layout.py tries the samples with borders and
+  without, a cloth that's all border and one heavy order.
 - Everything that's shown: the figures, the sentences, the drawings and the ticket. Page tests read
   them back, and also try bad entries, double clicks, two tabs, a phone, printing and the form's
   limits.
