@@ -124,6 +124,7 @@ fn most_steps(plan: Plan, limit: Size) -> Size {
   var low = 0, high = limit
   while low < high {
     invariant low <= high <= limit
+
     // The loom takes `low` steps, and no more than `high`.
     invariant if is_laid_out(plan) and low > 0 { is_within_reach(plan, low * step) }
     invariant if is_laid_out(plan) and high < limit { is_out_of_reach(plan, (high + 1) * step) }
