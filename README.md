@@ -22,6 +22,13 @@ the tickets are kept in the browser, and nothing is sent anywhere.
 
 It's written in Stet, whose pages are experimental. It has been tried only in Chromium.
 
+## A question for the owner
+
+**Should a symmetrical cloth have the selvedge mark on both sides?** The mark was asked for in the
+left selvedge, but a symmetrical warp has to read the same from both sides, and its ticket says that
+it does. So for now its right selvedge mirrors the mark, which takes twice the mark's yarn. To have
+it on the left alone, that rule would have to leave out the selvedges.
+
 ## How it works things out
 
 The brief leaves these open, and the owner has settled them.
@@ -55,6 +62,18 @@ The brief leaves these open, and the owner has settled them.
   - The borders count like any other ends, and their yarn is in use even if both are empty.
   - No ticket with borders has a cut stripe repeat or a border under the least. Winding and drawing
     in as it says gives the warp that was checked against the loom.
+- **A selvedge mark** is a line of 1 to 20 ends of one yarn, in place of that many in the middle of
+  the left selvedge. If an odd number of plain ends remain, the extra one is on the outer side. It
+  starts as 2 ends of the first yarn that isn't the selvedge's, or of the selvedge's if there's no
+  other. Turning it off forgets both.
+  - One that's wider than the selvedge fills it and stops there, so with no selvedge there's no
+    mark. The report says how many of its ends there's room for, and a ticket can still be issued.
+  - With symmetrical stripes, the right selvedge mirrors it, and the report says so.
+  - Its ends count under their own yarn, in the weights and against the beam, for offered widths
+    too. That yarn is in use even if there's no room for the mark.
+  - It changes neither the number of ends, nor any end's frame, nor the color of any end between the
+    selvedges. Winding as the ticket says gives the warp that was weighed, mark included.
+  - A close-up shows only the inner 16 ends of a wide selvedge, but widens to take in a mark.
 - **An order fits** if the reed is wide enough, the loom has the frames, each frame has the heddles,
   the beam takes the warp's weight, and there's room for some pattern. A cut repeat doesn't stop a
   ticket, but is written on it.
@@ -101,9 +120,10 @@ The brief leaves these open, and the owner has settled them.
   is still read and never changed. So a rollback shows the order, the looms and the tickets as that
   release left them, and the tickets that it issues are taken in afterwards. Its other changes
   aren't. An earlier book of over about 3 000 tickets leaves no room for the new one to be saved.
-- **A release from before borders,** after a rollback or in a tab that's still open, can't read a
-  ticket that has them. It sets the ticket aside with a warning, and this release brings it back.
-  It does read the order in the form, without its borders, and loses them if it saves.
+- **A release from before borders or the mark,** after a rollback or in a tab that's still open,
+  can't read a ticket that has what it doesn't know. It sets the ticket aside with a warning, and
+  this release brings it back. It does read the order in the form, without those borders or that
+  mark, and loses them if it saves.
 - **A saved ticket that can't be read** is set aside with a warning. The others stay, the numbering
   goes on, and it comes back if a later version can read it. If the saved book isn't JSON at all,
   the whole of it is set aside. The highest number is also kept apart, in case the book is lost.
