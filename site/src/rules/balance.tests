@@ -1,4 +1,4 @@
-import ./examples { Bordered, Variation, bordered_ribbon, ribbon, snug_loom }
+import ./examples { Bordered, Marked, Variation, bordered_ribbon, ribbon, snug_loom }
 import ./loom { Loom }
 
 fn roomy_loom() -> Loom {
@@ -52,6 +52,10 @@ test "the widths are the nearest that trying every count of ends finds" (
 }
 
 test "so are the widths with borders" (varied: Bordered, heddles: u8) {
+  expect_nearest(varied.order(), heddles)
+}
+
+test "and those with a mark" (varied: Marked, heddles: u8) {
   expect_nearest(varied.order(), heddles)
 }
 

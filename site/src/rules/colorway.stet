@@ -9,6 +9,7 @@ pub const max_stripes = 60
 pub type Name = Text where it.char_count() <= 60, "Keep it to 60 characters."
 pub type StripeEnds = Int where 1 <= it <= 2000
 pub type LeastBorder = Int where 0 <= it <= 2000
+pub type MarkEnds = Int where 1 <= it <= 20
 
 // The metric count, Nm, which is how many meters of the yarn weigh a gram.
 pub type Count = Decimal(1) where 0.5 <= it <= 200
@@ -21,6 +22,9 @@ pub data Stripe is Json { id: Size, yarn: Size, ends: StripeEnds }
 // Plain ground inside each selvedge, which fills out the width around whole repeats.
 pub data Borders is Json { yarn: Size, least: LeastBorder }
 
+// A line in the selvedge, by which buyers know the mill's cloth. There may be room for fewer ends.
+pub data SelvedgeMark is Json { yarn: Size, ends: MarkEnds }
+
 pub data Colorway is Json {
   yarns: List<Yarn>,
   stripes: List<Stripe>,
@@ -28,6 +32,7 @@ pub data Colorway is Json {
   weft: Size,
   is_symmetrical: Bool,
   borders: Borders? = none,
+  mark: SelvedgeMark? = none,
 }
   where 1 <= stripes.size <= max_stripes
     and yarns.size <= max_yarns
@@ -35,6 +40,7 @@ pub data Colorway is Json {
     and weft < yarns.size
     and stripes.all(stripe => stripe.yarn < yarns.size)
     and (if borders is some(plain) { plain.yarn < yarns.size } else { true })
+    and (if mark is some(line) { line.yarn < yarns.size } else { true })
 
 // The stripes of one repeat. A symmetrical one turns at its last stripe, so A B C gives A B C B A.
 pub fn Colorway.repeat_stripes(self) -> List<Stripe> {
@@ -104,6 +110,7 @@ pub fn Colorway.uses(self, yarn: Size) -> Bool {
   @selvedge == yarn
     or @weft == yarn
     or @borders?.yarn == yarn
+    or @mark?.yarn == yarn
     or @stripes.any(stripe => stripe.yarn == yarn)
 }
 
@@ -138,6 +145,21 @@ pub fn Colorway.set_least_border(edit self, least: LeastBorder) {
   if @borders is some(plain) { @borders = Borders { ..plain, least } }
 }
 
+// A mark that's already on stays as it is.
+pub fn Colorway.add_mark(edit self) {
+  yarn = if @selvedge == 0 and @yarns.size > 1 { 1 } else { 0 }
+  if @mark is none { @mark = SelvedgeMark { yarn, ends: 2 } }
+}
+
+// This and the next do nothing if the mark is off.
+pub fn Colorway.set_mark_yarn(edit self, yarn: Size) {
+  if @mark is some(line) and yarn < @yarns.size { @mark = SelvedgeMark { ..line, yarn } }
+}
+
+pub fn Colorway.set_mark_ends(edit self, ends: MarkEnds) {
+  if @mark is some(line) { @mark = SelvedgeMark { ..line, ends } }
+}
+
 // Does nothing if the yarn is in use.
 pub fn Colorway.remove_yarn(edit self, yarn: Size) {
   spec is_spare = yarn < old @yarns.size and not old @uses(yarn)
@@ -148,10 +170,12 @@ pub fn Colorway.remove_yarn(edit self, yarn: Size) {
   claim @stripes.size == old @stripes.size
   claim every i, stripe in @stripes { @yarns[stripe.yarn] == (old @yarns)[(old @stripes)[i].yarn] }
   claim @borders.map(it => @yarns[it.yarn]) == (old @borders).map(it => (old @yarns)[it.yarn])
+  claim @mark.map(it => @yarns[it.yarn]) == (old @mark).map(it => (old @yarns)[it.yarn])
 
   // Nor does the pattern change.
   claim @is_symmetrical == old @is_symmetrical and @borders?.least == (old @borders)?.least
   claim every i, stripe in @stripes { stripe.ends == (old @stripes)[i].ends }
+  claim @mark?.ends == (old @mark)?.ends
 
   if yarn >= @yarns.size or @uses(yarn) { return }
 
@@ -163,6 +187,7 @@ pub fn Colorway.remove_yarn(edit self, yarn: Size) {
     weft: moved_up(@weft, yarn),
     is_symmetrical: @is_symmetrical,
     borders: @borders.map(plain => Borders { ..plain, yarn: moved_up(plain.yarn, yarn) }),
+    mark: @mark.map(line => SelvedgeMark { ..line, yarn: moved_up(line.yarn, yarn) }),
   }
 }
 

@@ -83,3 +83,42 @@ test "the border yarn is in use, and keeps its color when an earlier yarn is rem
   colorway.remove_yarn(0)
   expect colorway.yarns[1].name == "spare" and colorway.borders == Borders { yarn: 1, least: 7 }
 }
+
+test "a mark starts as 2 ends of the first yarn that isn't the selvedge's, if there is one" {
+  (selvedge, yarn) = each((0, 1), (1, 0), (3, 0))
+  var colorway = Colorway { ..three_stripes(), selvedge }
+  colorway.add_mark()
+  expect colorway.mark == SelvedgeMark { yarn, ends: 2 }
+
+  var plain = Colorway {
+    yarns: colorway.yarns[..1],
+    stripes: colorway.stripes[..1],
+    selvedge: 0,
+    weft: 0,
+    is_symmetrical: false,
+  }
+
+  plain.add_mark()
+  expect plain.mark == SelvedgeMark { yarn: 0, ends: 2 }
+}
+
+test "a mark can be changed only while it's on" {
+  var colorway = three_stripes()
+  colorway.set_mark_yarn(2)
+  colorway.set_mark_ends(5)
+  expect colorway.mark is none
+  colorway.add_mark()
+  colorway.set_mark_ends(5)
+  for yarn in [2, 4] { colorway.set_mark_yarn(yarn) }
+  colorway.add_mark()
+  expect colorway.mark == SelvedgeMark { yarn: 2, ends: 5 }
+}
+
+test "the mark's yarn is in use, and keeps its color when an earlier yarn is removed" {
+  var colorway = Colorway { ..three_stripes(), mark: SelvedgeMark { yarn: 2, ends: 7 } }
+  colorway.remove_yarn(2)
+  expect colorway.yarns.size == 4
+  colorway.remove_stripe(1)
+  colorway.remove_yarn(0)
+  expect colorway.yarns[1].name == "spare" and colorway.mark == SelvedgeMark { yarn: 1, ends: 7 }
+}

@@ -1,6 +1,6 @@
 // Orders for the tests of the rules, with numbers that can be followed by hand.
 import colors { rgb }
-import ./colorway { Borders, Colorway, LeastBorder, Stripe, Yarn }
+import ./colorway { Borders, Colorway, LeastBorder, MarkEnds, SelvedgeMark, Stripe, Yarn }
 import ./loom { Loom }
 import ./measures { Density, Shrinkage, Width }
 import ./order { Order }
@@ -85,5 +85,24 @@ pub fn Bordered.order(self) -> Order {
 pub fn bordered_ribbon(yarn: Size, least: LeastBorder) -> Order {
   var order = ribbon()
   order.colors.borders = Borders { yarn, least }
+  order
+}
+
+// Either of those with a mark, which may be wider than the selvedge or in the selvedge's own yarn.
+pub data Marked { base: Bordered, has_borders: Bool, yarn: Place, ends: Few }
+
+pub fn Marked.unmarked(self) -> Order {
+  if @has_borders { @base.order() } else { @base.base.order() }
+}
+
+pub fn Marked.order(self) -> Order {
+  var order = @unmarked()
+  order.colors.mark = SelvedgeMark { yarn: @yarn, ends: @ends }
+  order
+}
+
+pub fn marked_ribbon(yarn: Size, ends: MarkEnds) -> Order {
+  var order = ribbon()
+  order.colors.mark = SelvedgeMark { yarn, ends }
   order
 }

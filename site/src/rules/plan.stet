@@ -16,13 +16,20 @@ pub fn Plan.new(order: Order, loom: Loom) -> Plan {
 }
 
 // Only the order and the loom are saved, and the warp is laid out again when they're read. An
-// earlier release would skip an order's borders, show another cloth and then save that. So such an
-// order goes by a name that it can't read, and it sets the ticket aside, whole.
-pub data Saved is Json { order: Order? = none, bordered_order: Order? = none, loom: Loom }
+// earlier release would skip an order's borders or its mark, show another cloth and then save that.
+// So such an order goes by a name that it can't read, and it sets the ticket aside, whole.
+pub data Saved is Json {
+  order: Order? = none,
+  bordered_order: Order? = none,
+  marked_order: Order? = none,  // It may have borders too.
+  loom: Loom,
+}
 
 pub Plan is StandIn {
   fn stand_in(self) -> Saved {
-    if @order.colors.borders is none {
+    if @order.colors.mark is not none {
+      Saved { marked_order: @order, loom: @loom }
+    } else if @order.colors.borders is none {
       Saved { order: @order, loom: @loom }
     } else {
       Saved { bordered_order: @order, loom: @loom }
@@ -30,7 +37,7 @@ pub Plan is StandIn {
   }
 
   fn from_stand_in(take saved: Saved) -> Plan? {
-    Plan(saved.order else try saved.bordered_order, saved.loom)
+    Plan(saved.order else saved.bordered_order else try saved.marked_order, saved.loom)
   }
 }
 

@@ -1,4 +1,5 @@
-import ./examples { bordered_ribbon, ribbon, snug_loom }
+import ./colorway { Borders }
+import ./examples { bordered_ribbon, marked_ribbon, ribbon, snug_loom }
 import ./loom { Loom }
 import ./order { Order }
 
@@ -80,6 +81,24 @@ test "a release without borders can't read a ticket that has them, which then co
   expect whole.issue(Plan(bordered_ribbon(2, 3), loom), day("2027-01-09")) == :issued(2)
   pieces = salvage.pieces(json.encode(whole))
   expect pieces.map(piece => json.try_decode<EarlierTicket>(piece) is none) == [false, true]
+
+  rolled_back = Book { tickets: whole.tickets[..1], last_number: 2, set_aside: pieces[1..] }
+  expect Book.read(json.encode(rolled_back)) == whole
+}
+
+// The release before the mark needs one of these two names.
+data BorderedPlan is Json { order: Order? = none, bordered_order: Order? = none }
+data BorderedTicket is Json { plan: BorderedPlan }
+
+test "nor can a release without the mark read a ticket that has one, with borders or without" {
+  var order = marked_ribbon(1, 2)
+  order.colors.borders = each(none, some(Borders { yarn: 2, least: 3 }))
+  var whole = book_of(["A"])
+  loom = Loom { ..snug_loom(), heddles: List.filled(6, 9) }
+  expect whole.issue(Plan(order, loom), day("2027-01-09")) == :issued(2)
+  pieces = salvage.pieces(json.encode(whole))
+  expect json.decode<BorderedTicket>(pieces[0]).plan.order is not none
+  expect json.decode<BorderedTicket>(pieces[1]).plan == BorderedPlan {}
 
   rolled_back = Book { tickets: whole.tickets[..1], last_number: 2, set_aside: pieces[1..] }
   expect Book.read(json.encode(rolled_back)) == whole

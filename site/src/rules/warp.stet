@@ -4,6 +4,7 @@ import ./colorway { Colorway }
 import ./measures
 import ./order { Order }
 import ./repeats { Layout, is_palindrome }
+import ./selvedges
 import ./weaves
 
 // `yarns` and `frames` have an item for every end from left to right, selvedges included. The
@@ -105,9 +106,20 @@ pub fn Warp.new(order: Order) -> Warp {
     result.frames[edge + i] == order.threading[(weave_size - result.weave.left + i) % weave_size]
   }
 
+  // The selvedges are in their own yarn, except for a mark in the left one. The right one mirrors
+  // that if the stripes are symmetrical.
+  spec marked = selvedges.mark_place(order)
   claim every i in 0..edge {
-    result.yarns[i] == order.colors.selvedge
-      and result.yarns[result.ends() - 1 - i] == order.colors.selvedge
+    if marked.from <= i < marked.to {
+      result.yarns[i] == order.colors.mark?.yarn
+    } else {
+      result.yarns[i] == order.colors.selvedge
+    }
+  }
+
+  claim every i in 0..edge {
+    result.yarns[result.ends() - 1 - i]
+      == if order.colors.is_symmetrical { result.yarns[i] } else { order.colors.selvedge }
   }
 
   // The selvedges take turns on the two frames behind the weave's, starting from each edge.
@@ -141,11 +153,10 @@ pub fn Warp.new(order: Order) -> Warp {
   // The selvedges are in plain weave, on two frames of their own behind the others.
   weave_frames = weaves.frames_needed(order.threading)
   frames_used = if order.selvedge_ends > 0 { weave_frames + 2 } else { weave_frames }
-  edge_yarns = List.filled(order.selvedge_ends, order.colors.selvedge)
   edge_frames: List<Size> = List.filled_by(order.selvedge_ends, i => weave_frames + i % 2)
 
-  yarns = between_selvedges(edge_yarns, pattern)
-  frames = between_selvedges(edge_frames, weave.spread(order.threading))
+  yarns = between_selvedges(selvedges.left(order), pattern, selvedges.right(order))
+  frames = between_selvedges(edge_frames, weave.spread(order.threading), edge_frames.reversed())
   by_yarn = repeats.tally(yarns, order.colors.yarns.size)
   by_frame = repeats.tally(frames, frames_used)
   Warp { yarns, frames, by_yarn, by_frame, borders: sides, stripes, weave }
@@ -172,8 +183,8 @@ fn lay_out_stripes(colors: Colorway, size: Size, room: Size) -> Layout {
   }
 }
 
-fn between_selvedges(left_selvedge: [Size], pattern: [Size]) -> List<Size> {
-  claim if is_palindrome(pattern) { is_palindrome(result) }
+fn between_selvedges(left: [Size], pattern: [Size], right: [Size]) -> List<Size> {
+  claim if is_palindrome(pattern) and right == left.reversed() { is_palindrome(result) }
 
-  left_selvedge + pattern + left_selvedge.reversed()
+  left + pattern + right
 }

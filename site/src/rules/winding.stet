@@ -1,6 +1,7 @@
 // The order in which a warper winds the colors and draws them in, from the left edge to the right.
 import ./choices { is_laid_out }
 import ./plan { Plan }
+import ./selvedges
 
 // Some threads, by their yarns, and how many times over to wind them.
 pub data Stretch { label: Text, times: Size, yarns: List<Size> }
@@ -22,19 +23,19 @@ pub fn stretches(plan: Plan) -> List<Stretch> {
 
   (layout, colors) = (plan.warp.stripes, plan.order.colors)
   repeat = colors.repeat()
-  selvedge = List.filled(plan.order.selvedge_ends, colors.selvedge)
+  (left_selvedge, right_selvedge) = (selvedges.left(plan.order), selvedges.right(plan.order))
   left_border = colors.border(plan.warp.borders.left)
   right_border = colors.border(plan.warp.borders.right)
-  spec before = selvedge + left_border
-  spec after = right_border + selvedge
+  spec before = left_selvedge + left_border
+  spec after = right_border + right_selvedge
   all = [
-    Stretch { label: "Left selvedge", times: 1, yarns: selvedge },
+    Stretch { label: "Left selvedge", times: 1, yarns: left_selvedge },
     Stretch { label: "Left border", times: 1, yarns: left_border },
     Stretch { label: "Part repeat", times: 1, yarns: repeat[repeat.size - layout.left..] },
     Stretch { label: "Repeat", times: layout.whole, yarns: repeat },
     Stretch { label: "Part repeat", times: 1, yarns: repeat[..layout.right] },
     Stretch { label: "Right border", times: 1, yarns: right_border },
-    Stretch { label: "Right selvedge", times: 1, yarns: selvedge },
+    Stretch { label: "Right selvedge", times: 1, yarns: right_selvedge },
   ]
 
   spec pattern =

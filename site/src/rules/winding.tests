@@ -1,4 +1,4 @@
-import ./examples { Bordered, Variation, snug_loom }
+import ./examples { Bordered, Marked, Variation, snug_loom }
 
 test "winding as the ticket says gives the warp that was checked" (varied: Variation) {
   expect_wound(Plan(varied.order(), snug_loom()))
@@ -14,6 +14,10 @@ test "so do winding and drawing in with borders" (varied: Bordered) {
     expect frame == threading[next - 1]
     next = if next == threading.size { 1 } else { next + 1 }
   }
+}
+
+test "so does winding with a mark" (varied: Marked) {
+  expect_wound(Plan(varied.order(), snug_loom()))
 }
 
 fn expect_wound(plan: Plan) {
