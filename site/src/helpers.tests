@@ -1,5 +1,5 @@
 import json
-import test_tabs { BrowserTab, css, open_tab }
+import test_tabs { BrowserTab, css, open_tab, role }
 import ./desk { Desk }
 import ./rules/examples { ribbon, snug_loom }
 import ./rules/loom { Loom }
@@ -25,6 +25,13 @@ pub fn open_ribbon(order: Order = ribbon(), loom: Loom = snug_loom()) -> Browser
   tab
 }
 
+pub fn open_flannel() -> BrowserTab {
+  tab = open_tab("/")
+  tab.click("Samples")
+  tab.click(css(".sample:nth-child(2)"))
+  tab
+}
+
 // Types in a field and leaves it by Enter, which is when the order changes.
 pub fn enter(tab: BrowserTab, label: Str, text: Str) {
   tab.type(label, text)
@@ -36,6 +43,25 @@ pub fn add_borders(tab: BrowserTab, yarn: Str, least: Int) {
   tab.click("Plain borders")
   tab.type("Border yarn", yarn)
   enter(tab, "Least border ends", "{least}")
+}
+
+pub fn add_yarn(tab: BrowserTab, shade: Str) {
+  tab.click("Add a yarn")
+  tab.click(role(:menuitem, shade))
+}
+
+// Turns the selvedge mark on, and fills in its fields.
+pub fn add_mark(tab: BrowserTab, yarn: Str, ends: Int) {
+  tab.click("Selvedge mark")
+  tab.type("Mark yarn", yarn)
+  enter(tab, "Mark width ends", "{ends}")
+}
+
+// Gives the flannel a mark of 3 ends in a yarn of its own, which is listed after a spare one.
+pub fn add_robbia_mark(tab: BrowserTab) {
+  for shade in ["Ocra", "Robbia"] { add_yarn(tab, shade) }
+  enter(tab, "Count of Robbia", "10")
+  add_mark(tab, "Robbia", 3)
 }
 
 pub fn figures(tab: BrowserTab) -> List<Text> { tab.texts(css(".workings .figure")) }

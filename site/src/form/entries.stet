@@ -10,6 +10,7 @@ pub const stripe = "A stripe can have 1 to 2000\u{a0}ends."
 pub const border = "The least border can be a whole number from 0 to 2000\u{a0}ends."
 pub const count = "A yarn's count can be Nm\u{a0}0.5 to 200, with one decimal."
 pub const selvedge = "A selvedge can have 0 to 200\u{a0}ends."
+pub const mark = "The mark's width can be a whole number from 1 to 20\u{a0}ends."
 
 pub const threading =
   "A threading is up to 400 frame numbers from 1 to 24, with spaces between. 1-4 counts as 1 2 3 4."

@@ -3,6 +3,7 @@ import ../rules/weaves { Weave }
 import ../words
 import ./entries
 import ./field { Field }
+import ./mark { MarkFields }
 import ./stripes { YarnSelect }
 
 type ThreadingText = Text where weaves.read_threading(it) is not none
@@ -45,6 +46,9 @@ pub view WeaveFields() {
           on.choose={desk.change_colors(it => it.set_selvedge(value))}
         />
       </label>
+    </div>
+    <MarkFields/>
+    <div class="pairs">
       <label>
         "Weft yarn"
         <YarnSelect

@@ -1,0 +1,39 @@
+import ../desk
+import ./entries
+import ./field { Field }
+import ./stripes { YarnSelect }
+
+pub view MarkFields() {
+  colors = desk.order.colors
+
+  <label>
+    <input
+      type="checkbox"
+      role="switch"
+      checked={colors.mark is not none}
+      on.change={desk.change_colors(it => if checked { it.add_mark() } else { it.mark = none })}
+    />
+    "Selvedge mark"
+  </label>
+  if colors.mark is some(line) {
+    <div class="pairs">
+      <label>
+        "Mark yarn"
+        <YarnSelect
+          label="Mark yarn"
+          colors={colors}
+          yarn={line.yarn}
+          on.choose={desk.change_colors(it => it.set_mark_yarn(value))}
+        />
+      </label>
+      <Field label="Mark width" unit="ends">
+        <input
+          inputmode="numeric"
+          title={entries.mark}
+          value={line.ends}
+          on.change={desk.change_colors(it => it.set_mark_ends(value))}
+        />
+      </Field>
+    </div>
+  }
+}
