@@ -83,7 +83,7 @@ view Report(plan: Plan) {
       <Workings plan={plan}/>
     </section>
     <Widths plan={plan}/>
-    if plan.warp.inner_ends() > 0 { <Edges plan={plan}/> }
+    if plan.warp.inner_ends() > 0 or plan.order.colors.mark is not none { <Edges plan={plan}/> }
     <Fit plan={plan}/>
     <section class="sheet">
       <h2>"Yarn by color"</h2>

@@ -3,6 +3,7 @@ import ./rules/breaks
 import ./rules/measures
 import ./rules/plan { Check, Plan }
 import ./rules/repeats { Layout }
+import ./rules/selvedges
 import ./rules/warp
 import ./words
 
@@ -62,6 +63,24 @@ pub fn borders(plan: Plan) -> Text? {
 fn border(plan: Plan, ends: Size) -> Text {
   width = measures.finished_width(ends, plan.order.ends_per_cm, plan.order.width_shrinkage)
   "{words.ends(ends)} ({words.cm(width)})"
+}
+
+// Where the mark is, if it's on, and how much of it there's room for.
+pub fn mark(plan: Plan) -> Text? {
+  order = plan.order
+  line = try order.colors.mark
+  ends = selvedges.mark_place(order).ends()
+  room = "room for {ends} of its {words.ends(line.ends)}"
+  if ends == 0 { return "With no selvedge, there's {room}." }
+
+  place = if selvedges.is_mirrored(order) {
+    "each selvedge, since the stripes are symmetrical"
+  } else {
+    "the left selvedge"
+  }
+
+  shortfall = if selvedges.is_mark_cut_short(order) { " There's {room}." } else { "" }
+  "{words.yarn_name(order.colors, line.yarn)}, {words.ends(ends)} in {place}.{shortfall}"
 }
 
 pub fn symmetry(plan: Plan) -> Text {

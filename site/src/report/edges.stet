@@ -2,6 +2,7 @@ import ../desk
 import ../findings
 import ../rules/balance
 import ../rules/plan { Plan }
+import ../rules/selvedges
 import ./close_up { CloseUp }
 import ./finding { Finding, Tone }
 
@@ -36,6 +37,13 @@ pub view Edges(plan: Plan) {
           tone={if plan.passes(:pattern) { :good } else { :bad }}
           subject="Borders"
           text={sizes}
+        />
+      }
+      if findings.mark(plan) is some(place) {
+        <Finding
+          tone={if selvedges.is_mark_cut_short(plan.order) { :doubtful } else { :good }}
+          subject="Mark"
+          text={place}
         />
       }
       if plan.order.colors.is_symmetrical {

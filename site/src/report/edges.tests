@@ -1,5 +1,5 @@
 import test_tabs { BrowserTab, css, open_tab, wait }
-import ../helpers { add_borders, enter, figures, open_ribbon, yarn_rows }
+import ../helpers { add_borders, add_mark, enter, figures, open_ribbon, yarn_rows }
 
 with test_tabs
 
@@ -201,4 +201,33 @@ test "a double click on the button for borders keeps the width" {
   }
 
   expect tab.is_checked("Plain borders") and tab.value("Finished width cm") == "150.00"
+}
+
+test "the report says where the mark is, and how much of it there's room for" {
+  tab = open_ribbon()
+  add_mark(tab, "Blue", 3)
+  expect said(tab)[2] == "Blue, 3 ends in the left selvedge."
+  expect tab.texts(css(".edges .finding.tone-good strong")) == ["Mark"]
+
+  enter(tab, "Mark width ends", "4")
+  expect said(tab)[2] == "Blue, 3 ends in the left selvedge. There's room for 3 of its 4 ends."
+  expect tab.texts(css(".edges .finding.tone-doubtful strong")) == ["Mark"]
+
+  // The selvedges now fill the whole width.
+  enter(tab, "Finished width cm", "1")
+  expect said(tab) == ["Blue, 3 ends in the left selvedge. There's room for 3 of its 4 ends."]
+
+  enter(tab, "Each selvedge ends", "0")
+  expect said(tab)[2] == "With no selvedge, there's room for 0 of its 4 ends."
+}
+
+test "it says that symmetrical stripes have the mark on both sides, and both are weighed" {
+  tab = open_tab("/")
+  add_mark(tab, "Robbia", 3)
+  expect said(tab)[2..] == [
+    "Robbia, 3 ends in each selvedge, since the stripes are symmetrical.",
+    "The colors read the same from both edges. One end is left out to keep it so.",
+  ]
+  expect yarn_rows(tab, ".report")[1..3]
+    == ["Ecru|Nm 14|298|2 kg 892 g|–|2 kg 892 g", "Robbia|Nm 14|654|6 kg 346 g|–|6 kg 346 g"]
 }

@@ -1,6 +1,7 @@
 import icons { Icon }
 
-// A cut repeat or a doubtful threading is worth a second look, and a failed check stops the ticket.
+// A cut repeat or a doubtful threading or mark is worth a second look, and a failed check stops the
+// ticket.
 pub table Tone | label: Str {
   good         | "Fine"
   cut          | "Warning"

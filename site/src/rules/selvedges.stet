@@ -20,6 +20,10 @@ pub fn mark_place(order: Order) -> Place {
   Place { from, to: from + ends }
 }
 
+pub fn is_mark_cut_short(order: Order) -> Bool {
+  mark_place(order).ends() < (order.colors.mark?.ends else 0)
+}
+
 // A symmetrical warp has to read the same from both sides, so its mark is in both selvedges.
 pub fn is_mirrored(order: Order) -> Bool { order.colors.is_symmetrical }
 

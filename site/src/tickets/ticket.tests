@@ -1,5 +1,7 @@
 import test_tabs { BrowserTab, css, open_tab }
-import ../helpers { add_borders, enter, is_blue, open_ribbon, yarn_rows }
+import ../helpers {
+  add_borders, add_mark, add_robbia_mark, enter, is_blue, open_flannel, open_ribbon, yarn_rows,
+}
 import ../rules/examples { snug_loom }
 import ../rules/loom { Loom }
 
@@ -168,4 +170,82 @@ test "tickets with borders and without keep their own, and bring them back to th
   expect tab.texts(css(".notes p")) == plain_notes and tab.count(css(".ticket .borders")) == 0
   tab.click("Copy to the form")
   expect not tab.is_checked("Plain borders")
+}
+
+// The first and the last line of the open ticket's winding.
+fn selvedges(tab: BrowserTab) -> (Text, Text) {
+  (
+    tab.texts(css(".winding dd:first-of-type .bundle")).join(", "),
+    tab.texts(css(".winding dd:last-of-type .bundle")).join(", "),
+  )
+}
+
+test "a ticket winds the mark in its place" {
+  tab = open_flannel()
+  tab.click("Selvedge mark")
+  tab.click("Issue ticket")
+  expect selvedges(tab) == ("7 Celeste, 2 Antracite, 7 Celeste", "16 Celeste")
+}
+
+test "for symmetrical stripes, it winds the right selvedge as the left one's mirror image" {
+  tab = open_tab("/")
+  add_mark(tab, "Robbia", 3)
+  tab.click("Issue ticket")
+  expect selvedges(tab) == ("5 Ecru, 3 Robbia, 4 Ecru", "4 Ecru, 3 Robbia, 5 Ecru")
+}
+
+// The ends of Barolo and of Ecru on the scarf's ticket.
+fn scarf_ends(tab: BrowserTab) -> (Text, Text) {
+  ends = yarn_rows(tab, ".ticket").map(row => Text(row.split('|').list()[2]))
+  (ends[0], ends[4])
+}
+
+test "a mark that's wider than the selvedge fills it, and doesn't stop a ticket" {
+  tab = open_tab("/")
+  tab.click("Samples")
+  tab.click(css(".sample:nth-child(4)"))
+  add_mark(tab, "Ecru", 6)
+  expect tab.texts(css(".edges .said"))[2]
+    == "Ecru, 4 ends in the left selvedge. There's room for 4 of its 6 ends."
+  tab.click("Issue ticket")
+  expect selvedges(tab) == ("4 Ecru", "4 Barolo") and scarf_ends(tab) == ("172", "46")
+  tab.click("Close")
+
+  enter(tab, "Each selvedge ends", "10")
+  tab.click("Issue ticket")
+  expect selvedges(tab) == ("2 Barolo, 6 Ecru, 2 Barolo", "10 Barolo")
+  expect scarf_ends(tab) == ("182", "45")
+  tab.click("Close")
+
+  enter(tab, "Each selvedge ends", "0")
+  tab.click("Issue ticket")
+  expect tab.texts(css(".winding dt")) == ["Repeat × 6", "Part repeat"]
+  expect scarf_ends(tab).1 == "42"
+}
+
+test "tickets with a mark and without keep their own, and bring it back to the form" {
+  set_time_limit(120s)
+  tab = open_flannel()
+  tab.click("Issue ticket")
+  tab.click("Close")
+  add_robbia_mark(tab)
+  tab.click("Issue ticket")
+  expect stamp(tab) == "No. 0002"
+  tab.click("Close")
+  tab.click("Samples")
+  tab.click(css(".sample:nth-child(4)"))
+  tab.reload()
+
+  tab.click("Tickets (2)")
+  tab.click(css("li:first-child .stub"))
+  expect selvedges(tab) == ("7 Celeste, 3 Robbia, 6 Celeste", "16 Celeste")
+  tab.click("Copy to the form")
+  expect tab.is_checked("Selvedge mark")
+  expect tab.value("Mark yarn") == "4" and tab.value("Mark width ends") == "3"
+
+  tab.click("Tickets (2)")
+  tab.click(css("li:last-child .stub"))
+  expect stamp(tab) == "No. 0001" and selvedges(tab) == ("16 Celeste", "16 Celeste")
+  tab.click("Copy to the form")
+  expect not tab.is_checked("Selvedge mark")
 }
