@@ -6,14 +6,15 @@ import ./interlacing { Side, Span, ends_shown, picks_shown }
 pub view CloseUp(plan: Plan, side: Side) {
   shown = interlacing.window(plan, side)
   rows = plan.warp.by_frame.size
-  left = if side == :left { shown.from } else { shown.to - ends_shown }
+  width = ends_shown + interlacing.widening(plan, side)
+  left = if side == :left { shown.from } else { shown.to - width }
   title = if side == :left { "Left edge" } else { "Right edge" }
   cut_stripes = interlacing.cut(plan, plan.warp.stripes, side).within(shown)
   cut_weave = interlacing.cut(plan, plan.warp.weave, side).within(shown)
 
   <figure class="close-up side-{side.name}">
     <svg
-      viewBox="{left} {-1 - rows} {ends_shown} {rows + picks_shown + 3}"
+      viewBox="{left} {-1 - rows} {width} {rows + picks_shown + 3}"
       role="img"
       aria-label="{title} of the cloth"
     >

@@ -68,6 +68,33 @@ test "a wide selvedge doesn't crowd the pattern out of the close-ups" {
   expect tab.attribute(css(".side-right svg"), "viewBox") == "2420 -7 88 33"
 }
 
+// The ends that a close-up draws in the ribbon's blue.
+fn blue_ends(tab: BrowserTab, side: Str) -> Set<Int> {
+  floats = tab.attribute(css(".side-{side} .ends[stroke='#0000ffff']"), "d") else ""
+  Set.of(floats.split('M').list().filter_map(float => float.cut('.').0.to_int()))
+}
+
+test "a close-up draws the mark, however wide the selvedge is" {
+  tab = open_ribbon()
+  enter(tab, "Finished width cm", "400")
+  tab.type("Yarn of stripe 2", "Red")
+  add_mark(tab, "Blue", 2)
+  for (edge, first) in [(3, 1), (16, 7), (34, 16), (116, 57), (200, 99)] {
+    enter(tab, "Each selvedge ends", "{edge}")
+    expect blue_ends(tab, "left") == Set.of([first, first + 1])
+      and blue_ends(tab, "right").size == 0
+  }
+
+  // It shows as much of the pattern as it does without a mark.
+  expect tab.texts(css("figcaption")) == ["Left edge ends 96 to 272", "Right edge ends 729 to 816"]
+  expect tab.attribute(css(".side-left svg"), "viewBox") == "95 -7 177 33"
+  expect tab.attribute(css(".side-right svg"), "viewBox") == "728 -7 88 33"
+
+  tab.click("Symmetrical")
+  expect blue_ends(tab, "right") == Set.of([899, 900])
+  expect tab.attribute(css(".side-right svg"), "viewBox") == "728 -7 177 33"
+}
+
 test "a close-up draws the borders, and doesn't mark a cut that's within one" {
   tab = open_ribbon()
   add_borders(tab, "Blue", 0)

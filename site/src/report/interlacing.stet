@@ -1,6 +1,7 @@
 // The geometry of a close-up, in which each crossing of an end and a pick is a unit square.
 import ../rules/plan { Plan }
 import ../rules/repeats { Layout }
+import ../rules/selvedges
 import ../rules/weaves
 import ./shapes
 
@@ -9,6 +10,9 @@ pub const picks_shown = 24
 
 // A wide selvedge would otherwise crowd the pattern out of the picture.
 const most_selvedge_shown = 16
+
+// These plain ends on its outer side let a mark be seen as a line.
+const shown_outside_mark = 4
 
 pub type Side = left | right
 
@@ -22,12 +26,21 @@ pub fn Span.within(self, other: Span) -> Span {
 }
 
 pub fn window(plan: Plan, side: Side) -> Span {
-  hidden = max(0, plan.order.selvedge_ends - most_selvedge_shown)
-  (first, last) = (hidden, plan.warp.ends() - hidden)
+  (first, last) = (hidden_ends(plan), plan.warp.ends() - hidden_ends(plan))
+  extra = widening(plan, side)
   match side {
-    :left => Span { from: first, to: min(first + ends_shown, last) }
-    :right => Span { from: max(first, last - ends_shown), to: last }
+    :left => Span { from: first - extra, to: min(first + ends_shown, last) }
+    :right => Span { from: max(first, last - ends_shown), to: last + extra }
   }
+}
+
+fn hidden_ends(plan: Plan) -> Int { max(0, plan.order.selvedge_ends - most_selvedge_shown) }
+
+// How many of a wide selvedge's hidden ends are shown after all, to take in its mark.
+pub fn widening(plan: Plan, side: Side) -> Int {
+  mark = selvedges.mark_place(plan.order)
+  if mark.ends() == 0 or (side == :right and not selvedges.is_mirrored(plan.order)) { return 0 }
+  max(0, hidden_ends(plan) - max(0, mark.from - shown_outside_mark))
 }
 
 // The ends at one edge that belong to a cut repeat, unless they're all in the border.

@@ -1,5 +1,5 @@
 import test_tabs { BrowserTab, css }
-import ../helpers { add_borders, enter, open_ribbon, style }
+import ../helpers { add_borders, add_mark, enter, open_ribbon, style }
 import ../rules/examples { snug_loom }
 import ../rules/loom { Loom }
 
@@ -22,6 +22,13 @@ test "the borders are drawn inside the selvedges" {
   add_borders(tab, "Blue", 3)
   expect band_starts(tab, "#0000ff") == ["3", "11", "16"]
   expect band_starts(tab, "#ff0000") == ["8", "13"] and band_starts(tab, "#ffffff") == ["0", "22"]
+}
+
+test "the mark is drawn in the left selvedge" {
+  tab = open_ribbon()
+  add_mark(tab, "Blue", 1)
+  expect band_starts(tab, "#0000ff") == ["1", "6", "11", "16", "21"]
+  expect band_starts(tab, "#ffffff") == ["0", "2", "22"]
 }
 
 test "the reed, the warp and the finished cloth are to one scale" {
