@@ -29,6 +29,7 @@ svg {
     repeating-linear-gradient(135deg, #000 0 2px, #000000db 2px 3px) 0 calc(100% - 5px) / 100% calc(70% - 5px) no-repeat,
     conic-gradient(from -45deg at bottom, #000 90deg, #0000 0) bottom / 12px 6px repeat-x;
 }
+.mark-line { fill: none; stroke-width: 1px; vector-effect: non-scaling-stroke }
 .weft { opacity: 0.2; clip-path: inset(30% 0 0) }
 
 .reed {

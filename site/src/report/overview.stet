@@ -1,4 +1,5 @@
 import ../rules/plan { Plan }
+import ../rules/selvedges
 import ../words
 import ./shapes { percent }
 
@@ -39,6 +40,14 @@ view Cloth(plan: Plan) {
 
       <path class="bands" fill={yarn.color} d={outlines.join("")}/>
     }
+    // To scale, a mark can be far less than a pixel wide. So it also gets a line down its middle.
+    for side, middle in mark_middles(plan) key side {
+      <path
+        class="mark-line"
+        stroke={colors.yarns[plan.warp.yarns[middle]].color}
+        d={shapes.tapered_band(middle, middle, ends, kept)}
+      />
+    }
     // The weft tints the part that has been woven.
     <path
       class="weft"
@@ -46,4 +55,12 @@ view Cloth(plan: Plan) {
       d={shapes.tapered_band(0, ends, ends, kept)}
     />
   </svg>
+}
+
+// The middle end of the mark, in each selvedge that has one.
+fn mark_middles(plan: Plan) -> List<Size> {
+  mark = selvedges.mark_place(plan.order)
+  if mark.ends() == 0 { return [] }
+  middle = (mark.from + mark.to) / 2
+  if selvedges.is_mirrored(plan.order) { [middle, plan.warp.ends() - 1 - middle] } else { [middle] }
 }

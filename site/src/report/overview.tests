@@ -31,6 +31,24 @@ test "the mark is drawn in the left selvedge" {
   expect band_starts(tab, "#ffffff") == ["0", "2", "22"]
 }
 
+fn mark_lines(tab: BrowserTab) -> List<Text> {
+  List.filled_by(tab.count(css(".mark-line")), side => {
+    line = css(":nth-child({side + 1} of .mark-line)")
+    "{tab.attribute(line, "stroke") else ""} {(tab.attribute(line, "d") else "").cut(' ').0}"
+  })
+}
+
+test "each mark also has a line, so that a fine one can be seen in a wide cloth" {
+  tab = open_ribbon()
+  expect mark_lines(tab).is_empty()
+  add_mark(tab, "Blue", 1)
+  expect mark_lines(tab) == ["#0000ffff M1"]
+  tab.click("Symmetrical")
+  expect mark_lines(tab) == ["#0000ffff M1", "#0000ffff M22"]
+  enter(tab, "Each selvedge ends", "0")
+  expect mark_lines(tab).is_empty()
+}
+
 test "the reed, the warp and the finished cloth are to one scale" {
   tab = open_ribbon(loom: Loom { ..snug_loom(), reed_width: 25 })
   expect tab.texts(css(".dimension")) == ["Snug, 25 cm reed", "10 cm finished"]
