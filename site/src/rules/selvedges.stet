@@ -29,6 +29,8 @@ pub fn is_mirrored(order: Order) -> Bool { order.colors.is_symmetrical }
 
 // This and the next go from left to right, as they're wound.
 pub fn left(order: Order) -> List<Size> {
+  claim every yarn in result { yarn < order.colors.yarns.size }
+
   mark = order.colors.mark else return plain(order)
   place = mark_place(order)
   List.filled_by(order.selvedge_ends, end => {
@@ -37,6 +39,8 @@ pub fn left(order: Order) -> List<Size> {
 }
 
 pub fn right(order: Order) -> List<Size> {
+  claim every yarn in result { yarn < order.colors.yarns.size }
+
   if is_mirrored(order) { left(order).reversed() } else { plain(order) }
 }
 

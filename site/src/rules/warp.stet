@@ -171,6 +171,19 @@ pub proof fn threading_keeps_its_place(order: Order, offset: Int) {
   }
 }
 
+// A mark changes neither the number of ends, nor any end's frame, nor the color of any end between
+// the selvedges.
+pub proof fn mark_stays_in_selvedges(order: Order, unmarked: Order) {
+  require unmarked == Order { ..order, colors: Colorway { ..order.colors, mark: none } }
+
+  spec edge = order.selvedge_ends
+  claim if Warp(order) returns made and Warp(unmarked) returns plain {
+    made.ends() == plain.ends()
+      and made.frames == plain.frames
+      and every i in edge..made.ends() - edge { made.yarns[i] == plain.yarns[i] }
+  }
+}
+
 fn lay_out_stripes(colors: Colorway, size: Size, room: Size) -> Layout {
   require size > 0
 
