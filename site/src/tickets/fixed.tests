@@ -3,7 +3,8 @@
 //
 // fixed/book.json is a book as the first release saved it, and fixed/papers.txt is what its tickets
 // said. Never make either again to get a test to pass. Keep the old sums for the old tickets, and
-// add another book for the new ones. The bordered_ files are the first tickets that had borders.
+// add another book for the new ones. The bordered_ files are the first tickets that had borders,
+// and the marked_ files the first that had a selvedge mark.
 import test_tabs { BrowserTab, css }
 import ../helpers { enter, fixed_book, open_book, yarn_rows }
 
@@ -12,6 +13,8 @@ with test_tabs
 const first_papers: Str = embed "fixed/papers.txt"
 const bordered_book: Str = embed "fixed/bordered_book.json"
 const bordered_papers: Str = embed "fixed/bordered_papers.txt"
+const marked_book: Str = embed "fixed/marked_book.json"
+const marked_papers: Str = embed "fixed/marked_papers.txt"
 
 const satin_notes = "Threading: 1 3 5 2 7"
 const satin_warnings = """
@@ -76,4 +79,8 @@ test "they say the same once the book has been saved again, and its numbers go o
 
 test "the first tickets with borders still say what they said" {
   expect_papers(papers(open_book(bordered_book)), bordered_papers.split_text("\n\n"))
+}
+
+test "so do the first tickets with a mark" {
+  expect_papers(papers(open_book(marked_book)), marked_papers.split_text("\n\n"))
 }
