@@ -68,7 +68,12 @@ def issue(browser, name):
     time.sleep(0.3)  # The dialog grows as it opens.
 
 
-def samples(browser, with_borders=False):
+def add_mark(browser):
+    browser.click("section:last-child > label > [role=switch]")
+    browser.enter('[title^="The mark"]', "11")
+
+
+def samples(browser, with_borders=False, with_mark=False):
     papers = BORDERED_PAPERS if with_borders else PAPERS
     for position, name in enumerate(SAMPLES):
         browser.click(".tools [aria-haspopup]")
@@ -78,6 +83,9 @@ def samples(browser, with_borders=False):
             browser.click(".edges button")
             browser.shows(".edges button", [])
         what = f"{name} with borders" if with_borders else name
+        if with_mark:
+            add_mark(browser)
+            what += " with a mark"
         issue(browser, name)
         yield from look_at(browser, what)
         for paper, (width, height, most) in papers.items():
@@ -122,6 +130,7 @@ def main():
     with tempfile.TemporaryDirectory(ignore_cleanup_errors=True) as profile:
         with contextlib.closing(Browser(profile, url)) as browser:
             faults = [*samples(browser, with_borders=True), *wide_borders(browser)]
+            faults += samples(browser, with_mark=True)
             faults += [*samples(browser), *heavy_order(browser)]
     if faults:
         sys.exit("\n".join(faults))

@@ -1,7 +1,7 @@
 // The page at the limits of what its form takes.
 import test_tabs { css }
 import ./helpers { add_borders, enter, figures, open_ribbon, yarn_rows }
-import ./rules/colorway { Stripe }
+import ./rules/colorway { SelvedgeMark, Stripe }
 import ./rules/examples { ribbon }
 import ./rules/loom { Loom }
 import ./rules/order { Order }
@@ -12,8 +12,7 @@ fn largest_loom() -> Loom {
   Loom { name: "Vast", reed_width: 600, heddles: List.filled(32, 20_000), beam_kg: 5000, waste: 50 }
 }
 
-test "the widest, densest and longest cloth, in stripes of one end" {
-  set_time_limit(120s)
+fn largest_order() -> Order {
   var order = Order {
     ..ribbon(),
     width: 600,
@@ -25,7 +24,12 @@ test "the widest, densest and longest cloth, in stripes of one end" {
   }
 
   order.colors.stripes = [Stripe { id: 1, yarn: 0, ends: 1 }, Stripe { id: 2, yarn: 1, ends: 1 }]
-  tab = open_ribbon(order: order, loom: largest_loom())
+  order
+}
+
+test "the widest, densest and longest cloth, in stripes of one end" {
+  set_time_limit(120s)
+  tab = open_ribbon(order: largest_order(), loom: largest_loom())
   expect figures(tab) == ["600 cm", "1000 cm", "60 000 ends", "8383.34 m"]
   expect yarn_rows(tab, ".report")[0] == "Red|Nm 10|29 997|25 147 kg 505 g|–|25 147 kg 505 g"
   expect tab.count(css(".offer")) == 5 and tab.is_disabled("Issue ticket")
@@ -34,6 +38,15 @@ test "the widest, densest and longest cloth, in stripes of one end" {
   expect figures(tab)[2] == "60 000 ends" and tab.count(css(".offer")) == 5
   expect tab.texts(css(".edges .said"))[2]
     == "Blue, 2 000 ends (20 cm) on the left and 2 000 ends (20 cm) on the right."
+}
+
+test "the same cloth with the widest selvedges and mark" {
+  set_time_limit(120s)
+  var order = Order { ..largest_order(), selvedge_ends: 200 }
+  order.colors.mark = SelvedgeMark { yarn: 0, ends: 20 }
+  tab = open_ribbon(order: order, loom: largest_loom())
+  expect figures(tab)[2] == "60 000 ends" and tab.count(css(".offer")) == 5
+  expect yarn_rows(tab, ".report")[2].starts_with("White|Nm 20|380|")
 }
 
 test "repeats that are far wider than any loom" {
@@ -56,4 +69,6 @@ test "a cloth that has no ends at all" {
   expect figures(tab)[2] == "0 ends" and tab.is_disabled("Issue ticket")
   tab.click("Plain borders")
   expect figures(tab)[2] == "0 ends" and tab.is_disabled("Issue ticket")
+  tab.click("Selvedge mark")
+  expect figures(tab)[2] == "0 ends" and tab.count(css(".close-up")) == 2
 }
