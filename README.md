@@ -73,7 +73,8 @@ The brief leaves these open, and the owner has settled them.
     too. That yarn is in use even if there's no room for the mark.
   - It changes neither the number of ends, nor any end's frame, nor the color of any end between the
     selvedges. Winding as the ticket says gives the warp that was weighed, mark included.
-  - A close-up shows only the inner 16 ends of a wide selvedge, but widens to take in a mark.
+  - A close-up shows only the inner 16 ends of a wide selvedge, but widens to take in a mark. The
+    picture of the whole cloth draws a mark at least a pixel wide.
 - **An order fits** if the reed is wide enough, the loom has the frames, each frame has the heddles,
   the beam takes the warp's weight, and there's room for some pattern. A cut repeat doesn't stop a
   ticket, but is written on it.
@@ -142,12 +143,12 @@ last case the ticket says so.
 The rules are in site/src/rules, which has no vars or views. These are **proved** for every order,
 provided that the calculation finishes without a panic.
 
-The warp (warp.stet, borders.stet, colorway.stet, winding.stet):
+The warp (warp.stet, borders.stet, selvedges.stet, colorway.stet, winding.stet):
 
-- The ends by color and the ends by frame each add up to the same total, selvedges and borders
-  included, and each count is the true number of such threads.
+- The ends by color and the ends by frame each add up to the same total, selvedges, mark and
+  borders included, and each count is the true number of such threads.
 - When the stripes are marked symmetrical, the colors of the whole warp read the same from both
-  sides, at any width.
+  sides, at any width, with a mark or without.
 - The warp has the number of ends that finishes nearest to the width, less an odd one for symmetry's
   sake, and never fewer than its selvedges.
 - A repeat has each stripe's ends in the order listed, and then back again if it's symmetrical.
@@ -160,10 +161,17 @@ The warp (warp.stet, borders.stet, colorway.stet, winding.stet):
 - A warp balances just when its stripes are whole, and the weave repeat that they end in is finished
   before the selvedge.
 - The selvedges take turns on two frames that the pattern doesn't use.
-- The stretches that a ticket says to wind make up the warp that was checked, borders included.
-  Drawing in from the end that it names gives that warp's frames between the selvedges.
-- Removing a spare yarn removes just that one, and changes the color of no stripe, border, selvedge
-  or weft. Nor does it change a stripe's ends, the least border or the symmetry.
+- A mark takes all of its ends in the middle of the left selvedge, or else fills it, and an odd
+  plain end is on the outer side. The right selvedge mirrors it just when the stripes are
+  symmetrical. Every other end of a selvedge is in the selvedge's yarn.
+- A mark changes neither the number of ends, nor any end's frame, nor the color of any end between
+  the selvedges.
+- The stretches that a ticket says to wind make up the warp that was weighed and checked, mark and
+  borders included. Drawing in from the end that it names gives that warp's frames between the
+  selvedges.
+- Removing a spare yarn removes just that one, and changes the color of no stripe, border,
+  selvedge, mark or weft. Nor does it change a stripe's ends, the least border, the mark's width or
+  the symmetry.
 
 Its measures and its loom (plan.stet, measures.stet, loom.stet):
 
@@ -217,8 +225,8 @@ These are **only tested**:
 - That old tickets say what they said. A fixed book of ten from the first release is read through
   the page, before and after it's saved again, and compared line by line with what was on them.
   The only differences allowed are how figures are written, and the warnings about a threading.
-  A second book has two tickets with borders.
-- That a release from before borders can't read a ticket that has them.
+  A second book has two tickets with borders, and a third has three with a mark.
+- That a release from before borders or the mark can't read a ticket that has what it doesn't know.
 - That a number isn't used again across reloads, damage, a lost book and two tabs, and the warnings
   about those.
 - That a crash loses nothing that was saved, for which test/crash.py kills Chromium, and that an
@@ -230,11 +238,12 @@ These are **only tested**:
 - That the warning about an unreadable order and looms lasts until it's dismissed.
 - Which of two equally near widths is offered, and the advice about easier repeats.
 - When the button for borders is shown, and which ends are marked in orange.
-- Editing the stripes, the borders, the yarns and the looms, reading a threading, and undo.
+- Editing the stripes, the borders, the mark, the yarns and the looms, reading a threading, and
+  undo.
 - That the page hands the rules the order and the loom that are in its form.
 - That no figure breaks across lines or overflows, from a phone 360 pixels wide up, and how many
-  sheets each sample's ticket takes in print. test/layout.py tries the samples with borders and
-  without, a cloth that's all border and one heavy order.
+  sheets each sample's ticket takes in print. test/layout.py tries the samples with borders, with a
+  mark and with neither, a cloth that's all border and one heavy order.
 - Everything that's shown: the figures, the sentences, the drawings and the ticket. Page tests read
   them back, and also try bad entries, double clicks, two tabs, a phone, printing and the form's
   limits.
