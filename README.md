@@ -141,7 +141,8 @@ last case the ticket says so.
 ## The rules that it keeps
 
 The rules are in site/src/rules, which has no vars or views. These are **proved** for every order,
-provided that the calculation finishes without a panic.
+provided that the calculation finishes without a panic. The proofs cover the sums and the book of
+tickets. That the page reads its form rightly, and shows and prints those sums, is only tested.
 
 The warp (warp.stet, borders.stet, selvedges.stet, colorway.stet, winding.stet):
 
@@ -152,15 +153,16 @@ The warp (warp.stet, borders.stet, selvedges.stet, colorway.stet, winding.stet):
 - The warp has the number of ends that finishes nearest to the width, less an odd one for symmetry's
   sake, and never fewer than its selvedges.
 - A repeat has each stripe's ends in the order listed, and then back again if it's symmetrical.
-  Without borders, both repeats start at the left selvedge, except that symmetrical stripes are
-  centered.
+  Without borders, the stripes and the weave start at the left selvedge, except that symmetrical
+  stripes have their whole repeats in the middle and a part repeat at each edge. If not one fits,
+  the two parts meet, so the repeat's outer stripe is in the middle of the cloth.
 - With borders, there are as many whole stripe repeats as leave the least on both sides, and the
-  rest is in the border yarn. Symmetrical stripes get equal borders. For others, no sharing that
-  keeps to the least gives more equal grounds, and a tie goes to the right.
+  rest is in the border yarn. Symmetrical stripes get equal borders. For others, the plain ground at
+  the two edges is as near equal as the least border allows, and a tie goes to the right.
 - With borders, the threading starts at the first stripe repeat, and runs on unbroken through both.
 - A warp balances just when its stripes are whole, and the weave repeat that they end in is finished
   before the selvedge.
-- The selvedges take turns on two frames that the pattern doesn't use.
+- Each selvedge's ends alternate between two frames that the pattern doesn't use.
 - A mark takes all of its ends in the middle of the left selvedge, or else fills it, and an odd
   plain end is on the outer side. The right selvedge mirrors it just when the stripes are
   symmetrical. Every other end of a selvedge is in the selvedge's yarn.
@@ -181,38 +183,38 @@ Its measures and its loom (plan.stet, measures.stet, loom.stet):
   spare. A yarn that isn't used weighs nothing.
 - An order fits exactly when it's within the reed, the beam and each frame's heddles, has its frames
   and has some pattern.
-- The search for an earlier order's loom finds one that's just like it or the only one of its name,
-  and finds none only if there's neither.
-- If nothing else has changed a loom, its edits give just what was typed. No edits change nothing.
+- The loom that's found for a copied ticket is just like the ticket's, or is the only one of its
+  name. None is found only if there's neither.
+- Saving a loom gives just what was typed, if no other tab has changed it meanwhile. Saving it with
+  nothing edited leaves it as it is.
 
 The suggested widths (balance.stet, with lemmas in choices.stet, narrowing.stet and nearest.stet):
 
 - None exceeds the reed, the beam or any frame's heddles, and none breaks a repeat. Each could be
   given a ticket, and is also checked on every call before it's offered.
 - With borders, each has both at exactly the least, and whole repeats of both kinds between them.
-- None has a pick that lifts all of the threading's ends or none.
-- There are at most five, narrowest first. A width that weaves, balances, fits, finishes at 1 cm or
-  more and has any borders in that way is left out only if the five are all at least as near,
-  counted in ends. So the list is empty only if there's no such width.
+- None is offered for a threading that weaves no cloth.
+- There are at most five, narrowest first. Of all the widths of 1 cm or more that keep those three
+  rules, they're the nearest, counted in ends. There are fewer than five only if there are no more.
 
 The book of tickets (tickets.stet, and the claims at the top of site/src/app.stet):
 
 - Issuing is refused for an order that doesn't fit or weaves no cloth, and for no other. It gives
-  the next number, unless the book has a ticket for the same order, loom and day.
-- No new ticket has a pick that lifts all of the threading's ends or none. One that an earlier
-  release issued is still read.
+  the next number, unless the book has a ticket for the same order, loom and day. That's proved only
+  for orders that are saved alike. Removing a stripe and adding it again can make an order count as
+  new, though it reads the same.
+- No new ticket has a pick that lifts all of the threading's ends or none.
 - A ticket with borders has one or more whole stripe repeats and no cut one, and neither border is
   under the least.
 - No two tickets in a book share a number, and nothing that's done to a book lowers its last number.
 - Removing takes just the ticket with that number. Nothing else that's done to a book changes or
   drops a ticket.
-- Catching up with an earlier release's book adds just its tickets that are numbered above this
-  one's last, so none that was removed comes back.
+- An earlier release's tickets are taken in just when they're numbered above this book's last, so a
+  deleted one isn't taken in again. It isn't proved that all of a rollback's tickets are taken in:
+  one that has a number which this book has already reached is left out.
 - The page removes a ticket only after a yes to "Delete ticket N?" with that ticket's number. This
-  rests on Stet's model of pages, which is experimental. The compiler also checks that `Book.new`
-  and `Book.read` are reached only through the storage slots, and that only the functions listed in
-  app.stet save anything. No claim stops code in tickets/office.stet from saving another book that
-  it has to hand, such as the earlier release's, in place of this one.
+  rests on Stet's model of pages, which is experimental. It isn't proved that the page never saves
+  another book, such as an earlier release's, in place of this one.
 - Reading a sound book keeps all its tickets, and all that it had set aside. Reading a damaged one
   keeps each piece that was found in it, as a ticket or set aside, and numbers on from the highest
   number that was found. Finding those pieces and numbers (salvage.stet) is only tested.
@@ -226,13 +228,14 @@ These are **only tested**:
   the page, before and after it's saved again, and compared line by line with what was on them.
   The only differences allowed are how figures are written, and the warnings about a threading.
   A second book has two tickets with borders, and a third has three with a mark.
+- That an earlier release's ticket that weaves no cloth is still read.
 - That a release from before borders or the mark can't read a ticket that has what it doesn't know.
 - That a number isn't used again across reloads, damage, a lost book and two tabs, and the warnings
   about those.
 - That a crash loses nothing that was saved, for which test/crash.py kills Chromium, and that an
   earlier release's data is carried on with. A power cut hasn't been tried.
 - That each yarn has a label of its own, and that two tabs' edits to one loom are both kept.
-- Which frames each pick lifts, which the claims about weaving a cloth take as given.
+- Which frames each pick lifts. The proofs that a threading weaves a cloth take that as given.
 - Whether a threading suits its structure, and the warnings if it doesn't. A slow model checks every
   threading of up to five ends on six frames, and longer ones that are drawn at random.
 - That the warning about an unreadable order and looms lasts until it's dismissed.
