@@ -72,3 +72,74 @@ Each of these was seen, and README.md allows it.
   No. 0001 again. A ticket issued while storage is full has a warning, and is gone after a reload.
   An order that can't be read takes the mill's edited looms with it, with a warning. An order that
   a sample replaced can't be brought back after a reload.
+
+## 2027-01-09, a second look, at 2e8ed5a
+
+Three more bugs. The code is as it was, so the three above are still open.
+
+### What was tried
+
+All of it was on the built page, in headless Chromium, and mostly where the first review didn't look.
+
+- The keyboard: Ctrl+Z after other changes, a held Enter, Escape, and arrows in a list.
+- Taps, double taps and dragging by touch, and double clicks on the offers and the dialogs' buttons.
+- The printed pages themselves, on A4, A5 and Letter. No figure was cut off or missing.
+- Edit loom with bad entries, a frozen tab, a return by Back, blocked storage, a book that's cut
+  short, and time zones on both sides of midnight. Two windows that issued 25 ms apart got two numbers.
+- Odd and long names. A warp of 36 000 ends takes 2 to 5 s for each change, and with 5 000 tickets
+  the list opens in 2 s.
+
+### Bugs, worst first
+
+**4. After Ctrl+Z, the form can show one figure while the ticket is issued with another.**
+
+- Input: load the flannel. Empty Finished length with Backspace, type 30 and press Enter. Click at
+  the end of that field, type 0 to make it 300, and press Enter. Press the offered 150.3 cm, then
+  Ctrl+Z, and then Issue ticket.
+- Right: the ticket has the length that's in the form, or the page says that the field isn't used.
+- Seen: the form says 30 m, and the ticket says "150.3 cm × 300 m", with ten times the yarn. Nothing
+  is marked, and the verdict is "It fits, and it balances."
+- A stripe does the same. It showed 4 ends and was wound as 40, and still showed 4 after the length
+  was changed. And if 300 is typed in one go, Ctrl+Z leaves the length empty and unmarked, and the
+  ticket is issued for 300 m.
+
+**5. Ctrl+Z after a sample or Undo makes up a figure that nobody typed, and the ticket has it.**
+
+- Input: load the flannel. In stripe 2, rub out the 2 with Backspace, type 4 and press Enter. Load
+  the Chianti scarf, and press Ctrl+Z, as if to get the flannel back. Press Issue ticket.
+- Right: either the flannel comes back, or the scarf stays as it is, with 3 Ecru in stripe 2.
+- Seen: the scarf stays, and its stripe 2 reads 32. The report goes on showing the scarf with 3, in a
+  repeat of 72 ends. The ticket then winds "32 Ecru", and has 175 ends of it where the scarf has 42.
+- With the page's Undo in place of the scarf, the flannel's 2 Perla become 22 in the same way.
+
+**6. On a phone, a long name pushes the verdict and Issue ticket off the screen.**
+
+- Input: at 360 × 740, load the flannel, and name its first yarn `CASHWOOL_2/48_COL_4471_BAGNO_07`.
+- Right: the page fits, with the verdict in sight, as it does with a name of 22 characters. The field
+  takes 60, and TICKET.md says "The page still fits a phone."
+- Seen: the page is 411 pixels wide, and the verdict's bar is below the foot of the screen.
+- A loom named "Dornier P2 a pinze n. 14, reparto tessitura di Valdilana" cuts off part of the bar,
+  and both ends of the reed's label.
+
+### For the owner to decide
+
+Each of these was seen, and README.md doesn't rule it out.
+
+- **Should Ctrl+Z be the page's Undo?** Today it takes back the last typing, wherever that was.
+  Change the flannel's stripe 1 from 34 to 36, press the offered 138.16 cm, and press Ctrl+Z. The
+  stripe reads 34, the verdict still says that it balances, and the ticket has a cut repeat.
+- **All tabs share one order.** Loading a sample in a second tab replaces the first tab's order with
+  no notice, and turns off that tab's Undo. A designer might open two to compare cloths.
+- **Undo also takes back a saved loom,** and doesn't say so. Frame 1 went from 500 heddles back to
+  900, and later orders are checked against that.
+- **A red entry is dropped by a click on another button.** Type "160 cm" as the reed's width, press
+  Remove a frame, and save: the reed is still 190. A notice quotes the text, but doesn't name its
+  field. A length of "300 m" followed by an offered width gives a ticket for 240 m in the same way.
+- **The threading `1-4-2` is 1 4 2,** though a weaver could mean 1 2 3 4 3 2. For Diamond there's no
+  warning, and the ticket says Diamond.
+- **Only a ticket's first sheet has its number or its cloth's name.** With many stripes, the whole
+  winding is on later sheets, which could be mixed up with another ticket's.
+- **Damage can still cost tickets.** A book that's cut short in its last ticket lists none of them.
+  With an earlier release's book of 3 900, a new ticket isn't saved. Both have a warning.
+- **Two blemishes.** On a laptop's screen, a ticket's yarn table is drawn as a phone's tall cards.
+  On Letter, the blanket's ticket prints a blank second sheet.
