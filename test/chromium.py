@@ -75,6 +75,12 @@ class Browser:
         self.send("Input.insertText", text=text)
         self.expect("document.activeElement.blur(); true", True)
 
+    def press(self, key, code=0, modifiers=0, **effect):
+        """Presses a real key. Its effect is the `text` that it types, or its editing `commands`."""
+        named = {"key": key, "windowsVirtualKeyCode": code, "modifiers": modifiers}
+        self.send("Input.dispatchKeyEvent", type="keyDown", **named, **effect)
+        self.send("Input.dispatchKeyEvent", type="keyUp", **named)
+
     def shows(self, selector, texts):
         self.expect(f"[...document.querySelectorAll('{selector}')].map(it => it.innerText)", texts)
 
