@@ -16,7 +16,7 @@ the tickets are kept in the browser, and nothing is sent anywhere.
 
     stet run --watch    # serves it at http://127.0.0.1:8080
     stet test           # runs the tests, some of them in Chromium
-    stet test --scripts # also crashes a Chromium, and prints from one
+    stet test --scripts # also crashes a Chromium, types in one and prints from one
     stet prove          # proves the claims
     stet release        # writes the site to site/dist
 
@@ -113,6 +113,11 @@ The brief leaves these open, and the owner has settled them.
   number 1. A site's storage holds about 6 000.
 - **A sample, a copied ticket or a new structure** replaces work without asking. Undo brings it
   back, but not after a reload or a change in another tab.
+- **Ctrl+Z is Undo, and Ctrl+Shift+Z is Redo,** with Cmd on a Mac. In a field with typing that isn't
+  entered yet, an entry in red included, they take back all of that typing and bring it back, and
+  affect nothing else. While a dialog is open, they leave the order alone. The Undo in the browser's
+  own menu takes back only such typing. So a new ticket is for just the order that the form shows,
+  and has no figure that nobody typed or chose.
 - **Yarns** that have no name, or whose names read alike, are told apart by their numbers.
 - **Copy to the form** moves to a loom that's just like the ticket's, or else to the only one of its
   name. Otherwise the loom stays as it is, and the page says so.
@@ -243,7 +248,8 @@ These are **only tested**:
 - When the button for borders is shown, and which ends are marked in orange.
 - Editing the stripes, the borders, the mark, the yarns and the looms, reading a threading, and
   undo.
-- That the page hands the rules the order and the loom that are in its form.
+- That the page hands the rules the order and the loom that are in its form. test/undo.py checks it
+  through random sessions of real keys, with the browser's own Undo too.
 - That no figure breaks across lines or overflows, from a phone 360 pixels wide up, and how many
   sheets each sample's ticket takes in print. test/layout.py tries the samples with borders, with a
   mark and with neither, a cloth that's all border and one heavy order.
@@ -255,11 +261,12 @@ Nobody has woven a cloth from one of its tickets.
 
 ## The code
 
-In site/src, desk.stet holds the order and its undo history, form/ has the fields, report/ has the
-results and the drawings, tickets/ has the ticket and the list of them, and warnings.stet says when
-saved data can't be read.
+In site/src, desk.stet holds the order and its undo history, undoing.stet has the keys for that,
+form/ has the fields, report/ has the results and the drawings, tickets/ has the ticket and the list
+of them, and warnings.stet says when saved data can't be read.
 
-It uses Stet's look, data table, sortable list, undo, dialogs, menus, toasts, tooltips and icons. It
-leaves out extra/zoomable, since the close-ups already show single threads where they matter, and
-widgets/tabs, since a change of width should show in every part of the report at once. The lists of
-frames and of tickets are a bar chart and cards, so they aren't data tables.
+It uses Stet's look, data table, sortable list, undo, dialogs, menus, toasts, tooltips and icons.
+From widgets/shortcuts it takes just the reading of keys, since its listener leaves Ctrl+Z in a
+field to the browser. It leaves out extra/zoomable, since the close-ups already show single threads
+where they matter, and widgets/tabs, since a change of width should show in every part of the report
+at once. The lists of frames and of tickets are a bar chart and cards, so they aren't data tables.

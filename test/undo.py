@@ -173,7 +173,7 @@ class Session:
 
 def main():
     url = serve_site()
-    for seed in range(4):
+    for seed in range(10):
         print(f"Session {seed}:")
         with tempfile.TemporaryDirectory(ignore_cleanup_errors=True) as profile:
             with contextlib.closing(Browser(profile, url)) as browser:

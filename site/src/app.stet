@@ -23,6 +23,7 @@ import ./rules/tickets { Book }
 import ./tickets/list { TicketList }
 import ./tickets/office
 import ./tickets/ticket { TicketDialog }
+import ./undoing
 import ./verdict { Verdict }
 import ./warnings { Warnings }
 
@@ -42,10 +43,10 @@ claim never uses Storage.set except [
 ]
 
 view Page() {
-  <div class="page">
+  <div class="page" on.mount={undoing.listen()} on.keydown={undoing.press(event)}>
     <div><Masthead/><Warnings/></div>
     <main class="workbench">
-      <OrderForm/>
+      <OrderForm key={undoing.form_key}/>
       <Report plan={desk.plan}/>
       <Verdict plan={desk.plan}/>
     </main>
@@ -63,7 +64,10 @@ view OrderForm() {
     id="order"
     class="order"
     aria-label="Order"
-    on.change={entries.check()}
+    on.change={
+      entries.check()
+      undoing.note_entry()
+    }
     on.submit={office.issue(desk.plan)}
   >
     // Enter goes to a form's first button. With this one disabled, it can't issue a ticket.

@@ -1,6 +1,6 @@
 // test/undo.py has the Undo in the browser's own menu, which a page test can't reach.
-import test_tabs { BrowserTab, css, role }
-import ./helpers { open_flannel }
+import test_tabs { BrowserTab, css, open_tab, role, wait }
+import ./helpers { enter, open_flannel }
 
 with test_tabs
 
@@ -13,6 +13,8 @@ fn press_all(tab: BrowserTab, field: Str, keys: Str) {
 }
 
 fn choose_offer(tab: BrowserTab) { tab.click(css(".offer", showing: "150.3")) }
+
+fn repeat_size(tab: BrowserTab) -> Text { tab.texts(css(".repeat-size strong")).join("").trim() }
 
 fn size(tab: BrowserTab) -> (F64?, F64?) {
   (tab.value(width).to_float(), tab.value(length).to_float())
@@ -43,7 +45,7 @@ test "after a sample, it brings back the order that was there" {
   tab.click(role(:menuitem, "Chianti scarf"))
   tab.press("ctrl+z")
   expect tab.value("Name of the cloth") == "Chalk stripe flannel"
-  expect tab.value("Ends in stripe 2") == "4" and tab.has_text(css(".repeat-size"), "is 74 ends")
+  expect tab.value("Ends in stripe 2") == "4" and repeat_size(tab) == "One repeat is 74 ends."
   tab.click("Issue ticket")
   expect tab.texts(css(".bundle"))[1..3] == ["34 Antracite", "4 Perla"]
 }
@@ -55,7 +57,7 @@ test "after the Undo button, it goes on back" {
   expect tab.value("Ends in stripe 2") == "2"
   tab.press("ctrl+z")
   expect tab.value("Name of the cloth") == "Biella blazer stripe"
-  expect tab.value("Ends in stripe 2") == "4" and tab.has_text(css(".repeat-size"), "is 144 ends")
+  expect tab.value("Ends in stripe 2") == "4" and repeat_size(tab) == "One repeat is 144 ends."
 }
 
 test "it takes back just the typing that isn't entered, and nothing behind a ticket" {
@@ -69,4 +71,67 @@ test "it takes back just the typing that isn't entered, and nothing behind a tic
   expect tab.texts(css(".particulars dd"))[0] == "150.3 cm × 240 m"
   tab.click("Close")
   expect size(tab) == (150.3, 240.0)
+}
+
+test "Redo brings the typing back, and leaves the order alone until that's entered" {
+  tab = open_flannel()
+  choose_offer(tab)
+  tab.click("Undo")
+  tab.type(length, "99")
+  for (key, shown) in [("shift+z", 99.0), ("z", 240.0), ("shift+z", 99.0)] {
+    tab.press("ctrl+{key}")
+    expect size(tab) == (152.0, shown) and tab.is_focused(length) and tab.is_enabled("Redo")
+  }
+
+  tab.click("Issue ticket")
+  expect tab.texts(css(".particulars dd"))[0] == "152.02 cm × 99 m"
+}
+
+test "an entry that's marked in red is taken back by itself, even after it was left" {
+  tab = open_flannel()
+  enter(tab, length, "4x")
+  enter(tab, width, "wide")
+  tab.press_in(length, "ctrl+z")
+  expect tab.value(length) == "240.0" and tab.value(width) == "wide"
+  tab.press_in(width, "ctrl+z")
+  wait(100ms)
+  expect size(tab) == (152.0, 240.0) and tab.has_text(css(".verdict"), "It fits")
+  tab.press("ctrl+z")
+  expect tab.value("Name of the cloth") == "Biella blazer stripe" and size(tab) == (150.0, 120.0)
+}
+
+test "typing is taken back from a field that was empty" {
+  tab = open_flannel()
+  enter(tab, "Name of the cloth", "")
+  press_all(tab, "Name of the cloth", "a b ctrl+z")
+  expect tab.value("Name of the cloth") == ""
+}
+
+test "typing that's taken back gives way to what another tab has entered meanwhile" {
+  first = open_flannel()
+  first.type(length, "99")
+  enter(open_tab("/"), length, "77")
+  first.press("ctrl+z")
+  expect size(first) == (152.0, 77.0)
+  for key in ["ctrl+shift+z", "ctrl+z", "enter"] { first.press(key) }
+  first.click("Issue ticket")
+  expect first.texts(css(".particulars dd"))[0] == "152.02 cm × 77 m"
+}
+
+test "in a loom's dialog, the keys take back only the typing in their field" {
+  tab = open_flannel()
+  tab.click("Edit loom")
+  tab.type("Reed width cm", "180")
+  tab.type("Name of the loom", "Number 7")
+  for key in ["ctrl+z", "ctrl+z", "ctrl+shift+z"] { tab.press(key) }
+  tab.press_in("Reed width cm", "ctrl+z")
+  tab.click("Save loom")
+  expect tab.texts(css(".reed-width")) == ["Number 7, 190 cm reed"] and size(tab) == (152.0, 240.0)
+}
+
+test "the keys still work once the button that had the focus is disabled" {
+  tab = open_flannel()
+  tab.click("Undo")
+  tab.press("ctrl+shift+z")
+  expect tab.value("Name of the cloth") == "Chalk stripe flannel"
 }

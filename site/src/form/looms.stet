@@ -5,6 +5,7 @@ import ../rules/colorway { Name }
 import ../rules/loom { BeamLoad, Edits, Heddles, Loom, Waste, max_frames }
 import ../rules/measures { Width }
 import ../rules/plan { Check, Plan }
+import ../undoing
 import ../words
 import ./field { Field }
 
@@ -69,7 +70,8 @@ view LoomForm(loom: Loom, on.save: Edits, on.cancel) {
     on.save(Edits { before: @before, after })
   }
 
-  <form on.submit={save()}>
+  // A key that's pressed in a dialog doesn't reach the page.
+  <form on.submit={save()} on.keydown={undoing.press(event)}>
     <h2>"Edit loom"</h2>
     <div class="pairs">
       <label>"Name of the loom" <input maxlength="60" value={edit @name}/></label>
