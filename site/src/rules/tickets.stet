@@ -58,6 +58,16 @@ pub type Book {
       (old @tickets).has(ticket) or is_cloth(ticket.plan.order.weave, ticket.plan.order.threading)
     }
   }
+  // Nor is any turned inside out.
+  claim every method except [read_set_aside, put_back, catch_up_with] {
+    every ticket in @tickets { (old @tickets).has(ticket) or keeps_its_design(ticket.plan) }
+  }
+
+// Symmetrical stripes have a whole repeat in the cloth, so what's at their edges never meets itself
+// in place of their middle.
+spec fn keeps_its_design(plan: Plan) -> Bool {
+  not plan.order.colors.is_symmetrical or plan.warp.stripes.whole > 0
+}
 
 pub Ticket is Json
 pub Book is Json
