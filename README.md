@@ -42,6 +42,8 @@ The brief leaves these open, and the owner has settled them.
   repeats are centered, the ends left over are shared between the edges, and an odd one is left out.
   The threading isn't mirrored, since a twill runs one way. Without borders it starts at the left,
   as other stripes do, so a diamond's points needn't be centered, even at a width that balances.
+  A cloth with no room for one whole repeat would be turned inside out, so it's refused as too
+  narrow, and is still offered widths. A ticket that was issued for one earlier stays as it was.
 - **A width balances** if neither repeat breaks. Without borders, that takes whole stripe repeats
   and whole weave repeats between its selvedges.
 - **Plain borders** keep the width, and fill it out in one yarn, inside each selvedge. They start in
@@ -77,7 +79,7 @@ The brief leaves these open, and the owner has settled them.
     picture of the whole cloth draws a mark at least a pixel wide.
 - **An order fits** if the reed is wide enough, the loom has the frames, each frame has the heddles,
   the beam takes the warp's weight, and there's room for some pattern. A cut repeat doesn't stop a
-  ticket, but is written on it.
+  ticket, but is written on it. Symmetrical stripes, and those with borders, need one whole repeat.
 - **A threading is typed** as frame numbers with spaces or commas between them. Two that are joined
   by a dash (`-`), with or without spaces, are a range, up or down, so `1-4, 3-2` is `1 2 3 4 3 2`.
   Three or more, as in `1-3-2-4`, are a list. A dash without a number on each side is refused. The
@@ -159,8 +161,7 @@ The warp (warp.stet, borders.stet, selvedges.stet, colorway.stet, winding.stet):
   sake, and never fewer than its selvedges.
 - A repeat has each stripe's ends in the order listed, and then back again if it's symmetrical.
   Without borders, the stripes and the weave start at the left selvedge, except that symmetrical
-  stripes have their whole repeats in the middle and a part repeat at each edge. If not one fits,
-  the two parts meet, so the repeat's outer stripe is in the middle of the cloth.
+  stripes have their whole repeats in the middle and a part repeat at each edge.
 - With borders, there are as many whole stripe repeats as leave the least on both sides, and the
   rest is in the border yarn. Symmetrical stripes get equal borders. For others, the plain ground at
   the two edges is as near equal as the least border allows, and a tie goes to the right.
@@ -204,10 +205,12 @@ The suggested widths (balance.stet, with lemmas in choices.stet, narrowing.stet 
 
 The book of tickets (tickets.stet, and the claims at the top of site/src/app.stet):
 
-- Issuing is refused for an order that doesn't fit or weaves no cloth, and for no other. It gives
+- Issuing is refused for an order that doesn't fit, weaves no cloth or is symmetrical with no room
+  for a repeat, and for no other. It gives
   the next number, unless the book has a ticket for the same order, loom and day. That's proved only
   for orders that are saved alike. Removing a stripe and adding it again can make an order count as
   new, though it reads the same.
+- No new ticket has symmetrical stripes without one whole repeat of them.
 - No new ticket has a pick that lifts all of the threading's ends or none.
 - A ticket with borders has one or more whole stripe repeats and no cut one, and neither border is
   under the least.

@@ -68,7 +68,13 @@ test "a tap on Issue ticket doesn't get past an entry that can't be used" {
 test "a cloth that's all selvedge isn't blamed on the loom" {
   tab = open_tab("/")
   enter(tab, "Finished width cm", "1")
+  expect tab.texts(css(".verdict p > *")) == [
+    "This cloth is too narrow for one repeat.",
+    "One repeat takes 144 ends, but there's room for 0.",
+  ]
+  tab.click("Symmetrical")
   expect tab.texts(css(".verdict strong")) == ["This cloth is too narrow."]
+  tab.click("Symmetrical")
   expect tab.texts(css(".loom-choice option"))[0] == "Rapier loom, 190 cm"
   expect tab.count(css(".offer")) == 5 and tab.count(css(".edges")) == 0
 }

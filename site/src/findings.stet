@@ -110,6 +110,24 @@ pub fn unsuited(plan: Plan) -> Text? {
   "The threading doesn't suit the structure. As it repeats, {fault}."
 }
 
+// Why an order can't be issued, if that's so, as a headline and the figures behind it.
+pub fn refusal(plan: Plan) -> (Text, Text)? {
+  if loose_pick(plan) is some(why) { return (no_cloth, why) }
+  if plan.is_too_narrow() { return (too_narrow(plan), no_pattern(plan)) }
+  failed = try Check.all.first_where(checked => not plan.passes(checked))
+  ("This can't be woven on this loom.", check(plan, failed))
+}
+
+fn too_narrow(plan: Plan) -> Text {
+  if plan.order.colors.borders is not none {
+    "This cloth is too narrow for one repeat and its borders."
+  } else if plan.order.colors.is_symmetrical {
+    "This cloth is too narrow for one repeat."
+  } else {
+    "This cloth is too narrow."
+  }
+}
+
 // How a plan stands against one of the checks, whether it passes or not.
 pub fn check(plan: Plan, checked: Check) -> Text {
   loom = plan.loom
@@ -134,11 +152,16 @@ pub fn check(plan: Plan, checked: Check) -> Text {
 }
 
 fn no_pattern(plan: Plan) -> Text {
-  plain = plan.order.colors.borders
-    else return "The selvedges fill the whole width, and leave no room for stripes."
-  need = words.ends(plan.warp.stripes.size + 2 * plain.least)
+  colors = plan.order.colors
+  need = words.ends(plan.warp.stripes.size + 2 * colors.least_border())
   room = words.grouped(warp.room_for_pattern(plan.order))
-  "One repeat and its borders take {need}, but there's room for {room}."
+  if colors.borders is not none {
+    "One repeat and its borders take {need}, but there's room for {room}."
+  } else if colors.is_symmetrical {
+    "One repeat takes {need}, but there's room for {room}."
+  } else {
+    "The selvedges fill the whole width, and leave no room for stripes."
+  }
 }
 
 fn heddles(plan: Plan) -> Text {

@@ -2,7 +2,7 @@ import icons { Icon }
 import ./findings
 import ./form/entries
 import ./report/finding { Mark, Tone }
-import ./rules/plan { Check, Plan }
+import ./rules/plan { Plan }
 
 // Stays in sight with the answer, and the button that sends the order's form.
 pub view Verdict(plan: Plan) {
@@ -22,20 +22,7 @@ pub view Verdict(plan: Plan) {
 }
 
 fn judge(plan: Plan) -> (Tone, Text, Text) {
-  if findings.loose_pick(plan) is some(why) { return (:bad, findings.no_cloth, why) }
-  has_borders = plan.order.colors.borders is not none
-  if Check.all.first_where(check => not plan.passes(check)) is some(failed) {
-    headline = if failed == :pattern and has_borders {
-      "This cloth is too narrow for one repeat and its borders."
-    } else if failed == :pattern {
-      "This cloth is too narrow."
-    } else {
-      "This can't be woven on this loom."
-    }
-
-    return (:bad, headline, findings.check(plan, failed))
-  }
-
+  if findings.refusal(plan) is some((headline, why)) { return (:bad, headline, why) }
   if findings.unsuited(plan) is not none {
     also = what_breaks(plan).map(broken => "Also, {broken} at the edge. ") else ""
     return (
@@ -45,7 +32,7 @@ fn judge(plan: Plan) -> (Tone, Text, Text) {
     )
   }
 
-  whole = if has_borders {
+  whole = if plan.order.colors.borders is not none {
     "Every stripe repeat is whole, and the weave doesn't break."
   } else {
     "Every repeat is whole."

@@ -15,9 +15,12 @@ pub view Fit(plan: Plan) {
         if findings.unsuited(plan) is some(warning) {
           <Finding tone={:doubtful} subject="Threading" text={warning}/>
         }
+        // Room for the pattern goes without saying, unless there's too little.
+        if plan.is_too_narrow() {
+          <Finding tone={:bad} subject={Check.pattern.label} text={findings.check(plan, :pattern)}/>
+        }
         for check in Check.all {
-          // Room for the pattern goes without saying, unless there's none.
-          if check == :pattern and plan.passes(check) { continue }
+          if check == :pattern { continue }
           <Finding
             tone={if plan.passes(check) { :good } else { :bad }}
             subject={check.label}

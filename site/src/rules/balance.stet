@@ -50,7 +50,7 @@ pub fn suggestions(plan: Plan) -> List<Plan> {
   }
 
   // Each could be given a ticket, so none is all selvedge or needs more frames than the loom has.
-  claim every offered in result { offered.fits() }
+  claim every offered in result { offered.fits() and offered.can_be_issued() }
   claim every offered in result { is_cloth(offered.order.weave, offered.order.threading) }
 
   // There are at most five, all different.

@@ -179,5 +179,12 @@ pub fn Plan.fits(self) -> Bool {
   @passes(:pattern) and @passes(:reed) and @passes(:frames) and @passes(:heddles) and @passes(:beam)
 }
 
-// A saved ticket only has to fit, since earlier releases issued some that weave no cloth.
-pub fn Plan.can_be_issued(self) -> Bool { @order.weaves_cloth() and @fits() }
+// There's no room for any pattern, or else for the whole repeat that symmetrical stripes need.
+pub fn Plan.is_too_narrow(self) -> Bool {
+  not @passes(:pattern) or (@order.colors.is_symmetrical and @warp.stripes.whole == 0)
+}
+
+// A saved ticket only has to fit, since earlier releases issued some that would now be refused.
+pub fn Plan.can_be_issued(self) -> Bool {
+  @order.weaves_cloth() and not @is_too_narrow() and @fits()
+}

@@ -158,7 +158,9 @@ pub type Outcome = issued(Int) | already_issued(Int) | refused
 
 pub fn Book.issue(edit self, plan: Plan, today: time.Date) -> Outcome {
   claim (result == :refused)
-    == not (plan.fits() and is_cloth(plan.order.weave, plan.order.threading))
+    == not (plan.fits()
+      and is_cloth(plan.order.weave, plan.order.threading)
+      and keeps_its_design(plan))
   claim match result {
     :issued(number) => number == old @last_number + 1
       and number == @last_number

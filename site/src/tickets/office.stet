@@ -73,8 +73,10 @@ pub fn issue(plan: Plan) {
       open(number)
       toasts.show("This order already got ticket {number} today.")
     }
-    :refused if not plan.order.weaves_cloth() => toasts.show(findings.no_cloth, kind: :error)
-    :refused => toasts.show("This order doesn't fit the loom.", kind: :error)
+    :refused => {
+      (headline, _) = findings.refusal(plan) else panic("an order is refused only for a reason")
+      toasts.show(headline, kind: :error)
+    }
   }
 }
 
