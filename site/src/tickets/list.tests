@@ -1,5 +1,5 @@
 import test_tabs { BrowserTab, css, open_tab, role }
-import ../helpers { enter, open_ribbon }
+import ../helpers { enter, open_flannel, open_ribbon }
 
 with test_tabs
 
@@ -169,4 +169,31 @@ test "however the storage fills and empties, the marked tickets are just those t
     expect (tab.count(css(".unsaved")) == 0) == saved.contains("Cloth {number}")
     tab.click("Close")
   }
+}
+
+test "an order whose stripe was removed and put back opens the ticket that it has" {
+  tab = open_flannel()
+  tab.click("Issue ticket")
+  tab.click("Close")
+  if each(false, true) { tab.reload() }
+  tab.click("Remove stripe 1")
+  tab.click("Add a stripe")
+  enter(tab, "Ends in stripe 4", "34")
+  tab.focus(css(".stripes > li:last-child > button"))
+  for key in ["space", "up", "up", "up", "space"] { tab.press(key) }
+  tab.click("Issue ticket")
+  expect tab.texts(css(".stamp")) == ["No. 0001"]
+  expect tab.has_text(css(".toast"), "This order already got ticket 1 today.")
+  tab.click("Close")
+  expect tab.is_visible("Tickets (1)")
+
+  enter(tab, "Ends in stripe 1", "36")
+  tab.click("Issue ticket")
+  expect tab.texts(css(".stamp")) == ["No. 0002"]
+}
+
+test "so does one whose name has gained a space that can't be seen" {
+  tab = open_ribbon()
+  for name in ["Red ribbon", "Red ribbon "] { issue(tab, name) }
+  expect tab.is_visible("Tickets (1)")
 }
