@@ -1,6 +1,6 @@
 // What a loom can take.
 import json { Json }
-import ./colorway { Name }
+import ./colorway { Name, as_read }
 import ./measures { Width }
 
 pub const max_frames = 32
@@ -16,6 +16,11 @@ pub data Loom is Json {
   beam_kg: BeamLoad,
   waste: Waste,  // The meters of warp that are tied on and can't be woven.
 } where 1 <= heddles.size <= max_frames
+
+// Every field of its dialog reads the same for both.
+pub fn Loom.reads_as(self, other: Loom) -> Bool {
+  as_read(@name) == as_read(other.name) and Loom { ..self, name: other.name } == other
+}
 
 // How many ends a frame can carry. One that the loom doesn't have can carry none.
 pub fn Loom.capacity(self, frame: Size) -> Size {

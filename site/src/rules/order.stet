@@ -1,6 +1,6 @@
 // What a designer fills in. Every figure on the page is worked out from this and a loom.
 import json { Json }
-import ./colorway { Colorway, Name }
+import ./colorway { Colorway, Name, as_read }
 import ./measures { Density, Length, Shrinkage, Width }
 import ./weaves { Threading, Weave, is_cloth }
 
@@ -20,6 +20,29 @@ pub data Order is Json {
   weave: Weave,
   threading: Threading,
   selvedge_ends: SelvedgeEnds,  // On each side.
+}
+
+// Every field of the form reads the same for both, however they were typed in.
+pub spec fn is_same_order(a: Order, b: Order) -> Bool {
+  as_read(a.name) == as_read(b.name)
+    and (a.width, a.length) == (b.width, b.length)
+    and (a.width_shrinkage, a.length_shrinkage) == (b.width_shrinkage, b.length_shrinkage)
+    and (a.ends_per_cm, a.picks_per_cm) == (b.ends_per_cm, b.picks_per_cm)
+    and (a.weave, a.threading, a.selvedge_ends) == (b.weave, b.threading, b.selvedge_ends)
+    and is_same_colorway(a.colors, b.colors)
+}
+
+spec fn is_same_colorway(a: Colorway, b: Colorway) -> Bool {
+  (a.yarns.size, a.stripes.size) == (b.yarns.size, b.stripes.size)
+    and (every i, yarn in a.yarns {
+      as_read(yarn.name) == as_read(b.yarns[i].name)
+        and (yarn.color, yarn.count) == (b.yarns[i].color, b.yarns[i].count)
+    })
+    and (every i, stripe in a.stripes {
+      (stripe.yarn, stripe.ends) == (b.stripes[i].yarn, b.stripes[i].ends)
+    })
+    and (a.selvedge, a.weft, a.is_symmetrical) == (b.selvedge, b.weft, b.is_symmetrical)
+    and (a.borders, a.mark) == (b.borders, b.mark)
 }
 
 pub fn Order.choose_weave(edit self, weave: Weave) {

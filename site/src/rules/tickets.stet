@@ -3,6 +3,7 @@
 import json { Json }
 import time
 import ./choices { is_laid_out }
+import ./order { is_same_order }
 import ./plan { Plan, is_within_loom }
 import ./salvage
 import ./weaves { is_cloth }
@@ -171,8 +172,8 @@ pub fn Book.issue(edit self, plan: Plan, today: time.Date) -> Outcome {
   // An earlier ticket is given just when it's for the same order, loom and day.
   spec twins = (old @tickets).filter(
     ticket => ticket.issued_on == today
-      and ticket.plan.order == plan.order
-      and ticket.plan.loom == plan.loom
+      and is_same_order(ticket.plan.order, plan.order)
+      and ticket.plan.loom.reads_as(plan.loom)
   )
   claim match result {
     :issued(_) => twins.is_empty()
