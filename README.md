@@ -108,6 +108,9 @@ The brief leaves these open, and the owner has settled them.
   the same order on the same loom twice in a day opens the ticket that it already has. What's saved
   is its order and its loom, and its figures are worked out from those. So a later version has to
   keep today's sums for today's tickets, which tickets/fixed.tests holds it to.
+- **Two orders are the same** if every field reads the same, however they were typed in, and so are
+  two looms. In a name, extra spaces don't count, nor does the way that an accent was typed, but
+  capitals do. So do a spare yarn and the order of the yarns, since the form shows those.
 - **A ticket that the browser can't save** is still issued, with a warning on it, and its number can
   go to another. If a second tab then saves, the first saves no more tickets until it's reloaded,
   which loses the ones that it marked.
@@ -206,10 +209,8 @@ The suggested widths (balance.stet, with lemmas in choices.stet, narrowing.stet 
 The book of tickets (tickets.stet, and the claims at the top of site/src/app.stet):
 
 - Issuing is refused for an order that doesn't fit, weaves no cloth or is symmetrical with no room
-  for a repeat, and for no other. It gives
-  the next number, unless the book has a ticket for the same order, loom and day. That's proved only
-  for orders that are saved alike. Removing a stripe and adding it again can make an order count as
-  new, though it reads the same.
+  for a repeat, and for no other. It gives the next number, unless the book lists a ticket of that
+  day whose order and loom read the same in every field. Which names read the same is only tested.
 - No new ticket has symmetrical stripes without one whole repeat of them.
 - No new ticket has a pick that lifts all of the threading's ends or none.
 - A ticket with borders has one or more whole stripe repeats and no cut one, and neither border is

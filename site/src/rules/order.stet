@@ -1,6 +1,6 @@
 // What a designer fills in. Every figure on the page is worked out from this and a loom.
 import json { Json }
-import ./colorway { Colorway, Name, as_read }
+import ./colorway { Colorway, Name, Stripe, Yarn, as_read }
 import ./measures { Density, Length, Shrinkage, Width }
 import ./weaves { Threading, Weave, is_cloth }
 
@@ -43,6 +43,23 @@ spec fn is_same_colorway(a: Colorway, b: Colorway) -> Bool {
     })
     and (a.selvedge, a.weft, a.is_symmetrical) == (b.selvedge, b.weft, b.is_symmetrical)
     and (a.borders, a.mark) == (b.borders, b.mark)
+}
+
+pub fn Order.reads_as(self, other: Order) -> Bool {
+  claim result == is_same_order(self, other)
+
+  @figures() == other.figures() and @names() == other.names()
+}
+
+// The order without its names, or the ids by which its stripes are followed.
+fn Order.figures(self) -> Order {
+  yarns = @colors.yarns.map(yarn => Yarn { ..yarn, name: "" })
+  stripes = @colors.stripes.map(stripe => Stripe { ..stripe, id: 0 })
+  Order { ..self, name: "", colors: Colorway { ..@colors, yarns, stripes } }
+}
+
+fn Order.names(self) -> (Text, List<Text>) {
+  (as_read(@name), @colors.yarns.map(yarn => as_read(yarn.name)))
 }
 
 pub fn Order.choose_weave(edit self, weave: Weave) {

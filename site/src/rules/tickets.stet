@@ -183,9 +183,7 @@ pub fn Book.issue(edit self, plan: Plan, today: time.Date) -> Outcome {
 
   if not plan.can_be_issued() { return :refused }
   for earlier in @tickets {
-    if earlier.is_for(plan) and earlier.issued_on == today {
-      return :already_issued(earlier.number)
-    }
+    if earlier.is_for(plan, today) { return :already_issued(earlier.number) }
   }
 
   @last_number += 1
@@ -194,7 +192,9 @@ pub fn Book.issue(edit self, plan: Plan, today: time.Date) -> Outcome {
   :issued(@last_number)
 }
 
-fn Ticket.is_for(self, plan: Plan) -> Bool { @plan.order == plan.order and @plan.loom == plan.loom }
+fn Ticket.is_for(self, plan: Plan, day: time.Date) -> Bool {
+  @issued_on == day and @plan.order.reads_as(plan.order) and @plan.loom.reads_as(plan.loom)
+}
 
 pub fn Book.remove(edit self, number: Int) {
   claim @last_number == old @last_number

@@ -28,6 +28,33 @@ test "the same order gets one ticket a day" {
   expect book.issue(named("A"), day("2027-01-10")) == :issued(3)
 }
 
+test "a name is the same whatever its spaces and however its accents were typed, but not its case" {
+  (name, outcome) = each(
+    (" Caff\u{e8}  1 ", Outcome.already_issued(1)),
+    ("Caffe\u{300}\u{a0}1", Outcome.already_issued(1)),
+    ("caff\u{e8} 1", Outcome.issued(2)),
+    ("Caffe 1", Outcome.issued(2)),
+    ("Caff\u{e8}1", Outcome.issued(2)),
+  )
+
+  what = each("cloth", "yarn", "loom")
+  var book = Book()
+  _ = book.issue(with_name(what, "Caff\u{e8} 1"), day("2027-01-09"))
+  book = Book.read(json.encode(book))
+  expect book.issue(with_name(what, name), day("2027-01-09")) == outcome
+}
+
+fn with_name(what: Str, name: Str) -> Plan {
+  var order = ribbon(), loom = snug_loom()
+  match what {
+    "cloth" => order.name = name
+    "yarn" => order.colors.yarns[1].name = name
+    else => loom.name = name
+  }
+
+  Plan(order, loom)
+}
+
 test "a removed ticket's number isn't used again" {
   var book = Book()
   for name in ["A", "B"] { _ = book.issue(named(name), day("2027-01-09")) }
