@@ -69,3 +69,59 @@ test "a deleted ticket doesn't come back when the book is lost" {
   tab.store(:unsent, "ticket-book", each(none, some("junk")))
   expect listed(tab) == ["No. 0002, second"]
 }
+
+type Step = issue | issue_earlier | delete_oldest | delete_newest | dismiss | lose_book
+type Steps = List<Step> where it.size <= 7
+
+data Issued { number: Int, name: Text, is_earlier: Bool }
+
+// The first ticket to get each number, in the order of the list.
+fn firsts(kept: [Issued]) -> List<Issued> {
+  kept
+    .filter(it => kept.first_where(other => other.number == it.number) == some(it))
+    .sorted_by(it => it.number)
+}
+
+test "whichever release issues them, tickets are listed or warned of until deleted" (steps: Steps) {
+  set_time_limit(120s)
+  tab = open_ribbon()
+  var kept = List<Issued>(), last = 0, last_earlier = 0, is_dismissed = false, was_lost = false
+  for turn, step in [Step.issue] + steps {
+    name = "Cloth {turn}"
+    match step {
+      :issue => {
+        issue(tab, name)
+        last += 1
+        kept.push(Issued { number: last, name, is_earlier: false })
+      }
+      :issue_earlier => {
+        issue_in_first_release(tab, name)
+        last_earlier += 1
+        last = max(last, last_earlier)
+        if kept.any(it => it.number == last_earlier) { is_dismissed = false }
+        kept.push(Issued { number: last_earlier, name, is_earlier: true })
+      }
+      :delete_oldest | :delete_newest => {
+        shown = firsts(kept)
+        gone = (if step == :delete_oldest { shown.first() } else { shown.last() }) else continue
+        delete(tab, gone.name)
+        kept.retain(it => it != gone)
+      }
+      :dismiss => if warns(tab) {
+        tab.click("Dismiss")
+        is_dismissed = true
+      }
+      :lose_book => {
+        tab.store(:unsent, "ticket-book", none)
+        kept.retain(it => it.is_earlier)
+        was_lost = true
+      }
+    }
+
+    expect listed(tab) == firsts(kept).map(it => "No. {it.number.zero_pad(4)}, {it.name}")
+
+    // A lost book has a warning of its own, which warnings.tests follows.
+    is_due = firsts(kept).size < kept.size and not is_dismissed
+    expect warns(tab) == is_due or (was_lost and not is_due)
+  }
+}
