@@ -131,6 +131,18 @@ The brief leaves these open, and the owner has settled them.
   is still read and never changed. So a rollback shows the order, the looms and the tickets as that
   release left them, and the tickets that it issues are taken in afterwards. Its other changes
   aren't. An earlier book of over about 3 000 tickets leaves no room for the new one to be saved.
+- **The first release numbers on from its own book,** so after a rollback, or in a tab that's still
+  open, it can give a number that this one has given too. Its ticket is then set aside, with a
+  warning, until the other is deleted and the page is reloaded. Meanwhile it isn't found as its
+  order's ticket for the day. If the other had already been deleted, it's simply listed.
+- **A deleted ticket never comes back,** so an earlier release's ticket that can't be told from a
+  deleted one is left out, with no warning. That's so in two cases.
+  - The book has reached its number and lists no ticket with it, and was last saved by an earlier
+    release, or has since been damaged.
+  - That release lost its own book, and gave the number of a deleted ticket again.
+
+  The numbers of an earlier release's tickets that are deleted here are also kept apart, in case the
+  book is lost. Earlier releases didn't do that, so what they deleted can return with a lost book.
 - **A release from before borders or the mark,** after a rollback or in a tab that's still open,
   can't read a ticket that has what it doesn't know. It sets the ticket aside with a warning, and
   this release brings it back. It does read the order in the form, without those borders or that
@@ -144,9 +156,9 @@ The brief leaves these open, and the owner has settled them.
   stays until it's dismissed, through changes, Undo and reloads and in every tab. It comes back if
   they're damaged again.
 
-Numbers belong to one browser, so there are three ways for one to be given twice: the site's data is
-cleared, two tabs issue within a few milliseconds of each other, or the browser can't save. In that
-last case the ticket says so.
+Numbers belong to one browser, so there are four ways for one to be given twice: the site's data is
+cleared, two tabs issue within a few milliseconds of each other, the first release issues a ticket
+after a later one has, or the browser can't save. In that last case the ticket says so.
 
 ## The rules that it keeps
 
@@ -218,9 +230,9 @@ The book of tickets (tickets.stet, and the claims at the top of site/src/app.ste
 - No two tickets in a book share a number, and nothing that's done to a book lowers its last number.
 - Removing takes just the ticket with that number. Nothing else that's done to a book changes or
   drops a ticket.
-- An earlier release's tickets are taken in just when they're numbered above this book's last, so a
-  deleted one isn't taken in again. It isn't proved that all of a rollback's tickets are taken in:
-  one that has a number which this book has already reached is left out.
+- An earlier release's ticket is listed just when its number is free, and is above those that this
+  book has met there before. One whose number belongs to a different ticket is set aside, with the
+  warning, unless its own book has both. That a deleted ticket never comes back is only tested.
 - The page removes a ticket only after a yes to "Delete ticket N?" with that ticket's number. This
   rests on Stet's model of pages, which is experimental. It isn't proved that the page never saves
   another book, such as an earlier release's, in place of this one.
@@ -241,6 +253,8 @@ These are **only tested**:
 - That a release from before borders or the mark can't read a ticket that has what it doesn't know.
 - That a number isn't used again across reloads, damage, a lost book and two tabs, and the warnings
   about those.
+- That every ticket from either release is listed or warned of until it's deleted, and not after.
+  rollbacks.tests draws sessions of both, and compares them with a plain list.
 - That a crash loses nothing that was saved, for which test/crash.py kills Chromium, and that an
   earlier release's data is carried on with. A power cut hasn't been tried.
 - That each yarn has a label of its own, and that two tabs' edits to one loom are both kept.

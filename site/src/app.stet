@@ -29,14 +29,17 @@ import ./warnings { Warnings }
 
 // Whichever handler does it, a ticket is removed only after a yes to a question about its number.
 claim before Book.remove(_, number) { office.confirm_delete(number) returned true }
+claim before office.note_deleted(number) { office.confirm_delete(number) returned true }
 
 // Nor does a handler go around that, by making another book or by saving in some other way.
 claim never uses Book.new except [office.earlier]
 claim never uses Book.read except [office.earlier, office.saved]
+claim never uses Book.without except [office.inherited]
 
 claim never uses Storage.set except [
   storage.slot,
   office.change_book,
+  office.note_deleted,
   office.note_highest,
   desk.save,
   desk.dismiss_warning,

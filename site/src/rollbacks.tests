@@ -1,7 +1,7 @@
 // The first release numbers on from its own book, so its tickets can have numbers that this one has
 // given too.
 import json
-import test_tabs { BrowserTab, css }
+import test_tabs { BrowserTab, TabStorageArea, css }
 import time
 import ./helpers { enter, open_ribbon }
 import ./rules/examples { ribbon, snug_loom }
@@ -11,13 +11,12 @@ import ./rules/tickets { Book }
 
 with test_tabs
 
-// Rolls back, issues a ticket there and returns to this release.
+// As that release would after a rollback, or in a tab that has been open since.
 fn issue_in_first_release(tab: BrowserTab, name: Str) {
   var book = tab.stored(:local, "tickets").map(saved => Book.read(saved)) else Book()
   today = time.Date.parse("2027-03-01") else panic("not a date")
   _ = book.issue(Plan(Order { ..ribbon(), name }, snug_loom()), today)
-  tab.store(:local, "tickets", json.encode(book), is_heard: false)
-  tab.reload()
+  tab.store(:local, "tickets", json.encode(book))
 }
 
 fn issue(tab: BrowserTab, name: Str) {
@@ -26,15 +25,16 @@ fn issue(tab: BrowserTab, name: Str) {
   tab.click("Close")
 }
 
+// What was set aside comes back as the book is read, so this reloads.
 fn delete(tab: BrowserTab, name: Str) {
   tab.click(css(".tools > button:last-child"))
   tab.click(css(".stub", showing: name))
-  for button in ["Delete", "Delete ticket", "Close the list"] { tab.click(button) }
+  for button in ["Delete", "Delete ticket"] { tab.click(button) }
+  tab.reload()
 }
 
-// The list after a reload, oldest first.
+// The list, oldest first.
 fn listed(tab: BrowserTab) -> List<Text> {
-  tab.reload()
   tab.click(css(".tools > button:last-child"))
   stubs = tab.texts(css(".stub strong")).reversed()
   tab.click("Close the list")
@@ -48,6 +48,7 @@ fn open_after_rollback() -> BrowserTab {
   issue_in_first_release(tab, "first")
   issue(tab, "marked")
   issue_in_first_release(tab, "during")
+  tab.reload()
   tab
 }
 
@@ -70,7 +71,37 @@ test "a deleted ticket doesn't come back when the book is lost" {
   expect listed(tab) == ["No. 0002, second"]
 }
 
-type Step = issue | issue_earlier | delete_oldest | delete_newest | dismiss | lose_book
+test "a ticket is taken in though its number went to one that has been deleted" {
+  tab = open_ribbon()
+  issue(tab, "marked")
+  delete(tab, "marked")
+  issue_in_first_release(tab, "during")
+  expect listed(tab) == ["No. 0001, during"] and not warns(tab)
+}
+
+test "its warning comes back after an earlier one was dismissed, and then stays dismissed" {
+  tab = open_after_rollback()
+  tab.click("Dismiss")
+  issue(tab, "third")
+  expect not warns(tab)
+  issue_in_first_release(tab, "again")
+  expect warns(tab)
+  tab.click("Dismiss")
+  tab.reload()
+  expect not warns(tab) and listed(tab).size == 3
+}
+
+test "a deleted ticket doesn't come back when damage had given its number to another" {
+  tab = open_ribbon()
+  for name in ["first", "second"] { issue_in_first_release(tab, name) }
+  (area, key) = each((TabStorageArea.local, "tickets"), (TabStorageArea.unsent, "ticket-book"))
+  saved = tab.stored(:local, "tickets") else ""
+  tab.store(area, key, saved.replace(`{"number":2`, `{"number":1`))
+  delete(tab, "first")
+  expect listed(tab) == ["No. 0001, second"] and not warns(tab)
+}
+
+type Step = issue | issue_earlier | delete_oldest | delete_newest | dismiss | lose_book | reload
 type Steps = List<Step> where it.size <= 7
 
 data Issued { number: Int, name: Text, is_earlier: Bool }
@@ -116,6 +147,7 @@ test "whichever release issues them, tickets are listed or warned of until delet
         kept.retain(it => it.is_earlier)
         was_lost = true
       }
+      :reload => tab.reload()
     }
 
     expect listed(tab) == firsts(kept).map(it => "No. {it.number.zero_pad(4)}, {it.name}")

@@ -40,6 +40,10 @@ pub type Book {
   pub readonly last_number: Int,
   pub readonly set_aside: List<Text> = [],  // What was saved and can't be read, just as it was.
   pub readonly has_warned: Bool = false,    // Whether someone has seen the warning about that.
+
+  // The last number of the other copy, when this one last caught up with it. An earlier release
+  // drops this as it saves, and the book's own last number then has to do.
+  caught_up_to: Int? = none,
 }
   // Numbers only go up, so no two tickets share one, even after some have been removed.
   // allow(slow-guard): a browser's storage holds only a few thousand tickets.
@@ -48,7 +52,7 @@ pub type Book {
   }
   claim every ticket in @tickets { ticket.number <= @last_number }
   claim every method { @last_number >= old @last_number }
-  claim every method except [read_set_aside] { @set_aside == old @set_aside }
+  claim every method except [read_set_aside, catch_up_with] { @set_aside == old @set_aside }
   // Nothing changes a ticket, and only `remove` takes one away.
   claim every method except [remove] {
     every ticket in old @tickets { @tickets.has(ticket) }
@@ -143,15 +147,78 @@ pub fn Book.skip_past(edit self, number: Int) {
   @last_number = max(@last_number, number)
 }
 
-// Takes in the tickets that another copy of this book has issued since its last number. So one that
-// was removed from this book doesn't come back.
+// Takes in the tickets that another copy of this book has issued, which may have given the same
+// numbers. One whose number is in use here is set aside. One that was removed doesn't come back.
 pub fn Book.catch_up_with(edit self, other: Book) {
-  claim @tickets == old @tickets + other.tickets.filter(ticket => ticket.number > old @last_number)
   claim @last_number == max(old @last_number, other.last_number)
+  claim @caught_up_to == some(max(old @caught_up_to else 0, other.last_number))
+  claim every piece in old @set_aside { @set_aside.has(piece) }
+  claim if @set_aside == old @set_aside { @has_warned == old @has_warned } else { not @has_warned }
 
-  last_number = @last_number
-  @last_number = max(last_number, other.last_number)
-  @tickets += other.tickets.filter(ticket => ticket.number > last_number)
+  // Just those are listed that it hasn't met before, and whose numbers are free.
+  spec met = old @caught_up_to else old @last_number
+  claim every ticket in other.tickets {
+    if ticket.number > met and not old @has_number(ticket.number) { @tickets.has(ticket) }
+  }
+
+  claim every ticket in @tickets {
+    (old @tickets).has(ticket) or (other.tickets.has(ticket) and ticket.number > met)
+  }
+
+  // One whose number belongs to a different ticket is kept, unless the other book has both.
+  claim every ticket in other.tickets {
+    if (old self).numbered(ticket.number) is some(own) and not own.is_copy_of(ticket) {
+      @set_aside.has(json.encode(ticket))
+        or (old self).tickets_set_aside().has(ticket)
+        or other.tickets_set_aside().has(own)
+    }
+  }
+
+  (rivals, last_number) = (@rivals_in(other), @last_number)
+  for ticket in other.tickets {
+    is_new = ticket.number > (@caught_up_to else last_number)
+    if is_new and not @has_number(ticket.number) { @put_back(ticket) }
+  }
+
+  if not rivals.is_empty() {
+    @set_aside += rivals.map(ticket => json.encode(ticket))
+    @has_warned = false
+  }
+
+  @last_number = max(@last_number, other.last_number)
+  @caught_up_to = max(@caught_up_to else 0, other.last_number)
+}
+
+// The other book's tickets whose numbers this one has given to something else. It leaves out a pair
+// of which either book has already set one aside.
+fn Book.rivals_in(self, other: Book) -> List<Ticket> {
+  (own_aside, other_aside) = (@tickets_set_aside(), other.tickets_set_aside())
+  other.tickets.filter(
+    ticket => @numbered(ticket.number) is some(own)
+      and not own.is_copy_of(ticket)
+      and not own_aside.has(ticket)
+      and not other_aside.has(own)
+  )
+}
+
+fn Book.tickets_set_aside(self) -> List<Ticket> {
+  @set_aside.filter_map(piece => json.try_decode<Ticket>(piece))
+}
+
+fn Book.numbered(self, number: Int) -> read Ticket? {
+  @tickets.first_where(ticket => ticket.number == number)
+}
+
+// Whether both books have the same ticket under this number.
+pub fn Book.shares(self, number: Int, other: Book) -> Bool {
+  @numbered(number) is some(own) and other.numbered(number) is some(its) and own.is_copy_of(its)
+}
+
+pub fn Book.without(self, numbers: [Int]) -> Book {
+  claim result.tickets == @tickets.filter(ticket => not numbers.has(ticket.number))
+  claim result.last_number == @last_number and result.set_aside == @set_aside
+
+  Book { ..self, tickets: @tickets.filter(ticket => not numbers.has(ticket.number)) }
 }
 
 // An order that's issued twice in one day is taken for a slip, and gets the ticket that it has.
@@ -194,6 +261,10 @@ pub fn Book.issue(edit self, plan: Plan, today: time.Date) -> Outcome {
 
 fn Ticket.is_for(self, plan: Plan, day: time.Date) -> Bool {
   @issued_on == day and @plan.order.reads_as(plan.order) and @plan.loom.reads_as(plan.loom)
+}
+
+fn Ticket.is_copy_of(self, other: Ticket) -> Bool {
+  @number == other.number and @is_for(other.plan, other.issued_on)
 }
 
 pub fn Book.remove(edit self, number: Int) {

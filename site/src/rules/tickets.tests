@@ -163,6 +163,37 @@ test "a book that's cut short anywhere is kept, with the numbers that are left i
   }
 }
 
+// The releases before `caught_up_to` drop it as they save.
+fn saved_by_earlier(book: Book) -> Book {
+  Book.read(json.encode(Book { ..book, caught_up_to: none }))
+}
+
+test "a book that an earlier release saved sets a rival aside once, and doesn't take it in again" {
+  first = book_of(["A", "B"])
+  var book = book_of(["A", "C"])
+  for _ in 0..2 {
+    book = saved_by_earlier(book)
+    book.catch_up_with(first)
+    expect book.tickets == book_of(["A", "C"]).tickets and book.set_aside.size == 1
+  }
+
+  for left in [first.tickets, book_of(["A"]).tickets] {
+    book.remove(2)
+    book = saved_by_earlier(book)
+    book.catch_up_with(first)
+    expect book.tickets == left and book.set_aside.is_empty()
+  }
+}
+
+test "a ticket that was removed isn't a rival of the one that its own book had set aside" {
+  first = Book.read(json.encode(book_of(["A", "B"])).replace(`{"number":2`, `{"number":1`))
+  var book = copy first
+  book.remove(1)
+  book = saved_by_earlier(book)
+  book.catch_up_with(first)
+  expect book.tickets.map(ticket => ticket.plan.order.name) == ["B"] and book.set_aside.is_empty()
+}
+
 type Cloth = a | b | c
 type Step = issue(Cloth) | remove(Cloth) | spoil(Cloth) | reload
 type Steps = List<Step> where it.size <= 20

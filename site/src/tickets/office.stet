@@ -1,4 +1,5 @@
 // The book of tickets, which is kept in the browser, and the ticket that's open.
+import json { Json }
 import locale
 import storage
 import widgets/dialog
@@ -10,14 +11,21 @@ import ../rules/plan { Plan }
 import ../rules/tickets { Book, Ticket }
 import ../words
 
+data Deleted is Json { numbers: List<Int> = [] }
+
+// The numbers of an earlier release's tickets that have been deleted, since its book is never
+// changed. They're kept apart from this one, so that they stay deleted if it's lost.
+live deleted = storage.slot("deleted-tickets", Deleted {}, area: :unsent, shows_notice: false)
+
 // Only the `:unsent` area outlasts a crash of the browser. Earlier releases kept the book outside
 // it, so this one starts from theirs, and takes in whatever they issue after a rollback.
 live earlier = storage.slot("tickets", Book(), from_text: read_book)
-live saved = storage.slot("ticket-book", @earlier.value, area: :unsent, from_text: read_book)
+live inherited = @earlier.value.without(@deleted.value.numbers)
+live saved = storage.slot("ticket-book", @inherited, area: :unsent, from_text: read_book)
 
 live book = {
   var whole = @saved.value
-  whole.catch_up_with(@earlier.value)
+  whole.catch_up_with(@inherited)
   whole
 }
 
@@ -51,7 +59,7 @@ pub live unsaved_numbers = if @saved.has_failed { @issued_unsaved } else { [] }
 
 // Every change goes through here, so none starts from a book that has forgotten a number.
 fn change_book<R: Owned>(make_change: pure fn(edit Book) -> R) -> R {
-  (earlier_book, highest) = (@earlier.value, @highest_seen.value)
+  (earlier_book, highest) = (@inherited, @highest_seen.value)
   outcome = @saved.change(it => {
     it.catch_up_with(earlier_book)
     it.skip_past(highest)
@@ -108,9 +116,13 @@ pub action delete(number: Int) {
   skip if running
 
   if not await confirm_delete(number) { return }
+  is_inherited = @book.shares(number, @inherited)
   change_book(it => it.remove(number))
+  if is_inherited { note_deleted(number) }
   close()
 }
+
+fn note_deleted(number: Int) { @deleted.change(it => it.numbers.push(number)) }
 
 fn confirm_delete(number: Int) -> Bool {
   claim if succeeds and result {
