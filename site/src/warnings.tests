@@ -3,6 +3,7 @@ import ./helpers { enter, fixed_book, open_book, open_ribbon }
 
 with test_tabs
 
+const book_warning: List<Text> = ["Not every saved ticket can be read."]
 const desk_warning: List<Text> = ["The saved order and looms can't be read."]
 
 fn warnings(tab: BrowserTab) -> List<Text> { tab.texts(css(".saved-warning strong")) }
@@ -75,6 +76,22 @@ test "numbers aren't used again when nothing at all is left of the book" {
   }
 
   expect issue(tab, "Third") == "No. 0003"
+}
+
+test "the warning about a lost book stays until it's dismissed, and comes back with another loss" {
+  tab = open_ribbon()
+  _ = issue(tab, "First")
+  for stamp in ["No. 0002", "No. 0003"] {
+    tab.store(:unsent, "ticket-book", none, is_heard: false)
+    tab.reload()
+    expect warnings(tab) == book_warning
+    expect issue(tab, "Next") == stamp and warnings(tab) == book_warning
+    tab.reload()
+    expect warnings(tab) == book_warning and warnings(open_tab("/")) == book_warning
+    tab.click("Dismiss")
+    tab.reload()
+    expect warnings(tab).is_empty()
+  }
 }
 
 test "the numbers in a book from the first release are safe once the page has seen it" {
