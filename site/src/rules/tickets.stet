@@ -53,6 +53,10 @@ pub type Book {
   claim every ticket in @tickets { ticket.number <= @last_number }
   claim every method { @last_number >= old @last_number }
   claim every method except [read_set_aside, catch_up_with] { @set_aside == old @set_aside }
+  // A warning stays until it's dismissed, or what was set aside is back.
+  claim every method except [note_warning, read_set_aside] {
+    if old @should_warn() { @should_warn() }
+  }
   // Nothing changes a ticket, and only `remove` takes one away.
   claim every method except [remove] {
     every ticket in old @tickets { @tickets.has(ticket) }
@@ -138,11 +142,16 @@ fn Book.put_back(edit self, ticket: Ticket) {
   @tickets.insert(position, ticket)
 }
 
+pub fn Book.should_warn(self) -> Bool { not @set_aside.is_empty() and not @has_warned }
+
 pub fn Book.note_warning(edit self) { @has_warned = true }
 
 // Sees to it that no new ticket gets this number or a lower one.
 pub fn Book.skip_past(edit self, number: Int) {
   claim @last_number == max(old @last_number, number) and @tickets == old @tickets
+
+  // A number that the book didn't know of went to a ticket that's lost.
+  claim @should_warn() == (old @should_warn() or number > old @last_number)
 
   @last_number = max(@last_number, number)
 }

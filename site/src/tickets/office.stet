@@ -45,8 +45,7 @@ task note_highest {
 pub live tickets = @book.tickets
 pub live has_unreadable = not @book.set_aside.is_empty()
 
-pub live should_warn =
-  (@has_unreadable and not @book.has_warned) or @book.last_number < @highest_seen.value
+pub live should_warn = @book.should_warn() or @book.last_number < @highest_seen.value
 
 pub var is_list_open = false
 
