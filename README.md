@@ -149,8 +149,11 @@ The brief leaves these open, and the owner has settled them.
   mark, and loses them if it saves.
 - **A saved ticket that can't be read** is set aside with a warning. The others stay, the numbering
   goes on, and it comes back if a later version can read it. If the saved book isn't JSON at all,
-  the whole of it is set aside. The highest number is also kept apart, in case the book is lost.
-  If damage gives two tickets one number, the second is set aside until the first is deleted.
+  the whole of it is set aside. If damage gives two tickets one number, the second is set aside
+  until the first is deleted.
+- **If the book is lost,** the numbering goes on, since the highest number is also kept apart. The
+  warning stays until it's dismissed, through new tickets and reloads and in every tab, unless an
+  earlier release saves the book. A loss isn't noticed if a rollback's book has that highest number.
 - **If the saved order and looms can't be read,** the page starts from an earlier release's or the
   made-up ones, since an order that can't be read takes the looms with it. The warning about that
   stays until it's dismissed, through changes, Undo and reloads and in every tab. It comes back if
@@ -233,6 +236,9 @@ The book of tickets (tickets.stet, and the claims at the top of site/src/app.ste
 - An earlier release's ticket is listed just when its number is free, and is above those that this
   book has met there before. One whose number belongs to a different ticket is set aside, with the
   warning, unless its own book has both. That a deleted ticket never comes back is only tested.
+- Once the book is told of a number that it had lost, or sets a ticket aside, it asks for a warning.
+  No issue, deletion or catching up ends that. Noticing a loss and showing the warning are only
+  tested.
 - The page removes a ticket only after a yes to "Delete ticket N?" with that ticket's number. This
   rests on Stet's model of pages, which is experimental. It isn't proved that the page never saves
   another book, such as an earlier release's, in place of this one.

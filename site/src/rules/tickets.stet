@@ -40,6 +40,7 @@ pub type Book {
   pub readonly last_number: Int,
   pub readonly set_aside: List<Text> = [],  // What was saved and can't be read, just as it was.
   pub readonly has_warned: Bool = false,    // Whether someone has seen the warning about that.
+  has_lost_tickets: Bool = false,           // It's false again once that warning is dismissed.
 
   // The last number of the other copy, when this one last caught up with it. An earlier release
   // drops this as it saves, and the book's own last number then has to do.
@@ -113,7 +114,7 @@ spec fn Book.keeps(self, piece: Str) -> Bool {
 
 fn Book.read_set_aside(edit self) {
   claim every piece in old @set_aside { @keeps(piece) }
-  claim @has_warned == old @has_warned
+  claim @has_warned == old @has_warned and @has_lost_tickets == old @has_lost_tickets
   claim if (old @set_aside).is_empty() { self == old self }
 
   // All that's left is unreadable, or has the number of a ticket in the book.
@@ -136,15 +137,23 @@ fn Book.put_back(edit self, ticket: Ticket) {
   proved require not @has_number(ticket.number)
   claim @tickets.has(ticket)
   claim @set_aside == old @set_aside and @has_warned == old @has_warned
+  claim @has_lost_tickets == old @has_lost_tickets and @caught_up_to == old @caught_up_to
 
   position = @tickets.find_where(other => other.number > ticket.number) else @tickets.size
   @last_number = max(@last_number, ticket.number)
   @tickets.insert(position, ticket)
 }
 
-pub fn Book.should_warn(self) -> Bool { not @set_aside.is_empty() and not @has_warned }
+pub fn Book.should_warn(self) -> Bool {
+  @has_lost_tickets or (not @set_aside.is_empty() and not @has_warned)
+}
 
-pub fn Book.note_warning(edit self) { @has_warned = true }
+pub fn Book.note_warning(edit self) {
+  claim not @should_warn()
+
+  @has_warned = true
+  @has_lost_tickets = false
+}
 
 // Sees to it that no new ticket gets this number or a lower one.
 pub fn Book.skip_past(edit self, number: Int) {
@@ -153,7 +162,9 @@ pub fn Book.skip_past(edit self, number: Int) {
   // A number that the book didn't know of went to a ticket that's lost.
   claim @should_warn() == (old @should_warn() or number > old @last_number)
 
-  @last_number = max(@last_number, number)
+  if number <= @last_number { return }
+  @last_number = number
+  @has_lost_tickets = true
 }
 
 // Takes in the tickets that another copy of this book has issued, which may have given the same
