@@ -1,6 +1,6 @@
 // What the page makes of a cloth that has too few ends between its selvedges.
 import test_tabs { BrowserTab, css, open_tab, role }
-import ./helpers { enter, fixed_book, open_book }
+import ./helpers { enter, fixed_book, open_book, open_flannel }
 
 with test_tabs
 
@@ -48,4 +48,43 @@ test "an old ticket for such a cloth is kept, and can't be issued again" {
   tab.click("Copy to the form")
   expect tab.is_disabled("Issue ticket")
   expect verdict(tab)[0] == "This cloth is too narrow for one repeat."
+}
+
+// Only the last two ends of this threading stay down when the rest lift.
+fn open_plain_flannel(width: Str) -> BrowserTab {
+  tab = open_flannel()
+  tab.type("Structure", "Plain weave")
+  enter(tab, "Threading", "1 3 1 3 1 3 1 3 1 3 1 3 1 3 2 4")
+  enter(tab, "Finished width cm", width)
+  tab
+}
+
+test "a warp whose few ends all lift together is refused, and is offered widths" {
+  tab = open_plain_flannel("2")
+  why = "Pick 1 lifts all of the 13 ends between the selvedges."
+  expect tab.is_disabled("Issue ticket")
+  expect verdict(tab) == ["This threading weaves no cloth at this width.", why]
+  expect tab.texts(css(".fit .tone-bad .said")) == [why]
+  expect offered(tab) == ["7.74 cm", "14.08 cm", "20.42 cm", "26.75 cm", "33.09 cm"]
+}
+
+test "with one end that lifts apart from them, it's only warned of" {
+  tab = open_plain_flannel("2.05")
+  expect verdict(tab)[0] == "It fits, but the threading doesn't suit the structure."
+  tab.click("Issue ticket")
+  expect tab.texts(css(".ticket .alert")) == [
+    "The threading doesn't suit the structure. As it repeats, its ends don't lift as 1 2 3 4 do.",
+  ]
+}
+
+test "one that's too narrow as well says that" {
+  (width, switch, headline) = each(
+    ("1", "Selvedge mark", "This cloth is too narrow."),
+    ("2", "Symmetrical", "This cloth is too narrow for one repeat."),
+    ("2", "Plain borders", "This cloth is too narrow for one repeat and its borders."),
+  )
+
+  tab = open_plain_flannel(width)
+  tab.click(switch)
+  expect verdict(tab)[0] == headline and tab.count(css(".fit .finding.tone-bad")) == 1
 }
