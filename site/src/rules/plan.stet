@@ -4,6 +4,7 @@ import ./loom { Loom }
 import ./measures { Centimeters, Meters }
 import ./order { Order }
 import ./warp { Warp }
+import ./weaves { is_cloth }
 import ./weights { Weight }
 
 pub type Plan { pub readonly order: Order, pub readonly loom: Loom, pub readonly warp: Warp }
@@ -177,6 +178,12 @@ pub fn Plan.fits(self) -> Bool {
       and @warp.by_frame.size <= @loom.heddles.size)
 
   @passes(:pattern) and @passes(:reed) and @passes(:frames) and @passes(:heddles) and @passes(:beam)
+}
+
+// Each pick goes under some of the ends that the warp has between its selvedges, and over others.
+pub spec fn is_woven(plan: Plan) -> Bool {
+  (edge, frames) = (plan.order.selvedge_ends, plan.warp.frames)
+  2 * edge <= frames.size and is_cloth(plan.order.weave, frames[edge..frames.size - edge])
 }
 
 // There's no room for any pattern, or else for the whole repeat that symmetrical stripes need.

@@ -4,7 +4,7 @@ import json { Json }
 import time
 import ./choices { is_laid_out }
 import ./order { is_same_order }
-import ./plan { Plan, is_within_loom }
+import ./plan { Plan, is_within_loom, is_woven }
 import ./salvage
 import ./weaves { is_cloth }
 
@@ -68,9 +68,11 @@ pub type Book {
       (old @tickets).has(ticket) or is_cloth(ticket.plan.order.weave, ticket.plan.order.threading)
     }
   }
-  // Nor is any turned inside out.
+  // It does so however few of its threading's ends it has, and isn't turned inside out.
   claim every method except [read_set_aside, put_back, catch_up_with] {
-    every ticket in @tickets { (old @tickets).has(ticket) or keeps_its_design(ticket.plan) }
+    every ticket in @tickets {
+      (old @tickets).has(ticket) or (is_woven(ticket.plan) and keeps_its_design(ticket.plan))
+    }
   }
 
 // Symmetrical stripes have a whole repeat in the cloth, so what's at their edges never meets itself

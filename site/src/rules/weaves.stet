@@ -39,10 +39,10 @@ pub fn Weave.is_lifted(self, frame: Size, pick: Size) -> Bool {
 fn Weave.picks(self) -> Size { @lifts.words().list().size }
 
 // However long the weaving goes on, each pick goes under some of these ends and over the others.
-pub spec fn is_cloth(weave: Weave, threading: Threading) -> Bool {
+pub spec fn is_cloth(weave: Weave, frames: [Size]) -> Bool {
   every pick: Size {
-    (any frame in threading { weave.is_lifted(frame, pick) })
-      and (any frame in threading { not weave.is_lifted(frame, pick) })
+    (any frame in frames { weave.is_lifted(frame, pick) })
+      and (any frame in frames { not weave.is_lifted(frame, pick) })
   }
 }
 
