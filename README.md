@@ -87,6 +87,9 @@ The brief leaves these open, and the owner has settled them.
 - **A threading weaves no cloth** if any pick lifts all of its ends, or none. Selvedges don't count.
   Such an order can't be issued, and is offered no widths. A ticket that an earlier release issued
   for one stays as it was, with a warning.
+- **A narrow warp weaves no cloth** either, if any pick lifts all of the ends that it has between
+  its selvedges, or none. It's refused in the same way, but is still offered widths. If it's too
+  narrow anyway, the page says that instead.
 - **A threading suits its structure** by how its ends lift as it repeats, with its first end
   following its last. Frames that lift alike on every pick count as the same frame.
   - For Herringbone, Chevron and Diamond, whose bands may be any width, no two neighboring ends may
@@ -227,7 +230,7 @@ The book of tickets (tickets.stet, and the claims at the top of site/src/app.ste
   for a repeat, and for no other. It gives the next number, unless the book lists a ticket of that
   day whose order and loom read the same in every field. Which names read the same is only tested.
 - No new ticket has symmetrical stripes without one whole repeat of them.
-- No new ticket has a pick that lifts all of the threading's ends or none.
+- No new ticket has a pick that lifts all of the ends between its selvedges, or none.
 - A ticket with borders has one or more whole stripe repeats and no cut one, and neither border is
   under the least.
 - No two tickets in a book share a number, and nothing that's done to a book lowers its last number.

@@ -5,9 +5,8 @@ import ./rules/plan { Check, Plan }
 import ./rules/repeats { Layout }
 import ./rules/selvedges
 import ./rules/warp
+import ./rules/weaves { Weave }
 import ./words
-
-pub const no_cloth = "This threading weaves no cloth."
 
 pub fn stripes(plan: Plan) -> Text {
   layout = plan.warp.stripes
@@ -89,12 +88,22 @@ pub fn symmetry(plan: Plan) -> Text {
   "The colors read the same from both edges.{reason}"
 }
 
-// Why a threading weaves no cloth, if that's so.
-pub fn loose_pick(plan: Plan) -> Text? {
+// That an order weaves no cloth, if that's so, and why. A width that's too narrow anyway isn't
+// blamed for that as well.
+pub fn no_cloth(plan: Plan) -> (Text, Text)? {
   order = plan.order
-  pick = try order.weave.loose_pick(order.threading)
-  amount = if order.weave.is_lifted(order.threading[0], pick) { "all" } else { "none" }
-  "Pick {pick + 1} lifts {amount} of the threading's ends."
+  if loose_pick(order.weave, order.threading) is some(lifts) {
+    return ("This threading weaves no cloth.", "{lifts} of the threading's ends.")
+  }
+
+  if plan.is_too_narrow() { return none }
+  lifts = try loose_pick(order.weave, plan.inner_frames())
+  ("This threading weaves no cloth at this width.", "{lifts} of the ends between the selvedges.")
+}
+
+fn loose_pick(structure: Weave, frames: [Size]) -> Text? {
+  pick = try structure.loose_pick(frames)
+  "Pick {pick + 1} lifts {if structure.is_lifted(frames[0], pick) { "all" } else { "none" }}"
 }
 
 // The warning for a threading that doesn't suit its structure, if it needs one.
@@ -112,7 +121,7 @@ pub fn unsuited(plan: Plan) -> Text? {
 
 // Why an order can't be issued, if that's so, as a headline and the figures behind it.
 pub fn refusal(plan: Plan) -> (Text, Text)? {
-  if loose_pick(plan) is some(why) { return (no_cloth, why) }
+  if no_cloth(plan) is some(said) { return said }
   if plan.is_too_narrow() { return (too_narrow(plan), no_pattern(plan)) }
   failed = try Check.all.first_where(checked => not plan.passes(checked))
   ("This can't be woven on this loom.", check(plan, failed))

@@ -61,7 +61,7 @@ fn open_plain_flannel(width: Str) -> BrowserTab {
 
 test "a warp whose few ends all lift together is refused, and is offered widths" {
   tab = open_plain_flannel("2")
-  why = "Pick 1 lifts all of the 13 ends between the selvedges."
+  why = "Pick 1 lifts all of the ends between the selvedges."
   expect tab.is_disabled("Issue ticket")
   expect verdict(tab) == ["This threading weaves no cloth at this width.", why]
   expect tab.texts(css(".fit .tone-bad .said")) == [why]
@@ -87,4 +87,16 @@ test "one that's too narrow as well says that" {
   tab = open_plain_flannel(width)
   tab.click(switch)
   expect verdict(tab)[0] == headline and tab.count(css(".fit .finding.tone-bad")) == 1
+}
+
+test "an old ticket for such a warp is kept with a warning, and can't be issued again" {
+  tab = open_plain_flannel("2.05")
+  tab.click("Issue ticket")
+  saved = tab.stored(:unsent, "ticket-book") else ""
+  tab.store(:unsent, "ticket-book", saved.replace(`"width":2.05`, `"width":2.00`))
+  expect tab.texts(css(".ticket .alert"))[0]
+    == "This threading weaves no cloth at this width. "
+      + "Pick 1 lifts all of the ends between the selvedges."
+  tab.click("Copy to the form")
+  expect tab.is_disabled("Issue ticket") and tab.count(css(".saved-warning")) == 0
 }

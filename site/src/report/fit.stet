@@ -9,7 +9,7 @@ pub view Fit(plan: Plan) {
     <h2>"On the loom"</h2>
     <div class="halves">
       <ul class="findings">
-        if findings.loose_pick(plan) is some(why) {
+        if findings.no_cloth(plan) is some((_, why)) {
           <Finding tone={:bad} subject="Threading" text={why}/>
         }
         if findings.unsuited(plan) is some(warning) {

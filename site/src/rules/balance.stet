@@ -90,7 +90,8 @@ pub fn suggestions(plan: Plan) -> List<Plan> {
     }
 
     offered = with_steps(plan, steps) else continue
-    if offered.fits() and offered.warp.is_balanced() { found.push(offered) }
+    proof if is_laid_out(plan) { choices.whole_threading_weaves(offered) }
+    if offered.can_be_issued() and offered.warp.is_balanced() { found.push(offered) }
   }
 
   prove every other: Plan {

@@ -2,8 +2,9 @@
 // All of it is for proofs, and none of it runs.
 import ./measures
 import ./order { Order }
-import ./plan { Plan }
+import ./plan { Plan, is_woven }
 import ./warp { Warp }
+import ./weaves { is_cloth }
 
 // Laying out the warp came to an end. That's so of any plan that was made, but a proof has to be
 // told.
@@ -104,6 +105,21 @@ pub proof fn choice_is_whole_steps(other: Plan, plan: Plan, step: Int) {
   claim pattern_ends(other) % step == 0
 
   finish_together(step, plan.warp.stripes.size, plan.warp.weave.size, pattern_ends(other))
+}
+
+// A warp that has a whole weave repeat has every end of its threading.
+pub proof fn whole_threading_weaves(plan: Plan) {
+  require is_laid_out(plan) and is_exact(plan) and plan.warp.stripes.ends() > 0
+  require is_cloth(plan.order.weave, plan.order.threading)
+  claim is_woven(plan)
+
+  spec edge = plan.order.selvedge_ends
+  spec inner = plan.warp.frames[edge..plan.warp.frames.size - edge]
+  prove every i, frame in plan.order.threading { inner[plan.warp.borders.left + i] == frame } by {
+    warp.threading_keeps_its_place(plan.order, i)
+  }
+
+  prove every frame in plan.order.threading { inner.has(frame) }
 }
 
 pub proof fn more_ends_finish_wider(order: Order, fewer: Int, more: Int) {

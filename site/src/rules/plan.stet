@@ -186,12 +186,22 @@ pub spec fn is_woven(plan: Plan) -> Bool {
   2 * edge <= frames.size and is_cloth(plan.order.weave, frames[edge..frames.size - edge])
 }
 
+// The frame of each end between the selvedges. A narrow warp has only a part of its threading.
+pub fn Plan.inner_frames(self) -> [Size] {
+  @warp.frames[@order.selvedge_ends..@warp.frames.size - @order.selvedge_ends]
+}
+
+pub fn Plan.weaves_cloth(self) -> Bool {
+  claim result == (is_woven(self) and is_cloth(@order.weave, @order.threading))
+
+  frames = @inner_frames()
+  @order.weaves_cloth() and not frames.is_empty() and @order.weave.loose_pick(frames) is none
+}
+
 // There's no room for any pattern, or else for the whole repeat that symmetrical stripes need.
 pub fn Plan.is_too_narrow(self) -> Bool {
   not @passes(:pattern) or (@order.colors.is_symmetrical and @warp.stripes.whole == 0)
 }
 
 // A saved ticket only has to fit, since earlier releases issued some that would now be refused.
-pub fn Plan.can_be_issued(self) -> Bool {
-  @order.weaves_cloth() and not @is_too_narrow() and @fits()
-}
+pub fn Plan.can_be_issued(self) -> Bool { @weaves_cloth() and not @is_too_narrow() and @fits() }

@@ -250,6 +250,7 @@ pub fn Book.issue(edit self, plan: Plan, today: time.Date) -> Outcome {
   claim (result == :refused)
     == not (plan.fits()
       and is_cloth(plan.order.weave, plan.order.threading)
+      and is_woven(plan)
       and keeps_its_design(plan))
   claim match result {
     :issued(number) => number == old @last_number + 1

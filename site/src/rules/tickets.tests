@@ -1,6 +1,8 @@
 import ./colorway { Borders }
+import ./drafts { Draft }
 import ./examples { bordered_ribbon, marked_ribbon, ribbon, snug_loom }
 import ./loom { Loom }
+import ./measures { Width }
 import ./order { Order }
 
 fn day(text: Str) -> time.Date { time.Date.parse(text) else panic("not a date") }
@@ -18,6 +20,18 @@ test "nor does one that fits and weaves no cloth" {
   plan = Plan(Order { ..ribbon(), threading: [0, 1, 2, 3], weave: :satin }, snug_loom())
   var book = Book()
   expect plan.fits() and book.issue(plan, day("2027-01-09")) == :refused
+}
+
+// With 3 ends in each selvedge, a width of 2.4 cm has none between them, and each 0.4 adds one.
+test "an order is refused just when the ends that it has room for weave no cloth" (draft: Draft) {
+  (weave, threading) = (draft.weave, draft.threading())
+  loom = Loom { ..snug_loom(), reed_width: 600, heddles: List.filled(26, 99), beam_kg: 100 }
+  for ends in 0..=threading.size + 1 {
+    plan = Plan(Order { ..ribbon(), weave, threading, width: Width.units(240 + 40 * ends) }, loom)
+    var book = Book()
+    expect (book.issue(plan, day("2027-01-09")) == :issued(1))
+      == drafts.is_woven(weave, threading[..min(ends, threading.size)])
+  }
 }
 
 test "the same order gets one ticket a day" {

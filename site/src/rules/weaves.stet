@@ -47,23 +47,24 @@ pub spec fn is_cloth(weave: Weave, frames: [Size]) -> Bool {
 }
 
 // The first pick that lifts all of these ends or none, so that its weft lies loose.
-pub fn Weave.loose_pick(self, threading: Threading) -> Size? {
-  claim (result is none) == is_cloth(self, threading)
+pub fn Weave.loose_pick(self, frames: [Size]) -> Size? {
+  require not frames.is_empty()
+  claim (result is none) == is_cloth(self, frames)
   claim if result is some(pick) {
-    every frame in threading { @is_lifted(frame, pick) == @is_lifted(threading[0], pick) }
+    every frame in frames { @is_lifted(frame, pick) == @is_lifted(frames[0], pick) }
   }
 
   for pick in 0..@picks() {
-    is_first_lifted = @is_lifted(threading[0], pick)
-    if threading.all(frame => @is_lifted(frame, pick) == is_first_lifted) { return pick }
+    is_first_lifted = @is_lifted(frames[0], pick)
+    if frames.all(frame => @is_lifted(frame, pick) == is_first_lifted) { return pick }
   }
 
   // The later picks only repeat those.
   prove every pick: Size {
-    any frame in threading { @is_lifted(frame, pick) != @is_lifted(threading[0], pick) }
+    any frame in frames { @is_lifted(frame, pick) != @is_lifted(frames[0], pick) }
   } by {
-    prove any frame in threading {
-      @is_lifted(frame, pick % @picks()) != @is_lifted(threading[0], pick % @picks())
+    prove any frame in frames {
+      @is_lifted(frame, pick % @picks()) != @is_lifted(frames[0], pick % @picks())
     }
   }
 

@@ -68,8 +68,8 @@ view Paper(ticket: Ticket) {
         "This browser couldn't save this ticket, so its number may be given to another."
       </p>
     }
-    if findings.loose_pick(plan) is some(why) {
-      <p class="alert warning threading-warning">"{findings.no_cloth} {why}"</p>
+    if findings.no_cloth(plan) is some((headline, why)) {
+      <p class="alert warning threading-warning">"{headline} {why}"</p>
     }
     if findings.unsuited(plan) is some(warning) {
       <p class="alert warning threading-warning">{warning}</p>
