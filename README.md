@@ -22,13 +22,6 @@ the tickets are kept in the browser, and nothing is sent anywhere.
 
 It's written in Stet, whose pages are experimental. It has been tried only in Chromium.
 
-## A question for the owner
-
-**Should a symmetrical cloth have the selvedge mark on both sides?** The mark was asked for in the
-left selvedge, but a symmetrical warp has to read the same from both sides, and its ticket says that
-it does. So for now its right selvedge mirrors the mark, which takes twice the mark's yarn. To have
-it on the left alone, that rule would have to leave out the selvedges.
-
 ## How it works things out
 
 The brief leaves these open, and the owner has settled them.
