@@ -71,6 +71,14 @@ test "a deleted ticket doesn't come back when the book is lost" {
   expect listed(tab) == ["No. 0002, second"]
 }
 
+test "an order whose ticket is set aside doesn't get another that day" {
+  tab = open_after_rollback()
+  enter(tab, "Name of the cloth", "during")
+  tab.click("Issue ticket")
+  expect tab.count(css(".stamp")) == 0 and tab.is_visible("Tickets (2)")
+  expect tab.has_text(css(".toast"), "This order already got ticket 2 today, which is set aside")
+}
+
 test "a ticket is taken in though its number went to one that has been deleted" {
   tab = open_ribbon()
   issue(tab, "marked")
