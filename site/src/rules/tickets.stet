@@ -260,13 +260,10 @@ pub fn Book.issue(edit self, plan: Plan, today: time.Date) -> Outcome {
   }
 
   // An earlier ticket is given just when it's for the same order, loom and day.
-  spec twins = (old @tickets).filter(
-    ticket => ticket.issued_on == today
-      and is_same_order(ticket.plan.order, plan.order)
-      and ticket.plan.loom.reads_as(plan.loom)
-  )
+  spec twins = (old @tickets).filter(ticket => is_twin(ticket, plan, today))
+  spec unlisted = (old self).tickets_set_aside().filter(ticket => is_twin(ticket, plan, today))
   claim match result {
-    :issued(_) => twins.is_empty()
+    :issued(_) => twins.is_empty() and unlisted.is_empty()
     :already_issued(number) => any ticket in twins { ticket.number == number }
     :refused => true
   }
@@ -280,6 +277,12 @@ pub fn Book.issue(edit self, plan: Plan, today: time.Date) -> Outcome {
   @tickets.push(Ticket { number: @last_number, issued_on: today, plan })
 
   :issued(@last_number)
+}
+
+spec fn is_twin(ticket: Ticket, plan: Plan, day: time.Date) -> Bool {
+  ticket.issued_on == day
+    and is_same_order(ticket.plan.order, plan.order)
+    and ticket.plan.loom.reads_as(plan.loom)
 }
 
 fn Ticket.is_for(self, plan: Plan, day: time.Date) -> Bool {
