@@ -129,8 +129,8 @@ The brief leaves these open, and the owner has settled them.
   aren't. An earlier book of over about 3 000 tickets leaves no room for the new one to be saved.
 - **The first release numbers on from its own book,** so after a rollback, or in a tab that's still
   open, it can give a number that this one has given too. Its ticket is then set aside, with a
-  warning, until the other is deleted and the page is reloaded. Meanwhile it isn't found as its
-  order's ticket for the day. If the other had already been deleted, it's simply listed.
+  warning, until the other is deleted and the page is reloaded. Its order gets no second ticket
+  that day, and a notice says why. If the other had already been deleted, it's simply listed.
 - **A deleted ticket never comes back,** so an earlier release's ticket that can't be told from a
   deleted one is left out, with no warning. That's so in two cases.
   - The book has reached its number and lists no ticket with it, and was last saved by an earlier
@@ -220,8 +220,9 @@ The suggested widths (balance.stet, with lemmas in choices.stet, narrowing.stet 
 The book of tickets (tickets.stet, and the claims at the top of site/src/app.stet):
 
 - Issuing is refused for an order that doesn't fit, weaves no cloth or is symmetrical with no room
-  for a repeat, and for no other. It gives the next number, unless the book lists a ticket of that
-  day whose order and loom read the same in every field. Which names read the same is only tested.
+  for a repeat, and for no other. It gives the next number, unless the book has a ticket of that
+  day, listed or set aside and readable, whose order and loom read the same in every field. Which
+  names read the same is only tested.
 - No new ticket has symmetrical stripes without one whole repeat of them.
 - No new ticket has a pick that lifts all of the ends between its selvedges, or none.
 - A ticket with borders has one or more whole stripe repeats and no cut one, and neither border is

@@ -244,7 +244,7 @@ pub fn Book.without(self, numbers: [Int]) -> Book {
 }
 
 // An order that's issued twice in one day is taken for a slip, and gets the ticket that it has.
-pub type Outcome = issued(Int) | already_issued(Int) | refused
+pub type Outcome = issued(Int) | already_issued(Int) | set_aside(Int) | refused
 
 pub fn Book.issue(edit self, plan: Plan, today: time.Date) -> Outcome {
   claim (result == :refused)
@@ -260,18 +260,22 @@ pub fn Book.issue(edit self, plan: Plan, today: time.Date) -> Outcome {
   }
 
   // An earlier ticket is given just when it's for the same order, loom and day.
-  spec twins = (old @tickets).filter(ticket => is_twin(ticket, plan, today))
-  spec unlisted = (old self).tickets_set_aside().filter(ticket => is_twin(ticket, plan, today))
+  spec unlisted = (old self).tickets_set_aside()
+  spec has_listed_twin = any ticket in old @tickets { is_twin(ticket, plan, today) }
   claim match result {
-    :issued(_) => twins.is_empty() and unlisted.is_empty()
-    :already_issued(number) => any ticket in twins { ticket.number == number }
+    :issued(_) => not has_listed_twin
+      and every ticket in unlisted { not is_twin(ticket, plan, today) }
+    :already_issued(number) => any ticket in old @tickets {
+      ticket.number == number and is_twin(ticket, plan, today)
+    }
+    :set_aside(number) => not has_listed_twin
+      and any ticket in unlisted { ticket.number == number and is_twin(ticket, plan, today) }
     :refused => true
   }
 
   if not plan.can_be_issued() { return :refused }
-  for earlier in @tickets {
-    if earlier.is_for(plan, today) { return :already_issued(earlier.number) }
-  }
+  if find_twin(@tickets, plan, today) is some(number) { return :already_issued(number) }
+  if find_twin(@tickets_set_aside(), plan, today) is some(number) { return :set_aside(number) }
 
   @last_number += 1
   @tickets.push(Ticket { number: @last_number, issued_on: today, plan })
@@ -285,7 +289,18 @@ spec fn is_twin(ticket: Ticket, plan: Plan, day: time.Date) -> Bool {
     and ticket.plan.loom.reads_as(plan.loom)
 }
 
+fn find_twin(tickets: [Ticket], plan: Plan, day: time.Date) -> Int? {
+  claim match result {
+    some(number) => any ticket in tickets { ticket.number == number and is_twin(ticket, plan, day) }
+    none => every ticket in tickets { not is_twin(ticket, plan, day) }
+  }
+
+  tickets.first_where(ticket => ticket.is_for(plan, day))?.number
+}
+
 fn Ticket.is_for(self, plan: Plan, day: time.Date) -> Bool {
+  claim result == is_twin(self, plan, day)
+
   @issued_on == day and @plan.order.reads_as(plan.order) and @plan.loom.reads_as(plan.loom)
 }
 
