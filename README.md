@@ -138,7 +138,8 @@ The brief leaves these open, and the owner has settled them.
   - That release lost its own book, and gave the number of a deleted ticket again.
 
   The numbers of an earlier release's tickets that are deleted here are also kept apart, in case the
-  book is lost. Earlier releases didn't do that, so what they deleted can return with a lost book.
+  book is lost. That leaves out those that an earlier release deleted or set aside, so these can
+  return with a lost book.
 - **A release from before borders or the mark,** after a rollback or in a tab that's still open,
   can't read a ticket that has what it doesn't know. It sets the ticket aside with a warning, and
   this release brings it back. It does read the order in the form, without those borders or that
@@ -231,11 +232,12 @@ The book of tickets (tickets.stet, and the claims at the top of site/src/app.ste
 - Removing takes just the ticket with that number. Nothing else that's done to a book changes or
   drops a ticket.
 - An earlier release's ticket is listed just when its number is free, and is above those that this
-  book has met there before. One whose number belongs to a different ticket is set aside, with the
-  warning, unless its own book has both. That a deleted ticket never comes back is only tested.
+  book has met there before, or else above its own last if it has no record of that. One whose
+  number belongs to a different ticket is set aside, with the warning, unless its own book has both.
+  That a deleted ticket never comes back is only tested.
 - Once the book is told of a number that it had lost, or sets a ticket aside, it asks for a warning.
-  No issue, deletion or catching up ends that. Noticing a loss and showing the warning are only
-  tested.
+  Issuing, deleting and taking in tickets don't end that. Noticing a loss, and showing the warning
+  through reloads, are only tested.
 - The page removes a ticket only after a yes to "Delete ticket N?" with that ticket's number. This
   rests on Stet's model of pages, which is experimental. It isn't proved that the page never saves
   another book, such as an earlier release's, in place of this one.

@@ -1,5 +1,5 @@
 #!/usr/bin/env python3
-"""Draws sessions of typing and of every kind of Undo, and holds the form and the tickets to a model.
+"""Draws sessions of typing and every kind of Undo, and holds the form and the tickets to a model.
 
 A page test can't do this, since it reaches neither the browser's own Undo nor its menu.
 """
@@ -139,7 +139,8 @@ class Session:
         self.browser.shows(".ticket h2", [self.order["name"]])
         length = "document.querySelector('.particulars dd').innerText.split('×')[1]"
         self.browser.expect(f"parseFloat({length})", self.order["length"])
-        repeat = "[...document.querySelectorAll('.winding dt')].find(it => /^Repeat/.test(it.innerText))"
+        labels = "[...document.querySelectorAll('.winding dt')]"
+        repeat = f"{labels}.find(it => it.innerText.startsWith('Repeat'))"
         stripe = f"{repeat}.nextElementSibling.children[1].innerText"
         self.browser.expect(f"parseFloat({stripe})", self.order["stripe"])
         self.close_dialog(command)

@@ -19,6 +19,11 @@ pub data Loom is Json {
 
 // Every field of its dialog reads the same for both.
 pub fn Loom.reads_as(self, other: Loom) -> Bool {
+  claim result
+    == (as_read(@name) == as_read(other.name)
+      and (@reed_width, @heddles) == (other.reed_width, other.heddles)
+      and (@beam_kg, @waste) == (other.beam_kg, other.waste))
+
   as_read(@name) == as_read(other.name) and Loom { ..self, name: other.name } == other
 }
 

@@ -187,7 +187,7 @@ pub fn Book.catch_up_with(edit self, other: Book) {
     (old @tickets).has(ticket) or (other.tickets.has(ticket) and ticket.number > met)
   }
 
-  // One whose number belongs to a different ticket is kept, unless the other book has both.
+  // One whose number belongs to a different ticket is set aside, unless the other book has both.
   claim every ticket in other.tickets {
     if (old self).numbered(ticket.number) is some(own) and not own.is_copy_of(ticket) {
       @set_aside.has(json.encode(ticket))
@@ -197,7 +197,13 @@ pub fn Book.catch_up_with(edit self, other: Book) {
   }
 
   (rivals, last_number) = (@rivals_in(other), @last_number)
-  for ticket in other.tickets {
+  for at, ticket in other.tickets {
+    invariant every earlier in other.tickets[..at] {
+      if earlier.number > met and not old @has_number(earlier.number) { @tickets.has(earlier) }
+    }
+
+    invariant every own in @tickets { (old @tickets).has(own) or other.tickets[..at].has(own) }
+
     is_new = ticket.number > (@caught_up_to else last_number)
     if is_new and not @has_number(ticket.number) { @put_back(ticket) }
   }
@@ -228,6 +234,11 @@ fn Book.tickets_set_aside(self) -> List<Ticket> {
 }
 
 fn Book.numbered(self, number: Int) -> read Ticket? {
+  claim match result {
+    some(found) => found.number == number and @tickets.has(found)
+    none => not @has_number(number)
+  }
+
   @tickets.first_where(ticket => ticket.number == number)
 }
 
@@ -305,6 +316,8 @@ fn Ticket.is_for(self, plan: Plan, day: time.Date) -> Bool {
 }
 
 fn Ticket.is_copy_of(self, other: Ticket) -> Bool {
+  claim result == (@number == other.number and is_twin(self, other.plan, other.issued_on))
+
   @number == other.number and @is_for(other.plan, other.issued_on)
 }
 
