@@ -58,8 +58,13 @@ test "repeats that are far wider than any loom" {
   expect tab.texts(css(".no-offers"))
     == ["None fits this loom. A balanced cloth has at least 94 486 006 ends."]
   expect tab.is_disabled("Add a stripe")
+  expect tab.texts(css(".verdict p > span"))
+    == ["One repeat takes 238 000 ends, but there's room for 19."]
+  expect tab.is_disabled("Issue ticket")
+
+  tab.click("Symmetrical")
   tab.click("Issue ticket")
-  expect tab.texts(css(".bundle")) == ["3 White", "9 Red", "9 Red", "3 White"]
+  expect tab.texts(css(".bundle")) == ["3 White", "19 Red", "3 White"]
 }
 
 test "a cloth that has no ends at all" {
