@@ -70,6 +70,11 @@ class Browser:
     def click(self, selector):
         self.expect(f"document.querySelector('{selector}').click(); true", True)
 
+    def choose_sample(self, name):
+        """Presses it in the menu of samples, which has to be open."""
+        samples = "[...document.querySelectorAll('.sample')]"
+        self.expect(f"{samples}.find(it => it.textContent == '{name}').click(); true", True)
+
     def enter(self, selector, text):
         self.expect(f"document.querySelector('{selector}').select(); true", True)
         self.send("Input.insertText", text=text)

@@ -26,7 +26,7 @@ def main():
             time.sleep(3)
 
         with contextlib.closing(Browser(profile, url)) as browser:
-            browser.click(".tools > button:last-child")
+            browser.click(".open-list")
             browser.shows(".stub strong", ["No. 0002, Second", "No. 0001, First"])
             browser.shows(".reed-width", ["Number 7, 190\N{NO-BREAK SPACE}cm reed"])
             browser.expect("document.querySelector('#order input').value", "Second")

@@ -77,7 +77,7 @@ def samples(browser, with_borders=False, with_mark=False):
     papers = BORDERED_PAPERS if with_borders else PAPERS
     for position, name in enumerate(SAMPLES):
         browser.click(".tools [aria-haspopup]")
-        browser.expect(f"document.querySelectorAll('.sample')[{position}].click(); true", True)
+        browser.choose_sample(name)
         browser.expect("document.querySelector('#order input').value", name)
         if with_borders:
             browser.click(".edges button")
@@ -120,7 +120,7 @@ def heavy_order(browser):
     for frame in range(1, 5):
         browser.enter(f".heddles label:nth-child({frame}) input", "20000")
     browser.click(".loom-dialog .primary")
-    browser.click(".tools > button:last-child")
+    browser.click(".open-list")
     issue(browser, "Heavy")
     yield from look_at(browser, "A heavy order and the list")
 

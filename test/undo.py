@@ -108,7 +108,7 @@ class Session:
     def sample(self, _):
         position = self.random.randrange(len(SAMPLES))
         self.click(".tools [aria-haspopup]")
-        self.browser.click(f".sample:nth-child({position + 1})")
+        self.browser.choose_sample(SAMPLES[position]["name"])
         self.become({**SAMPLES[position], "sample": position})
 
     def button(self, command):
@@ -131,7 +131,7 @@ class Session:
         self.go_to(".tools [aria-haspopup]")
 
     def dialog(self, command):
-        self.click(self.random.choice([".loom-choice button", ".tools > button:last-child"]))
+        self.click(self.random.choice([".loom-choice button", ".open-list"]))
         self.close_dialog(command)
 
     def issue(self, command):

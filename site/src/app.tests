@@ -1,5 +1,5 @@
 import test_tabs { css, open_blank_tab, open_tab, wait }
-import ./helpers { enter, figures }
+import ./helpers { enter, figures, verdict }
 
 with test_tabs
 
@@ -39,7 +39,7 @@ test "an entry that can't be used is explained until it's gone" {
   tab = open_tab("/")
   enter(tab, "Finished width cm", "900")
   wait(100ms)
-  expect tab.texts(css(".verdict p > *")) == [
+  expect verdict(tab) == [
     "The figures leave out the entry that's marked in red.",
     "The width can be 1 to 600 cm, with up to two decimals.",
   ]
@@ -68,7 +68,7 @@ test "a tap on Issue ticket doesn't get past an entry that can't be used" {
 test "a cloth that's all selvedge isn't blamed on the loom" {
   tab = open_tab("/")
   enter(tab, "Finished width cm", "1")
-  expect tab.texts(css(".verdict p > *")) == [
+  expect verdict(tab) == [
     "This cloth is too narrow for one repeat.",
     "One repeat takes 144 ends, but there's room for 0.",
   ]

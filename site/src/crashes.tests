@@ -1,7 +1,7 @@
 // A crash can undo any recent save outside the `:unsent` area. These tests undo all of them, and
 // test/crash.py kills a real browser.
 import test_tabs { BrowserTab, css, role }
-import ./helpers { enter, open_ribbon }
+import ./helpers { choose_sample, enter, open_list, open_ribbon }
 
 with test_tabs
 
@@ -21,10 +21,7 @@ fn carry_out(tab: BrowserTab, work: Work, turn: Int) {
       tab.type("Name of the loom", "Loom {turn}")
       tab.click("Save loom")
     }
-    :sample => {
-      tab.click("Samples")
-      tab.click(role(:menuitem, "Chianti scarf"))
-    }
+    :sample => choose_sample(tab, "Chianti scarf")
     :undo => if tab.is_enabled("Undo") { tab.click("Undo") }
   }
 }
@@ -33,7 +30,7 @@ fn carry_out(tab: BrowserTab, work: Work, turn: Int) {
 fn what_is_kept(tab: BrowserTab) -> Text {
   tab.reload()
   page = tab.screen()
-  tab.click(css(".tools > button:last-child"))
+  open_list(tab)
   page + tab.screen()
 }
 

@@ -27,9 +27,13 @@ pub fn open_ribbon(order: Order = ribbon(), loom: Loom = snug_loom()) -> Browser
 
 pub fn open_flannel() -> BrowserTab {
   tab = open_tab("/")
-  tab.click("Samples")
-  tab.click(css(".sample:nth-child(2)"))
+  choose_sample(tab, "Chalk stripe flannel")
   tab
+}
+
+pub fn choose_sample(tab: BrowserTab, name: Str) {
+  tab.click("Samples")
+  tab.click(role(:menuitem, name))
 }
 
 // Types in a field and leaves it by Enter, which is when the order changes.
@@ -62,6 +66,37 @@ pub fn add_robbia_mark(tab: BrowserTab) {
   for shade in ["Ocra", "Robbia"] { add_yarn(tab, shade) }
   enter(tab, "Count of Robbia", "10")
   add_mark(tab, "Robbia", 3)
+}
+
+// Issues a ticket for a cloth of this name, closes it and returns its stamp.
+pub fn issue(tab: BrowserTab, name: Str) -> ignorable Text {
+  enter(tab, "Name of the cloth", name)
+  tab.click("Issue ticket")
+  number = stamp(tab)
+  tab.click("Close")
+  number
+}
+
+// The open ticket's number, as in "No. 0001". It's empty if none is open.
+pub fn stamp(tab: BrowserTab) -> Text { tab.texts(css(".stamp")).join("") }
+
+pub fn open_list(tab: BrowserTab) { tab.click(css(".open-list")) }
+
+// Opens the list of tickets, reads it from the top, which is newest first, and closes it again.
+pub fn listed(tab: BrowserTab) -> List<Text> {
+  open_list(tab)
+  stubs = tab.texts(css(".stub strong"))
+  tab.click("Close the list")
+  stubs
+}
+
+// The verdict's headline, and the sentence under it.
+pub fn verdict(tab: BrowserTab) -> List<Text> { tab.texts(css(".verdict p > *")) }
+
+pub fn offered(tab: BrowserTab) -> List<Text> { tab.texts(css(".offer .figure")) }
+
+pub fn stripe_repeat(tab: BrowserTab) -> Text {
+  tab.texts(css(".repeat-size strong")).join("").trim()
 }
 
 pub fn figures(tab: BrowserTab) -> List<Text> { tab.texts(css(".workings .figure")) }

@@ -29,7 +29,9 @@ pub view Masthead() {
         <Icon name={icons.redo_2}/>
       </button>
       <SampleMenu/>
-      <button class="ghost" on.click={office.show_list()}>"Tickets ({office.tickets.size})"</button>
+      <button class="ghost open-list" on.click={office.show_list()}>
+        "Tickets ({office.tickets.size})"
+      </button>
     </div>
   </header>
 }

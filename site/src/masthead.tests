@@ -1,13 +1,12 @@
 import test_tabs { css, open_tab, role, wait }
-import ./helpers { enter, figures, open_ribbon }
+import ./helpers { choose_sample, enter, figures, open_ribbon }
 
 with test_tabs
 
 test "each sample fits the loom that it's put on" {
   sample = Sample.all[each(0..4)]
   tab = open_tab("/")
-  tab.click("Samples")
-  tab.click(role(:menuitem, sample.order().name))
+  choose_sample(tab, sample.order().name)
   expect tab.value("Name of the cloth") == sample.order().name
   expect tab.has_text(css(".reed-width"), sample.loom_name)
   expect tab.is_enabled("Issue ticket") and tab.count(css(".offer")) == 5
@@ -17,8 +16,7 @@ test "changes are undone and redone one at a time, a sample included" {
   tab = open_ribbon()
   expect tab.is_disabled("Undo") and tab.is_disabled("Redo")
   enter(tab, "Finished width cm", "8")
-  tab.click("Samples")
-  tab.click(role(:menuitem, "Chianti scarf"))
+  choose_sample(tab, "Chianti scarf")
   tab.click("Undo")
   expect tab.value("Name of the cloth") == "Ribbon" and figures(tab)[2] == "20 ends"
   tab.click("Undo")

@@ -1,18 +1,13 @@
 // What the page makes of a cloth that has too few ends between its selvedges.
 import test_tabs { BrowserTab, css, open_tab, role }
-import ./helpers { enter, fixed_book, open_book, open_flannel }
+import ./helpers { choose_sample, enter, fixed_book, offered, open_book, open_flannel, verdict }
 
 with test_tabs
-
-fn verdict(tab: BrowserTab) -> List<Text> { tab.texts(css(".verdict p > *")) }
-
-fn offered(tab: BrowserTab) -> List<Text> { tab.texts(css(".offer .figure")) }
 
 // A rose scarf with a Barolo band at each side, whose one repeat fills its 45 cm.
 fn open_banded_scarf() -> BrowserTab {
   tab = open_tab("/")
-  tab.click("Samples")
-  tab.click(role(:menuitem, "Chianti scarf"))
+  choose_sample(tab, "Chianti scarf")
   tab.click("Symmetrical")
   for number in [6, 5, 4] { tab.click("Remove stripe {number}") }
   for i, ends in [40, 10, 392] { enter(tab, "Ends in stripe {i + 1}", "{ends}") }

@@ -3,7 +3,7 @@
 import json
 import test_tabs { BrowserTab, TabStorageArea, css }
 import time
-import ./helpers { enter, open_ribbon }
+import ./helpers { enter, issue, listed, open_list, open_ribbon }
 import ./rules/examples { ribbon, snug_loom }
 import ./rules/order { Order }
 import ./rules/plan { Plan }
@@ -19,26 +19,12 @@ fn issue_in_first_release(tab: BrowserTab, name: Str) {
   tab.store(:local, "tickets", json.encode(book))
 }
 
-fn issue(tab: BrowserTab, name: Str) {
-  enter(tab, "Name of the cloth", name)
-  tab.click("Issue ticket")
-  tab.click("Close")
-}
-
 // What was set aside comes back as the book is read, so this reloads.
 fn delete(tab: BrowserTab, name: Str) {
-  tab.click(css(".tools > button:last-child"))
+  open_list(tab)
   tab.click(css(".stub", showing: name))
   for button in ["Delete", "Delete ticket"] { tab.click(button) }
   tab.reload()
-}
-
-// The list, oldest first.
-fn listed(tab: BrowserTab) -> List<Text> {
-  tab.click(css(".tools > button:last-child"))
-  stubs = tab.texts(css(".stub strong")).reversed()
-  tab.click("Close the list")
-  stubs
 }
 
 fn warns(tab: BrowserTab) -> Bool { tab.is_visible("Not every saved ticket can be read.") }
@@ -54,13 +40,13 @@ fn open_after_rollback() -> BrowserTab {
 
 test "a ticket whose number is taken is set aside, with a warning, until the other is deleted" {
   tab = open_after_rollback()
-  expect listed(tab) == ["No. 0001, first", "No. 0002, marked"] and warns(tab)
+  expect listed(tab) == ["No. 0002, marked", "No. 0001, first"] and warns(tab)
   delete(tab, "marked")
-  expect listed(tab) == ["No. 0001, first", "No. 0002, during"] and not warns(tab)
+  expect listed(tab) == ["No. 0002, during", "No. 0001, first"] and not warns(tab)
   delete(tab, "during")
   expect listed(tab) == ["No. 0001, first"] and not warns(tab)
   issue(tab, "next")
-  expect listed(tab) == ["No. 0001, first", "No. 0003, next"]
+  expect listed(tab) == ["No. 0003, next", "No. 0001, first"]
 }
 
 test "a deleted ticket doesn't come back when the book is lost" {
@@ -114,7 +100,7 @@ type Steps = List<Step> where it.size <= 7
 
 data Issued { number: Int, name: Text, is_earlier: Bool }
 
-// The first ticket to get each number, in the order of the list.
+// The first ticket to get each number, oldest first.
 fn firsts(kept: [Issued]) -> List<Issued> {
   kept
     .filter(it => kept.first_where(other => other.number == it.number) == some(it))
@@ -158,7 +144,8 @@ test "whichever release issues them, tickets are listed or warned of until delet
       :reload => tab.reload()
     }
 
-    expect listed(tab) == firsts(kept).map(it => "No. {it.number.zero_pad(4)}, {it.name}")
+    expect listed(tab)
+      == firsts(kept).reversed().map(it => "No. {it.number.zero_pad(4)}, {it.name}")
 
     // A lost book has a warning of its own, which warnings.tests follows.
     is_due = firsts(kept).size < kept.size and not is_dismissed

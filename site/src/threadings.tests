@@ -1,6 +1,6 @@
 // What the page makes of a threading that doesn't go with its structure.
 import test_tabs { BrowserTab, css, open_tab }
-import ./helpers { enter, fixed_book, open_book, open_ribbon }
+import ./helpers { enter, fixed_book, offered, open_book, open_ribbon, verdict }
 import ./rules/drafts { Draft, is_suited, is_woven }
 import ./rules/examples { ribbon, snug_loom }
 import ./rules/loom { Loom }
@@ -16,8 +16,6 @@ fn open_blazer(structure: Str, threading: Str) -> BrowserTab {
   enter(tab, "Threading", threading)
   tab
 }
-
-fn verdict(tab: BrowserTab) -> List<Text> { tab.texts(css(".verdict p > *")) }
 
 fn ticket_warnings(tab: BrowserTab) -> List<Text> { tab.texts(css(".ticket .threading-warning")) }
 
@@ -67,8 +65,7 @@ test "a threading that spoils its structure is warned of, and still gets widths 
   expect verdict(tab) == [unsuited_verdict, "Check the threading, or issue it as it is."]
   expect tab.name_of(css(".verdict .mark")) == "Warning"
   expect tab.texts(css(".fit .tone-doubtful .said")) == [warning]
-  expect tab.texts(css(".offer .figure"))
-    == ["133.86 cm", "142.14 cm", "150.42 cm", "158.7 cm", "166.98 cm"]
+  expect offered(tab) == ["133.86 cm", "142.14 cm", "150.42 cm", "158.7 cm", "166.98 cm"]
 
   tab.click("Issue ticket")
   tab.set_printing(true)

@@ -1,6 +1,6 @@
 // test/undo.py has the Undo in the browser's own menu, which a page test can't reach.
 import test_tabs { BrowserTab, css, open_tab, role, wait }
-import ./helpers { enter, open_flannel }
+import ./helpers { choose_sample, enter, open_flannel, stripe_repeat }
 
 with test_tabs
 
@@ -13,8 +13,6 @@ fn press_all(tab: BrowserTab, field: Str, keys: Str) {
 }
 
 fn choose_offer(tab: BrowserTab) { tab.click(css(".offer", showing: "150.3")) }
-
-fn repeat_size(tab: BrowserTab) -> Text { tab.texts(css(".repeat-size strong")).join("").trim() }
 
 fn size(tab: BrowserTab) -> (F64?, F64?) {
   (tab.value(width).to_float(), tab.value(length).to_float())
@@ -41,11 +39,10 @@ test "Ctrl+Z takes back the last change, and the ticket is for what the form the
 test "after a sample, it brings back the order that was there" {
   tab = open_flannel()
   press_all(tab, "Ends in stripe 2", "backspace 4 enter")
-  tab.click("Samples")
-  tab.click(role(:menuitem, "Chianti scarf"))
+  choose_sample(tab, "Chianti scarf")
   tab.press("ctrl+z")
   expect tab.value("Name of the cloth") == "Chalk stripe flannel"
-  expect tab.value("Ends in stripe 2") == "4" and repeat_size(tab) == "One repeat is 74 ends."
+  expect tab.value("Ends in stripe 2") == "4" and stripe_repeat(tab) == "One repeat is 74 ends."
   tab.click("Issue ticket")
   expect tab.texts(css(".bundle"))[1..3] == ["34 Antracite", "4 Perla"]
 }
@@ -57,7 +54,7 @@ test "after the Undo button, it goes on back" {
   expect tab.value("Ends in stripe 2") == "2"
   tab.press("ctrl+z")
   expect tab.value("Name of the cloth") == "Biella blazer stripe"
-  expect tab.value("Ends in stripe 2") == "4" and repeat_size(tab) == "One repeat is 144 ends."
+  expect tab.value("Ends in stripe 2") == "4" and stripe_repeat(tab) == "One repeat is 144 ends."
 }
 
 test "it takes back just the typing that isn't entered, and nothing behind a ticket" {

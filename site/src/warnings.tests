@@ -1,5 +1,5 @@
 import test_tabs { BrowserTab, css, open_tab, role }
-import ./helpers { enter, fixed_book, open_book, open_ribbon }
+import ./helpers { choose_sample, enter, fixed_book, issue, open_book, open_ribbon }
 
 with test_tabs
 
@@ -8,21 +8,12 @@ const desk_warning: List<Text> = ["The saved order and looms can't be read."]
 
 fn warnings(tab: BrowserTab) -> List<Text> { tab.texts(css(".saved-warning strong")) }
 
-// Issues a ticket for a cloth of this name, and returns its stamp.
-fn issue(tab: BrowserTab, name: Str) -> Text {
-  enter(tab, "Name of the cloth", name)
-  tab.click("Issue ticket")
-  stamp = tab.texts(css(".stamp")).join("")
-  tab.click("Close")
-  stamp
-}
-
 // Two tickets, of which the second has been given a weave that there isn't.
 fn open_with_second_spoiled() -> BrowserTab {
   tab = open_ribbon()
-  _ = issue(tab, "First")
+  issue(tab, "First")
   tab.type("Structure", "Hopsack")
-  _ = issue(tab, "Second")
+  issue(tab, "Second")
   saved = tab.stored(:unsent, "ticket-book") else ""
   tab.store(:unsent, "ticket-book", saved.replace("hopsack", "tartan"), is_heard: false)
   tab.reload()
@@ -65,7 +56,7 @@ test "a book that isn't JSON any more is warned of, and its numbers aren't used 
 
 test "numbers aren't used again when nothing at all is left of the book" {
   tab = open_ribbon()
-  for name in ["First", "Second"] { _ = issue(tab, name) }
+  for name in ["First", "Second"] { issue(tab, name) }
   left: Text? = each(none, some(""), some("junk"), some(`{"tickets":[],"last_number":0}`))
   tab.store(:unsent, "ticket-book", left, is_heard: false)
   tab.reload()
@@ -80,7 +71,7 @@ test "numbers aren't used again when nothing at all is left of the book" {
 
 test "the warning about a lost book stays until it's dismissed, and comes back with another loss" {
   tab = open_ribbon()
-  _ = issue(tab, "First")
+  issue(tab, "First")
   for stamp in ["No. 0002", "No. 0003"] {
     tab.store(:unsent, "ticket-book", none, is_heard: false)
     tab.reload()
@@ -173,10 +164,7 @@ fn take_step(tab: BrowserTab, step: Step, turn: Int) {
       tab.type("Name of the loom", "Loom {turn}")
       tab.click("Save loom")
     }
-    :sample => {
-      tab.click("Samples")
-      tab.click(role(:menuitem, "Chianti scarf"))
-    }
+    :sample => choose_sample(tab, "Chianti scarf")
     :copy_ticket => {
       tab.click("Issue ticket")
       tab.click("Copy to the form")

@@ -1,5 +1,6 @@
 import test_tabs { BrowserTab, css, open_tab, role, wait }
-import ../helpers { add_borders, enter, open_ribbon, yarn_rows }
+import ../helpers { add_borders, add_yarn, choose_sample, enter, open_ribbon, verdict, yarn_rows }
+import ../samples { Sample }
 
 with test_tabs
 
@@ -27,8 +28,7 @@ test "borders are kept by a reload, brought back by Undo, and off in every sampl
   add_borders(tab, "Robbia", 100)
   tab.reload()
   expect shown(tab) == ("2", "100")
-  tab.click("Samples")
-  tab.click(css(".sample:nth-child({each(1..5)})"))
+  choose_sample(tab, each(Sample.all).order().name)
   expect shown(tab) is none
   tab.click("Undo")
   expect shown(tab) == ("2", "100")
@@ -51,7 +51,7 @@ test "a least border that's out of range or not whole is marked, and not used" {
   enter(tab, "Least border ends", each("2001", "-1", "1.5", ""))
   wait(100ms)
   expect tab.count(css("#order input:invalid")) == 1 and yarn_rows(tab, ".report") == before
-  expect tab.texts(css(".verdict p > *")) == [
+  expect verdict(tab) == [
     "The figures leave out the entry that's marked in red.",
     "The least border can be a whole number from 0 to 2000 ends.",
   ]
@@ -64,8 +64,7 @@ test "a least border that's out of range or not whole is marked, and not used" {
 test "a border yarn is in use, and is weighed against the beam" {
   tab = open_tab("/")
   enter(tab, "Finished length m", "560")
-  tab.click("Add a yarn")
-  tab.click(role(:menuitem, "Perla"))
+  add_yarn(tab, "Perla")
   enter(tab, "Count of Perla", "7")
   add_borders(tab, "Perla", 0)
   expect yarn_rows(tab, ".report")[4] == "Perla|Nm 7|136|12 kg 138 g|–|12 kg 138 g"

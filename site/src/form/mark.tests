@@ -1,7 +1,9 @@
 import test_tabs { BrowserTab, css, open_tab, wait }
 import ../helpers {
-  add_mark, add_robbia_mark, add_yarn, enter, figures, open_flannel, open_ribbon, yarn_rows,
+  add_mark, add_robbia_mark, add_yarn, choose_sample, enter, figures, offered, open_flannel,
+  open_ribbon, verdict, yarn_rows,
 }
+import ../samples { Sample }
 
 with test_tabs
 
@@ -48,8 +50,7 @@ test "a mark is kept by a reload, brought back by Undo, and off in every sample"
   add_mark(tab, "Robbia", 20)
   tab.reload()
   expect shown(tab) == ("2", "20")
-  tab.click("Samples")
-  tab.click(css(".sample:nth-child({each(1..5)})"))
+  choose_sample(tab, each(Sample.all).order().name)
   expect shown(tab) is none
   tab.click("Undo")
   expect shown(tab) == ("2", "20")
@@ -87,7 +88,7 @@ test "a mark width that's out of range or not whole is marked, and not used" {
     enter(tab, "Mark width ends", text)
     wait(100ms)
     expect tab.count(css("#order input:invalid")) == 1 and warps(tab)[3] == "Robbia|3|0 kg 083 g"
-    expect tab.texts(css(".verdict p > *")) == [
+    expect verdict(tab) == [
       "The figures leave out the entry that's marked in red.",
       "The mark's width can be a whole number from 1 to 20 ends.",
     ]
@@ -116,8 +117,7 @@ test "a mark is weighed against the beam, for the offered widths too" {
   tab = open_flannel()
   enter(tab, "Finished length m", "600")
   expect warps(tab)[3] == "All yarns|3 455|118 kg 218 g" and tab.is_enabled("Issue ticket")
-  expect tab.texts(css(".offer .figure"))
-    == ["140.8 cm", "143.97 cm", "147.14 cm", "150.3 cm", "153.47 cm"]
+  expect offered(tab) == ["140.8 cm", "143.97 cm", "147.14 cm", "150.3 cm", "153.47 cm"]
 
   add_yarn(tab, "Robbia")
   enter(tab, "Count of Robbia", "2")
@@ -125,6 +125,5 @@ test "a mark is weighed against the beam, for the offered widths too" {
   expect warps(tab)[3] == "Robbia|12|4 kg 106 g" and tab.is_disabled("Issue ticket")
   expect tab.texts(css(".verdict p > span"))
     == ["The warp weighs 121 kg 913 g, but the beam takes 120 kg."]
-  expect tab.texts(css(".offer .figure"))
-    == ["134.46 cm", "137.63 cm", "140.8 cm", "143.97 cm", "147.14 cm"]
+  expect offered(tab) == ["134.46 cm", "137.63 cm", "140.8 cm", "143.97 cm", "147.14 cm"]
 }

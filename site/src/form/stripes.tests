@@ -1,9 +1,7 @@
 import test_tabs { BrowserTab, css, role }
-import ../helpers { enter, is_blue, open_ribbon, style }
+import ../helpers { add_yarn, enter, is_blue, open_ribbon, stripe_repeat, style }
 
 with test_tabs
-
-fn repeat_size(tab: BrowserTab) -> Text { tab.texts(css(".repeat-size strong")).join("").trim() }
 
 fn stripe(tab: BrowserTab, number: Int) -> (Text, Text) {
   (tab.value("Yarn of stripe {number}"), tab.value("Ends in stripe {number}"))
@@ -14,18 +12,18 @@ test "stripes are added, changed and removed" {
   tab.click("Add a stripe")
   enter(tab, "Ends in stripe 3", "10")
   tab.type("Yarn of stripe 3", "Red")
-  expect repeat_size(tab) == "One repeat is 15 ends."
+  expect stripe_repeat(tab) == "One repeat is 15 ends."
   tab.click("Remove stripe 1")
   expect stripe(tab, 1) == ("1", "2") and stripe(tab, 2) == ("0", "10")
   tab.click("Remove stripe 1")
-  expect repeat_size(tab) == "One repeat is 10 ends." and tab.is_disabled("Remove stripe 1")
+  expect stripe_repeat(tab) == "One repeat is 10 ends." and tab.is_disabled("Remove stripe 1")
 }
 
 test "marking the stripes symmetrical mirrors them" {
   tab = open_ribbon()
   expect tab.count(css(".order .repeat-bar span")) == 2
   tab.click("Symmetrical")
-  expect repeat_size(tab) == "One repeat is 8 ends."
+  expect stripe_repeat(tab) == "One repeat is 8 ends."
   expect tab.count(css(".order .repeat-bar span")) == 3
   expect is_blue(tab, ".order .repeat-bar :nth-child(2)")
   expect style(tab, ".order .repeat-bar :nth-child(2)").contains("flex-grow: 2")
@@ -35,7 +33,7 @@ test "marking the stripes symmetrical mirrors them" {
 test "a stripe needs a whole number of ends" {
   tab = open_ribbon()
   enter(tab, "Ends in stripe 1", each("0", "", "2.5", "2001"))
-  expect repeat_size(tab) == "One repeat is 5 ends."
+  expect stripe_repeat(tab) == "One repeat is 5 ends."
 }
 
 test "a stripe is moved by the keys" {
@@ -47,8 +45,7 @@ test "a stripe is moved by the keys" {
 
 test "a yarn comes from the shade card, and can be removed until it's used" {
   tab = open_ribbon()
-  tab.click("Add a yarn")
-  tab.click(role(:menuitem, "Bosco"))
+  add_yarn(tab, "Bosco")
   expect tab.value("Count of Bosco") == "10.0" and tab.is_enabled("Remove Bosco")
   tab.type("Yarn of stripe 1", "Bosco")
   expect tab.is_disabled("Remove Bosco")

@@ -1,5 +1,5 @@
 import test_tabs { BrowserTab, css, open_tab, wait }
-import ../helpers { add_borders, add_mark, enter, figures, open_ribbon, yarn_rows }
+import ../helpers { add_borders, add_mark, enter, figures, open_flannel, open_ribbon, yarn_rows }
 
 with test_tabs
 
@@ -134,9 +134,7 @@ test "the weave breaks if the border is too narrow to finish the stripes' last r
 }
 
 test "stripes that aren't symmetrical are centered by their plain ground" {
-  tab = open_tab("/")
-  tab.click("Samples")
-  tab.click(css(".sample:nth-child(2)"))
+  tab = open_flannel()
   tab.click("Plain borders")
   expect figures(tab)[2] == "3 455 ends" and said(tab)[0] == "47 whole repeats of 72 ends."
   expect said(tab)[2]

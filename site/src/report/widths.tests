@@ -1,9 +1,7 @@
 import test_tabs { BrowserTab, css, open_tab }
-import ../helpers { add_borders, enter, figures, open_ribbon, yarn_rows }
+import ../helpers { add_borders, enter, figures, offered, open_ribbon, verdict, yarn_rows }
 
 with test_tabs
-
-fn offered(tab: BrowserTab) -> List<Text> { tab.texts(css(".offer .figure")) }
 
 // Each is (repeats × 144 + 24) ÷ 16 × 0.92.
 test "the nearest balanced widths are offered, and choosing one mends the edges" {
@@ -83,7 +81,7 @@ test "a cloth that's too narrow for a repeat and its borders is offered widths, 
 
   enter(tab, "Least border ends", "1221")
   expect tab.is_disabled("Issue ticket")
-  expect tab.texts(css(".verdict p > *")) == [
+  expect verdict(tab) == [
     "This cloth is too narrow for one repeat and its borders.",
     "One repeat and its borders take 2 586 ends, but there's room for 2 585.",
   ]

@@ -1,8 +1,6 @@
-import ./examples { Bordered, bordered_ribbon }
+import ./examples { Bordered, bordered_ribbon, spelled }
 import ./order { Order }
 import ./warp { Warp }
-
-fn spelled(threads: [Size]) -> Text { threads.map(thread => "{thread}").join("") }
 
 test "the borders fill out the width, and the threading starts with the stripes" {
   made = Warp(bordered_ribbon(2, 3))

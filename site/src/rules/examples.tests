@@ -106,3 +106,6 @@ pub fn marked_ribbon(yarn: Size, ends: MarkEnds) -> Order {
   order.colors.mark = SelvedgeMark { yarn, ends }
   order
 }
+
+// Writes each thread's yarn or frame as a digit.
+pub fn spelled(threads: [Size]) -> Text { threads.map(thread => "{thread}").join("") }

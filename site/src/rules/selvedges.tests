@@ -1,7 +1,5 @@
-import ./examples { Marked, marked_ribbon }
+import ./examples { Marked, marked_ribbon, spelled }
 import ./warp { Warp }
-
-fn spelled(threads: [Size]) -> Text { threads.map(thread => "{thread}").join("") }
 
 test "the mark is in the middle of the left selvedge, with an odd plain end on the outer side" {
   (edge, ends, expected) =

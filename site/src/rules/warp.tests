@@ -1,6 +1,4 @@
-import ./examples { Variation, ribbon }
-
-fn spelled(threads: [Size]) -> Text { threads.map(thread => "{thread}").join("") }
+import ./examples { Variation, ribbon, spelled }
 
 test "every end is counted, by color and by frame" {
   warp = Warp(ribbon())

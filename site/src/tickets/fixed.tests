@@ -6,7 +6,7 @@
 // add another book for the new ones. The bordered_ files are the first tickets that had borders,
 // and the marked_ files the first that had a selvedge mark.
 import test_tabs { BrowserTab, css }
-import ../helpers { enter, fixed_book, open_book, yarn_rows }
+import ../helpers { enter, fixed_book, open_book, open_list, stamp, yarn_rows }
 
 with test_tabs
 
@@ -45,7 +45,7 @@ fn paper(tab: BrowserTab) -> Text {
 
 // Every ticket in the list, oldest first, as in papers.txt.
 fn papers(tab: BrowserTab) -> List<Text> {
-  tab.click(css(".tools button:last-child"))
+  open_list(tab)
   List.filled_by(tab.count(css(".stub")), position => {
     tab.click(css(".ticket-list li:nth-last-child({position + 1}) .stub"))
     said = paper(tab)
@@ -71,7 +71,7 @@ test "they say the same once the book has been saved again, and its numbers go o
   tab.click("Issue ticket")
 
   // The last of the old tickets is 11, since 12 was deleted.
-  expect tab.texts(css(".stamp")) == ["No. 0013"]
+  expect stamp(tab) == "No. 0013"
   added = paper(tab)
   tab.reload()
   expect_papers(papers(tab), "{fixed_papers()}\n{added}".split_text("\n\n"))

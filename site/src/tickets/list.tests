@@ -1,13 +1,7 @@
 import test_tabs { BrowserTab, css, open_tab, role }
-import ../helpers { enter, open_flannel, open_ribbon }
+import ../helpers { enter, issue, open_flannel, open_ribbon, stamp }
 
 with test_tabs
-
-fn issue(tab: BrowserTab, name: Str) {
-  enter(tab, "Name of the cloth", name)
-  tab.click("Issue ticket")
-  tab.click("Close")
-}
 
 test "with no tickets, the list says how to get one" {
   tab = open_tab("/")
@@ -182,14 +176,14 @@ test "an order whose stripe was removed and put back opens the ticket that it ha
   tab.focus(css(".stripes > li:last-child > button"))
   for key in ["space", "up", "up", "up", "space"] { tab.press(key) }
   tab.click("Issue ticket")
-  expect tab.texts(css(".stamp")) == ["No. 0001"]
+  expect stamp(tab) == "No. 0001"
   expect tab.has_text(css(".toast"), "This order already got ticket 1 today.")
   tab.click("Close")
   expect tab.is_visible("Tickets (1)")
 
   enter(tab, "Ends in stripe 1", "36")
   tab.click("Issue ticket")
-  expect tab.texts(css(".stamp")) == ["No. 0002"]
+  expect stamp(tab) == "No. 0002"
 }
 
 test "so does one whose name has gained a space that can't be seen" {

@@ -1,15 +1,12 @@
 import test_tabs { BrowserTab, css, open_tab }
 import ../helpers {
-  add_borders, add_mark, add_robbia_mark, enter, is_blue, open_flannel, open_ribbon, yarn_rows,
+  add_borders, add_mark, add_robbia_mark, choose_sample, enter, is_blue, open_flannel, open_ribbon,
+  stamp, verdict, yarn_rows,
 }
 import ../rules/examples { snug_loom }
 import ../rules/loom { Loom }
 
 with test_tabs
-
-fn verdict(tab: BrowserTab) -> Text { tab.texts(css(".verdict strong")).join("") }
-
-fn stamp(tab: BrowserTab) -> Text { tab.texts(css(".stamp")).join("") }
 
 test "a ticket has the order's measures, yarn, winding and frames" {
   tab = open_ribbon()
@@ -43,15 +40,15 @@ test "a ticket has the width that will be woven, and the threading that was type
 
 test "the verdict says whether the order fits and balances" {
   tab = open_tab("/")
-  expect verdict(tab) == "It fits, but the stripes and the weave break at the edge."
+  expect verdict(tab)[0] == "It fits, but the stripes and the weave break at the edge."
   enter(tab, "Finished width cm", "149.5")
-  expect verdict(tab) == "It fits, but the stripes break at the edge."
+  expect verdict(tab)[0] == "It fits, but the stripes break at the edge."
   enter(tab, "Finished width cm", "150.42")
-  expect verdict(tab) == "It fits, and it balances."
+  expect verdict(tab)[0] == "It fits, and it balances."
   enter(tab, "Threading", "1 2 3 4 6")
-  expect verdict(tab) == "It fits, but the weave breaks at the edge."
+  expect verdict(tab)[0] == "It fits, but the weave breaks at the edge."
   enter(tab, "Finished width cm", "184")
-  expect verdict(tab) == "This can't be woven on this loom." and tab.is_disabled("Issue ticket")
+  expect verdict(tab)[0] == "This can't be woven on this loom." and tab.is_disabled("Issue ticket")
   expect tab.texts(css(".verdict p"))[0].ends_with("but the reed takes 190 cm.")
 }
 
@@ -112,9 +109,7 @@ test "two yarns whose names only look alike are told apart on a ticket" {
 }
 
 test "a ticket winds the borders in their places, and says where the threading starts" {
-  tab = open_tab("/")
-  tab.click("Samples")
-  tab.click(css(".sample:nth-child(2)"))
+  tab = open_flannel()
   tab.click("Plain borders")
   tab.click("Issue ticket")
   expect tab.texts(css(".winding dt"))
@@ -150,8 +145,7 @@ test "tickets with borders and without keep their own, and bring them back to th
   tab.click("Issue ticket")
   expect stamp(tab) == "No. 0002"
   tab.click("Close")
-  tab.click("Samples")
-  tab.click(css(".sample:nth-child(3)"))
+  choose_sample(tab, "Casentino blanket")
   tab.reload()
 
   tab.click("Tickets (2)")
@@ -202,8 +196,7 @@ fn scarf_ends(tab: BrowserTab) -> (Text, Text) {
 
 test "a mark that's wider than the selvedge fills it, and doesn't stop a ticket" {
   tab = open_tab("/")
-  tab.click("Samples")
-  tab.click(css(".sample:nth-child(4)"))
+  choose_sample(tab, "Chianti scarf")
   add_mark(tab, "Ecru", 6)
   expect tab.texts(css(".edges .said"))[2]
     == "Ecru, 4 ends in the left selvedge. There's room for 4 of its 6 ends."
@@ -232,8 +225,7 @@ test "tickets with a mark and without keep their own, and bring it back to the f
   tab.click("Issue ticket")
   expect stamp(tab) == "No. 0002"
   tab.click("Close")
-  tab.click("Samples")
-  tab.click(css(".sample:nth-child(4)"))
+  choose_sample(tab, "Chianti scarf")
   tab.reload()
 
   tab.click("Tickets (2)")
