@@ -1,9 +1,9 @@
-// The first release numbers on from its own book, so its tickets can have numbers that this one has
-// given too.
+// The tickets that an earlier release issues after this one has run. The first release numbers on
+// from its own book, so its tickets can have numbers that this one has given too.
 import json
 import test_tabs { BrowserTab, TabStorageArea, css }
 import time
-import ./helpers { enter, issue, listed, open_list, open_ribbon }
+import ./helpers { enter, fixed_book, issue, listed, open_book, open_list, open_ribbon }
 import ./rules/examples { ribbon, snug_loom }
 import ./rules/order { Order }
 import ./rules/plan { Plan }
@@ -36,6 +36,22 @@ fn open_after_rollback() -> BrowserTab {
   issue_in_first_release(tab, "during")
   tab.reload()
   tab
+}
+
+test "a ticket that's issued during a rollback is taken in" {
+  tab = open_book(fixed_book)
+  issue(tab, "Before")
+  tab.reload()
+  name = listed(tab)[1].strip_prefix("No. 0011, ") else panic("the fixed book ends at 11")
+
+  // The earlier release numbers on from the highest that it finds, which is 13.
+  rolled_back = fixed_book.replace(`{"number":11`, `{"number":14`)
+  tab.store(:local, "tickets", rolled_back.replace(`"last_number":12`, `"last_number":14`))
+  tab.reload()
+  expect listed(tab)[0] == "No. 0014, {name}" and tab.count(css(".saved-warning")) == 0
+  issue(tab, "After")
+  tab.reload()
+  expect listed(tab)[..3] == ["No. 0015, After", "No. 0014, {name}", "No. 0013, Before"]
 }
 
 test "a ticket whose number is taken is set aside, with a warning, until the other is deleted" {

@@ -1,4 +1,5 @@
-// Earlier releases saved the desk and the book in the `:local` area.
+// The page starts from the desk and the book that earlier releases saved, in the `:local` area.
+// rollbacks.tests has what happens if one of them runs again.
 import json
 import test_tabs { BrowserTab, css, open_blank_tab }
 import ./desk { Desk }
@@ -56,20 +57,4 @@ test "what an earlier release couldn't read stays set aside" {
   expect listed(tab).size == 10
   open_list(tab)
   expect tab.count(css(".ticket-list .alert")) == 1
-}
-
-test "a ticket that's issued during a rollback is taken in" {
-  tab = open_book(fixed_book)
-  issue(tab, "Before")
-  tab.reload()
-  name = listed(tab)[1].strip_prefix("No. 0011, ") else panic("the fixed book ends at 11")
-
-  // The earlier release numbers on from the highest that it finds, which is 13.
-  rolled_back = fixed_book.replace(`{"number":11`, `{"number":14`)
-  tab.store(:local, "tickets", rolled_back.replace(`"last_number":12`, `"last_number":14`))
-  tab.reload()
-  expect listed(tab)[0] == "No. 0014, {name}" and tab.count(css(".saved-warning")) == 0
-  issue(tab, "After")
-  tab.reload()
-  expect listed(tab)[..3] == ["No. 0015, After", "No. 0014, {name}", "No. 0013, Before"]
 }
