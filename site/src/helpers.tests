@@ -68,9 +68,14 @@ pub fn add_robbia_mark(tab: BrowserTab) {
   add_mark(tab, "Robbia", 3)
 }
 
-// Issues a ticket for a cloth of this name, closes it and returns its stamp.
+// Names the cloth first, so that each name gets a ticket of its own.
 pub fn issue(tab: BrowserTab, name: Str) -> ignorable Text {
   enter(tab, "Name of the cloth", name)
+  press_issue(tab)
+}
+
+// Presses Issue ticket, closes the ticket that it opens, and returns that one's stamp.
+pub fn press_issue(tab: BrowserTab) -> ignorable Text {
   tab.click("Issue ticket")
   number = stamp(tab)
   tab.click("Close")
@@ -92,6 +97,12 @@ pub fn listed(tab: BrowserTab) -> List<Text> {
 
 // The verdict's headline, and the sentence under it.
 pub fn verdict(tab: BrowserTab) -> List<Text> { tab.texts(css(".verdict p > *")) }
+
+// What On the loom shows in red.
+pub fn problems(tab: BrowserTab) -> List<Text> { tab.texts(css(".fit .tone-bad .said")) }
+
+// The headlines of the warnings about what was saved.
+pub fn warnings(tab: BrowserTab) -> List<Text> { tab.texts(css(".saved-warning strong")) }
 
 pub fn offered(tab: BrowserTab) -> List<Text> { tab.texts(css(".offer .figure")) }
 

@@ -1,6 +1,8 @@
 // What the page makes of a cloth that has too few ends between its selvedges.
 import test_tabs { BrowserTab, css, open_tab, role }
-import ./helpers { choose_sample, enter, fixed_book, offered, open_book, open_flannel, verdict }
+import ./helpers {
+  choose_sample, enter, fixed_book, offered, open_book, open_flannel, problems, verdict,
+}
 
 with test_tabs
 
@@ -22,7 +24,7 @@ test "a symmetrical cloth with no room for one repeat is refused, and is offered
   why = "One repeat takes 492 ends, but there's room for 491."
   expect tab.is_disabled("Issue ticket")
   expect verdict(tab) == ["This cloth is too narrow for one repeat.", why]
-  expect tab.texts(css(".fit .tone-bad .said")) == [why] and offered(tab) == ["45 cm"]
+  expect problems(tab) == [why] and offered(tab) == ["45 cm"]
   expect tab.count(css(".edges button")) == 0
   expect tab.texts(css(".loom-choice option"))[3] == "Sample loom, 60 cm"
 }
@@ -59,7 +61,7 @@ test "a warp whose few ends all lift together is refused, and is offered widths"
   why = "Pick 1 lifts all of the ends between the selvedges."
   expect tab.is_disabled("Issue ticket")
   expect verdict(tab) == ["This threading weaves no cloth at this width.", why]
-  expect tab.texts(css(".fit .tone-bad .said")) == [why]
+  expect problems(tab) == [why]
   expect offered(tab) == ["7.74 cm", "14.08 cm", "20.42 cm", "26.75 cm", "33.09 cm"]
 }
 

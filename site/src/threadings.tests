@@ -1,6 +1,6 @@
 // What the page makes of a threading that doesn't go with its structure.
 import test_tabs { BrowserTab, css, open_tab }
-import ./helpers { enter, fixed_book, offered, open_book, open_ribbon, verdict }
+import ./helpers { enter, fixed_book, offered, open_book, open_ribbon, problems, verdict }
 import ./rules/drafts { Draft, is_suited, is_woven }
 import ./rules/examples { ribbon, snug_loom }
 import ./rules/loom { Loom }
@@ -30,7 +30,7 @@ test "a threading that weaves no cloth gets no ticket and no widths, and is blam
   if each(false, true) { tab.reload() }
   expect tab.is_disabled("Issue ticket") and tab.count(css(".offer")) == 0
   expect verdict(tab) == ["This threading weaves no cloth.", why]
-  expect tab.texts(css(".fit .tone-bad .said")) == [why]
+  expect problems(tab) == [why]
   expect tab.texts(css(".no-offers")) == ["No width will do, since the threading weaves no cloth."]
   expect tab.texts(css(".loom-choice option"))[0] == "Rapier loom, 190 cm"
   expect tab.value("Threading") == threading and tab.count(css(".saved-warning")) == 0

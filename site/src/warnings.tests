@@ -1,12 +1,10 @@
 import test_tabs { BrowserTab, css, open_tab, role }
-import ./helpers { choose_sample, enter, fixed_book, issue, open_book, open_ribbon }
+import ./helpers { choose_sample, enter, fixed_book, issue, open_book, open_ribbon, warnings }
 
 with test_tabs
 
 const book_warning: List<Text> = ["Not every saved ticket can be read."]
 const desk_warning: List<Text> = ["The saved order and looms can't be read."]
-
-fn warnings(tab: BrowserTab) -> List<Text> { tab.texts(css(".saved-warning strong")) }
 
 // Two tickets, of which the second has been given a weave that there isn't.
 fn open_with_second_spoiled() -> BrowserTab {

@@ -1,5 +1,5 @@
 import test_tabs { BrowserTab, css, open_tab, role, wait }
-import ../helpers { figures }
+import ../helpers { figures, problems }
 
 with test_tabs
 
@@ -17,7 +17,7 @@ test "the list of looms says which are too small, and the report follows the cho
   ]
   tab.type("Loom", "Shuttle loom, 170 cm (too small)")
   expect figures(tab)[3] == "134.84 m"
-  expect tab.texts(css(".fit .tone-bad .said"))
+  expect problems(tab)
     == ["Frame 3 has 646 ends and 600 heddles. One more frame is overloaded too."]
 }
 

@@ -1,11 +1,9 @@
 import test_tabs { BrowserTab, css }
-import ../helpers { enter, is_blue, open_ribbon, yarn_rows }
+import ../helpers { enter, is_blue, open_ribbon, problems, yarn_rows }
 import ../rules/examples { snug_loom }
 import ../rules/loom { Loom }
 
 with test_tabs
-
-fn problems(tab: BrowserTab) -> List<Text> { tab.texts(css(".fit .tone-bad .said")) }
 
 test "the ends by frame and by color come to the same total" {
   tab = open_ribbon(loom: Loom { ..snug_loom(), heddles: [10, 9, 8, 7, 6, 5, 4] })
