@@ -1,7 +1,7 @@
 // What the page has found out about a plan, in sentences. The report and the ticket share them.
 import ./rules/breaks
 import ./rules/measures
-import ./rules/plan { Check, Plan }
+import ./rules/plan { Limit, Plan }
 import ./rules/repeats { Layout }
 import ./rules/selvedges
 import ./rules/warp
@@ -122,26 +122,37 @@ pub fn unsuited(plan: Plan) -> Text? {
 // Why an order can't be issued, if that's so, as a headline and the figures behind it.
 pub fn refusal(plan: Plan) -> (Text, Text)? {
   if no_cloth(plan) is some(said) { return said }
-  if plan.is_too_narrow() { return (too_narrow(plan), no_pattern(plan)) }
-  failed = try Check.all.first_where(checked => not plan.passes(checked))
-  ("This can't be woven on this loom.", check(plan, failed))
+  if plan.is_too_narrow() { return too_narrow(plan) }
+  ("This can't be woven on this loom.", against(plan, try plan.first_exceeded()))
 }
 
-fn too_narrow(plan: Plan) -> Text {
-  if plan.order.colors.borders is not none {
-    "This cloth is too narrow for one repeat and its borders."
-  } else if plan.order.colors.is_symmetrical {
-    "This cloth is too narrow for one repeat."
+// A headline and the figures behind it, for a cloth that's too narrow for its pattern.
+pub fn too_narrow(plan: Plan) -> (Text, Text) {
+  colors = plan.order.colors
+  need = words.ends(plan.warp.stripes.size + 2 * colors.least_border())
+  room = words.grouped(warp.room_for_pattern(plan.order))
+  if colors.borders is not none {
+    (
+      "This cloth is too narrow for one repeat and its borders.",
+      "One repeat and its borders take {need}, but there's room for {room}.",
+    )
+  } else if colors.is_symmetrical {
+    (
+      "This cloth is too narrow for one repeat.",
+      "One repeat takes {need}, but there's room for {room}.",
+    )
   } else {
-    "This cloth is too narrow."
+    (
+      "This cloth is too narrow.",
+      "The selvedges fill the whole width, and leave no room for stripes.",
+    )
   }
 }
 
-// How a plan stands against one of the checks, whether it passes or not.
-pub fn check(plan: Plan, checked: Check) -> Text {
+// How a plan stands against one of its loom's limits, whether it's within it or not.
+pub fn against(plan: Plan, limit: Limit) -> Text {
   loom = plan.loom
-  (need, limit) = match checked {
-    :pattern => return no_pattern(plan)
+  (need, room) = match limit {
     :heddles => return heddles(plan)
     :reed => (
       "The warp is {words.cm(plan.width_on_loom())} wide",
@@ -157,20 +168,7 @@ pub fn check(plan: Plan, checked: Check) -> Text {
     )
   }
 
-  if plan.passes(checked) { "{need}, and {limit}." } else { "{need}, but {limit}." }
-}
-
-fn no_pattern(plan: Plan) -> Text {
-  colors = plan.order.colors
-  need = words.ends(plan.warp.stripes.size + 2 * colors.least_border())
-  room = words.grouped(warp.room_for_pattern(plan.order))
-  if colors.borders is not none {
-    "One repeat and its borders take {need}, but there's room for {room}."
-  } else if colors.is_symmetrical {
-    "One repeat takes {need}, but there's room for {room}."
-  } else {
-    "The selvedges fill the whole width, and leave no room for stripes."
-  }
+  if plan.is_within(limit) { "{need}, and {room}." } else { "{need}, but {room}." }
 }
 
 fn heddles(plan: Plan) -> Text {

@@ -4,7 +4,7 @@ import ../desk
 import ../rules/colorway { Name }
 import ../rules/loom { BeamLoad, Edits, Heddles, Loom, Waste, max_frames }
 import ../rules/measures { Width }
-import ../rules/plan { Check, Plan }
+import ../rules/plan { Plan }
 import ../undoing
 import ../words
 import ./field { Field }
@@ -27,9 +27,7 @@ pub view LoomChoice() {
 }
 
 fn describe(plan: Plan) -> Text {
-  // A cloth that has no room for its pattern isn't the loom's fault.
-  is_too_small = Check.all.any(check => check != :pattern and not plan.passes(check))
-  verdict = if is_too_small { " (too small)" } else { "" }
+  verdict = if plan.first_exceeded() is none { "" } else { " (too small)" }
   "{words.loom_name(plan.loom)}, {words.short(plan.loom.reed_width)} cm{verdict}"
 }
 

@@ -20,7 +20,7 @@ pub view Edges(plan: Plan) {
       <CloseUp plan={plan} side={:right}/>
     </div>
     <ul class="findings">
-      if plan.passes(:pattern) {
+      if plan.has_stripes() {
         <Finding
           tone={tone_of(not plan.warp.stripes.is_whole())}
           subject="Stripes"
@@ -34,7 +34,7 @@ pub view Edges(plan: Plan) {
       }
       if findings.borders(plan) is some(sizes) {
         <Finding
-          tone={if plan.passes(:pattern) { :good } else { :bad }}
+          tone={if plan.has_stripes() { :good } else { :bad }}
           subject="Borders"
           text={sizes}
         />

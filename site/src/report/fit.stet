@@ -1,5 +1,5 @@
 import ../findings
-import ../rules/plan { Check, Plan }
+import ../rules/plan { Limit, Plan }
 import ./finding { Finding }
 import ./frames { FrameLoads }
 
@@ -17,14 +17,13 @@ pub view Fit(plan: Plan) {
         }
         // Room for the pattern goes without saying, unless there's too little.
         if plan.is_too_narrow() {
-          <Finding tone={:bad} subject={Check.pattern.label} text={findings.check(plan, :pattern)}/>
+          <Finding tone={:bad} subject="Pattern" text={findings.too_narrow(plan).1}/>
         }
-        for check in Check.all {
-          if check == :pattern { continue }
+        for limit in Limit.all {
           <Finding
-            tone={if plan.passes(check) { :good } else { :bad }}
-            subject={check.label}
-            text={findings.check(plan, check)}
+            tone={if plan.is_within(limit) { :good } else { :bad }}
+            subject={limit.label}
+            text={findings.against(plan, limit)}
           />
         }
       </ul>

@@ -8,7 +8,7 @@ pub view Overview(plan: Plan) {
   (reed, on_loom, finished) = (plan.loom.reed_width, plan.width_on_loom(), plan.finished_width())
   span = max(reed.units, on_loom.units)
 
-  <div class="overview" class.too-wide={not plan.passes(:reed)}>
+  <div class="overview" class.too-wide={not plan.is_within(:reed)}>
     <p class="dimension reed-width" style.width="{percent(reed.units, span)}%">
       <span>"{words.loom_name(plan.loom)}, {words.cm(reed)} reed"</span>
     </p>

@@ -61,7 +61,7 @@ fn why_none(plan: Plan) -> Text {
     return "No width will do, since the threading weaves no cloth."
   }
 
-  if not plan.passes(:frames) {
+  if not plan.is_within(:frames) {
     return "No width will do, since this loom has too few frames."
   }
 

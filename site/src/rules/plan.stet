@@ -142,24 +142,27 @@ pub fn Plan.overloaded_frames(self) -> List<Size> {
   overloaded
 }
 
-// The things that an order has to pass to fit its loom.
-pub table Check | label: Str {
-  pattern       | "Pattern"
+// The parts of a loom that can be too small for a warp.
+pub table Limit | label: Str {
   reed          | "Reed"
   frames        | "Frames"
   heddles       | "Heddles"
   beam          | "Beam"
 }
 
-pub fn Plan.passes(self, check: Check) -> Bool {
-  match check {
-    :pattern => @warp.stripes.ends() > 0
+pub fn Plan.is_within(self, limit: Limit) -> Bool {
+  match limit {
     :reed => @width_on_loom() <= @loom.reed_width
     :frames => @warp.by_frame.size <= @loom.heddles.size
     :heddles => @overloaded_frames().is_empty()
     :beam => @warp_grams() <= @loom.beam_grams()
   }
 }
+
+pub fn Plan.first_exceeded(self) -> Limit? { Limit.all.first_where(limit => not @is_within(limit)) }
+
+// There are none if the selvedges and any borders fill the whole width.
+pub fn Plan.has_stripes(self) -> Bool { @warp.stripes.ends() > 0 }
 
 // What it means for a loom to take a warp, said in terms of its threads and not of their counts.
 pub spec fn is_within_loom(plan: Plan) -> Bool {
@@ -177,7 +180,7 @@ pub fn Plan.fits(self) -> Bool {
       and @warp.stripes.ends() > 0
       and @warp.by_frame.size <= @loom.heddles.size)
 
-  @passes(:pattern) and @passes(:reed) and @passes(:frames) and @passes(:heddles) and @passes(:beam)
+  @has_stripes() and @first_exceeded() is none
 }
 
 // Each pick goes under some of the ends that the warp has between its selvedges, and over others.
@@ -200,7 +203,7 @@ pub fn Plan.weaves_cloth(self) -> Bool {
 
 // There's no room for any pattern, or else for the whole repeat that symmetrical stripes need.
 pub fn Plan.is_too_narrow(self) -> Bool {
-  not @passes(:pattern) or (@order.colors.is_symmetrical and @warp.stripes.whole == 0)
+  not @has_stripes() or (@order.colors.is_symmetrical and @warp.stripes.whole == 0)
 }
 
 // A saved ticket only has to fit, since earlier releases issued some that would now be refused.

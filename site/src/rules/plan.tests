@@ -4,11 +4,11 @@ import ./examples { ribbon, snug_loom }
 import ./loom { Heddles }
 import ./winding
 
-fn failed(order: Order, loom: Loom) -> List<Check> {
+fn exceeded(order: Order, loom: Loom) -> List<Limit> {
   plan = Plan(order, loom)
-  checks = Check.all.filter(check => not plan.passes(check))
-  expect plan.fits() == checks.is_empty()
-  checks
+  limits = Limit.all.filter(limit => not plan.is_within(limit))
+  expect plan.has_stripes() and plan.fits() == limits.is_empty()
+  limits
 }
 
 test "the warp takes in the loom's waste, and the weft doesn't" {
@@ -22,24 +22,25 @@ test "the warp takes in the loom's waste, and the weft doesn't" {
 }
 
 test "a loom that's exactly large enough will do" {
-  expect failed(ribbon(), snug_loom()).is_empty()
+  expect exceeded(ribbon(), snug_loom()).is_empty()
 
   // With 120 m of warp, the three yarns come to 144, 120 and 36 grams.
   plan = Plan(ribbon(), Loom { ..snug_loom(), waste: 20 })
-  expect plan.warp_grams() == 300 and plan.passes(:beam)
+  expect plan.warp_grams() == 300 and plan.is_within(:beam)
 }
 
 test "each of a loom's limits is checked" {
   loom = snug_loom()
-  expect failed(ribbon(), Loom { ..loom, reed_width: 12.49 }) == [:reed]
-  expect failed(ribbon(), Loom { ..loom, heddles: [5, 5, 5, 4, 4, 1] }) == [:heddles]
-  expect failed(ribbon(), Loom { ..loom, heddles: [9, 9, 9, 9, 9] }) == [:frames, :heddles]
-  expect failed(ribbon(), Loom { ..loom, beam_kg: 0.2 }) == [:beam]
+  expect exceeded(ribbon(), Loom { ..loom, reed_width: 12.49 }) == [:reed]
+  expect exceeded(ribbon(), Loom { ..loom, heddles: [5, 5, 5, 4, 4, 1] }) == [:heddles]
+  expect exceeded(ribbon(), Loom { ..loom, heddles: [9, 9, 9, 9, 9] }) == [:frames, :heddles]
+  expect exceeded(ribbon(), Loom { ..loom, beam_kg: 0.2 }) == [:beam]
 }
 
 test "a cloth that's all selvedge isn't woven" {
-  order = Order { ..ribbon(), width: 1 }
-  expect failed(order, snug_loom()) == [:pattern]
+  plan = Plan(Order { ..ribbon(), width: 1 }, snug_loom())
+  expect not plan.has_stripes() and not plan.fits()
+  expect Limit.all.all(limit => plan.is_within(limit))
 }
 
 // The claims cover only calculations that finish, and the largest numbers come at these limits.
