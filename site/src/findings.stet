@@ -1,11 +1,11 @@
 // What the page has found out about a plan, in sentences. The report and the ticket share them.
 import ./rules/breaks
 import ./rules/measures
-import ./rules/plan { Limit, Plan }
+import ./rules/plan { Limit, Plan, Refusal }
 import ./rules/repeats { Layout }
 import ./rules/selvedges
 import ./rules/warp
-import ./rules/weaves { Weave }
+import ./rules/weaves { LoosePick }
 import ./words
 
 pub fn stripes(plan: Plan) -> Text {
@@ -88,24 +88,6 @@ pub fn symmetry(plan: Plan) -> Text {
   "The colors read the same from both edges.{reason}"
 }
 
-// That an order weaves no cloth, if that's so, and why. A width that's too narrow anyway isn't
-// blamed for that as well.
-pub fn no_cloth(plan: Plan) -> (Text, Text)? {
-  order = plan.order
-  if loose_pick(order.weave, order.threading) is some(lifts) {
-    return ("This threading weaves no cloth.", "{lifts} of the threading's ends.")
-  }
-
-  if plan.is_too_narrow() { return none }
-  lifts = try loose_pick(order.weave, plan.inner_frames())
-  ("This threading weaves no cloth at this width.", "{lifts} of the ends between the selvedges.")
-}
-
-fn loose_pick(structure: Weave, frames: [Size]) -> Text? {
-  pick = try structure.loose_pick(frames)
-  "Pick {pick + 1} lifts {if structure.is_lifted(frames[0], pick) { "all" } else { "none" }}"
-}
-
 // The warning for a threading that doesn't suit its structure, if it needs one.
 pub fn unsuited(plan: Plan) -> Text? {
   structure = plan.order.weave
@@ -119,11 +101,28 @@ pub fn unsuited(plan: Plan) -> Text? {
   "The threading doesn't suit the structure. As it repeats, {fault}."
 }
 
-// Why an order can't be issued, if that's so, as a headline and the figures behind it.
-pub fn refusal(plan: Plan) -> (Text, Text)? {
-  if no_cloth(plan) is some(said) { return said }
-  if plan.is_too_narrow() { return too_narrow(plan) }
-  ("This can't be woven on this loom.", against(plan, try plan.first_exceeded()))
+// A reason for refusing an order, as a headline and the figures behind it.
+pub fn refusal(plan: Plan, reason: Refusal) -> (Text, Text) {
+  match reason {
+    :loose_threading(loose) =>
+      ("This threading weaves no cloth.", "{lifts(loose)} of the threading's ends.")
+    :too_narrow => too_narrow(plan)
+    :loose_warp(loose) => (
+      "This threading weaves no cloth at this width.",
+      "{lifts(loose)} of the ends between the selvedges.",
+    )
+    :over_limit(limit) => ("This can't be woven on this loom.", against(plan, limit))
+  }
+}
+
+// The same, if the order is refused for weaving no cloth.
+pub fn no_cloth(plan: Plan) -> (Text, Text)? {
+  reason = try plan.refusal()
+  if reason is :loose_threading(_) | :loose_warp(_) { refusal(plan, reason) } else { none }
+}
+
+fn lifts(loose: LoosePick) -> Text {
+  "Pick {loose.pick + 1} lifts {if loose.lifts_all { "all" } else { "none" }}"
 }
 
 // A headline and the figures behind it, for a cloth that's too narrow for its pattern.

@@ -22,7 +22,11 @@ pub view Verdict(plan: Plan) {
 }
 
 fn judge(plan: Plan) -> (Tone, Text, Text) {
-  if findings.refusal(plan) is some((headline, why)) { return (:bad, headline, why) }
+  if plan.refusal() is some(reason) {
+    (headline, why) = findings.refusal(plan, reason)
+    return (:bad, headline, why)
+  }
+
   if findings.unsuited(plan) is not none {
     also = what_breaks(plan).map(broken => "Also, {broken} at the edge. ") else ""
     return (

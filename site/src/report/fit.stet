@@ -16,7 +16,7 @@ pub view Fit(plan: Plan) {
           <Finding tone={:doubtful} subject="Threading" text={warning}/>
         }
         // Room for the pattern goes without saying, unless there's too little.
-        if plan.is_too_narrow() {
+        if plan.is_too_narrow_for_pattern() {
           <Finding tone={:bad} subject="Pattern" text={findings.too_narrow(plan).1}/>
         }
         for limit in Limit.all {

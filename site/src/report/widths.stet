@@ -57,7 +57,7 @@ fn difference(offered: Centimeters, ordered: Centimeters) -> Text {
 }
 
 fn why_none(plan: Plan) -> Text {
-  if not plan.order.weaves_cloth() {
+  if plan.order.loose_pick_in_threading() is not none {
     return "No width will do, since the threading weaves no cloth."
   }
 

@@ -1,13 +1,12 @@
 // Finds widths near the one that was ordered at which both repeats come out whole. Any borders
 // are then exactly the least.
 import ./choices {
-  finishes_at, is_choice, is_exact, is_laid_out, is_resized, is_too_narrow, pattern_ends,
+  finishes_at, is_choice, is_exact, is_laid_out, is_resized, is_under_least_width, pattern_ends,
 }
 import ./measures { Width }
 import ./nearest { is_offered_or_beaten, is_out_of_reach, is_within_reach }
-import ./order { Order }
+import ./order { Order, threading_weaves_cloth }
 import ./plan { Plan, is_within_loom }
-import ./weaves { is_cloth }
 
 const most_suggestions = 5
 
@@ -51,7 +50,7 @@ pub fn suggestions(plan: Plan) -> List<Plan> {
 
   // Each could be given a ticket, so none is all selvedge or needs more frames than the loom has.
   claim every offered in result { offered.fits() and offered.can_be_issued() }
-  claim every offered in result { is_cloth(offered.order.weave, offered.order.threading) }
+  claim every offered in result { threading_weaves_cloth(offered.order) }
 
   // There are at most five, all different.
   claim if is_laid_out(plan) {
@@ -61,14 +60,12 @@ pub fn suggestions(plan: Plan) -> List<Plan> {
 
   // Such a width, if it weaves and fits, is left out only for five that are at least as near.
   claim every other: Plan {
-    if is_laid_out(plan)
-        and is_cloth(plan.order.weave, plan.order.threading)
-        and is_choice(other, plan) {
+    if is_laid_out(plan) and threading_weaves_cloth(plan.order) and is_choice(other, plan) {
       is_offered_or_beaten(other, result, plan)
     }
   }
 
-  if not plan.order.weaves_cloth() { return [] }
+  if plan.order.loose_pick_in_threading() is not none { return [] }
 
   step = step_of(plan)
   closest = (max(0, plan.warp.ends() - margins(plan.order)) + step / 2) / step
@@ -106,8 +103,8 @@ pub fn suggestions(plan: Plan) -> List<Plan> {
 // The fewest steps that make a cloth wide enough for the form to take.
 fn fewest_steps(plan: Plan) -> Size {
   spec step = step_of(plan)
-  claim result >= 1 and not is_too_narrow(plan.order, result * step)
-  claim result == 1 or is_too_narrow(plan.order, (result - 1) * step)
+  claim result >= 1 and not is_under_least_width(plan.order, result * step)
+  claim result == 1 or is_under_least_width(plan.order, (result - 1) * step)
 
   var steps = 1
   while width_of(plan, steps) < measures.least_width { steps += 1 }

@@ -1,10 +1,9 @@
 // Which widths deserve to be offered for a plan, and the lemmas that the search for them rests on.
 // All of it is for proofs, and none of it runs.
 import ./measures
-import ./order { Order }
-import ./plan { Plan, is_woven }
+import ./order { Order, threading_weaves_cloth }
+import ./plan { Plan, warp_weaves_cloth }
 import ./warp { Warp }
-import ./weaves { is_cloth }
 
 // Laying out the warp came to an end. That's so of any plan that was made, but a proof has to be
 // told.
@@ -33,7 +32,7 @@ pub spec fn is_choice(other: Plan, plan: Plan) -> Bool {
     and is_exact(other)
     and other.fits() returns _
     and other.fits()
-    and not is_too_narrow(plan.order, pattern_ends(other))
+    and not is_under_least_width(plan.order, pattern_ends(other))
 }
 
 // A selvedge and the least border.
@@ -49,7 +48,7 @@ pub spec fn finishes_at(order: Order, ends: Int) -> Int {
   (2 * (ends + 2 * margin(order)) * left + density) / (2 * density)
 }
 
-pub spec fn is_too_narrow(order: Order, ends: Int) -> Bool {
+pub spec fn is_under_least_width(order: Order, ends: Int) -> Bool {
   finishes_at(order, ends) < measures.least_width.units
 }
 
@@ -110,8 +109,8 @@ pub proof fn choice_is_whole_steps(other: Plan, plan: Plan, step: Int) {
 // A warp that has a whole weave repeat has every end of its threading.
 pub proof fn whole_threading_weaves(plan: Plan) {
   require is_laid_out(plan) and is_exact(plan) and plan.warp.stripes.ends() > 0
-  require is_cloth(plan.order.weave, plan.order.threading)
-  claim is_woven(plan)
+  require threading_weaves_cloth(plan.order)
+  claim warp_weaves_cloth(plan)
 
   spec edge = plan.order.selvedge_ends
   spec inner = plan.warp.frames[edge..plan.warp.frames.size - edge]

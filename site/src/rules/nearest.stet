@@ -1,13 +1,14 @@
 // The proof that the search in balance.stet misses no width. None of this runs.
 import ./choices {
-  finishes_at, is_choice, is_exact, is_laid_out, is_resized, is_step, is_too_narrow, pattern_ends,
+  finishes_at, is_choice, is_exact, is_laid_out, is_resized, is_step, is_under_least_width,
+  pattern_ends,
 }
 import ./narrowing
 import ./plan { Plan }
 
 // Some choice has this many ends between its margins, unless that's too few for the form.
 pub spec fn is_within_reach(plan: Plan, ends: Int) -> Bool {
-  is_too_narrow(plan.order, ends)
+  is_under_least_width(plan.order, ends)
     or any other: Plan { is_choice(other, plan) and pattern_ends(other) == ends }
 }
 
@@ -48,8 +49,8 @@ pub proof fn none_is_past_the_reed(plan: Plan, ends: Int) {
 // Every width from one that the form takes up to one that's within reach is a choice too.
 pub proof fn all_between_fit(plan: Plan, fewest: Int, ends: Int, most: Int) {
   require 0 < fewest <= ends <= most
-  require not is_too_narrow(plan.order, fewest) and is_within_reach(plan, most)
-  claim not is_too_narrow(plan.order, ends)
+  require not is_under_least_width(plan.order, fewest) and is_within_reach(plan, most)
+  claim not is_under_least_width(plan.order, ends)
     and finishes_at(plan.order, ends) <= plan.loom.reed_width.units
   claim every narrow: Plan {
     if is_resized(narrow, plan)
@@ -95,7 +96,7 @@ pub proof fn window_misses_none(
   spec limit = max(nearest + 2, fewest + 4)
 
   require is_laid_out(plan) and is_step(step, plan) and is_choice(other, plan)
-  require fewest == 1 or (fewest > 1 and is_too_narrow(plan.order, (fewest - 1) * step))
+  require fewest == 1 or (fewest > 1 and is_under_least_width(plan.order, (fewest - 1) * step))
   require last == limit or (0 <= last < limit and is_out_of_reach(plan, (last + 1) * step))
   require first == max(fewest, last - 4) and offers.size == max(0, last + 1 - first)
   require every i, offered in offers { pattern_ends(offered) == (first + i) * step }

@@ -2,7 +2,7 @@
 import json { Json }
 import ./colorway { Colorway, Name, Stripe, Yarn, as_read }
 import ./measures { Density, Length, Shrinkage, Width }
-import ./weaves { Threading, Weave, is_cloth }
+import ./weaves { LoosePick, Threading, Weave, binds_every_pick }
 
 pub type SelvedgeEnds = Int where 0 <= it <= 200
 
@@ -67,8 +67,13 @@ pub fn Order.choose_weave(edit self, weave: Weave) {
   @threading = weave.threading()
 }
 
-pub fn Order.weaves_cloth(self) -> Bool {
-  claim result == is_cloth(@weave, @threading)
+// This is about the whole threading, however few of its ends the warp has room for.
+pub spec fn threading_weaves_cloth(order: Order) -> Bool {
+  binds_every_pick(order.weave, order.threading)
+}
 
-  @weave.loose_pick(@threading) is none
+pub fn Order.loose_pick_in_threading(self) -> LoosePick? {
+  claim (result is none) == threading_weaves_cloth(self)
+
+  @weave.loose_pick(@threading)
 }

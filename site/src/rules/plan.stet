@@ -1,11 +1,13 @@
-// An order set against a loom: its figures, and whatever stops it from being woven there.
+// An order set against a loom: its figures, and whether it fits there.
 import json { Json }
 import ./loom { Loom }
 import ./measures { Centimeters, Meters }
-import ./order { Order }
+import ./order { Order, threading_weaves_cloth }
 import ./warp { Warp }
-import ./weaves { is_cloth }
+import ./weaves { LoosePick, binds_every_pick }
 import ./weights { Weight }
+
+part refusal
 
 pub type Plan { pub readonly order: Order, pub readonly loom: Loom, pub readonly warp: Warp }
   claim identical(@warp, Warp(@order))
@@ -182,29 +184,3 @@ pub fn Plan.fits(self) -> Bool {
 
   @has_stripes() and @first_exceeded() is none
 }
-
-// Each pick goes under some of the ends that the warp has between its selvedges, and over others.
-pub spec fn is_woven(plan: Plan) -> Bool {
-  (edge, frames) = (plan.order.selvedge_ends, plan.warp.frames)
-  2 * edge <= frames.size and is_cloth(plan.order.weave, frames[edge..frames.size - edge])
-}
-
-// The frame of each end between the selvedges. A narrow warp has only a part of its threading.
-pub fn Plan.inner_frames(self) -> [Size] {
-  @warp.frames[@order.selvedge_ends..@warp.frames.size - @order.selvedge_ends]
-}
-
-pub fn Plan.weaves_cloth(self) -> Bool {
-  claim result == (is_woven(self) and is_cloth(@order.weave, @order.threading))
-
-  frames = @inner_frames()
-  @order.weaves_cloth() and not frames.is_empty() and @order.weave.loose_pick(frames) is none
-}
-
-// There's no room for any pattern, or else for the whole repeat that symmetrical stripes need.
-pub fn Plan.is_too_narrow(self) -> Bool {
-  not @has_stripes() or (@order.colors.is_symmetrical and @warp.stripes.whole == 0)
-}
-
-// A saved ticket only has to fit, since earlier releases issued some that would now be refused.
-pub fn Plan.can_be_issued(self) -> Bool { @weaves_cloth() and not @is_too_narrow() and @fits() }

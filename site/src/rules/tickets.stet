@@ -4,9 +4,8 @@ import json { Json }
 import time
 import ./choices { is_laid_out }
 import ./order { is_same_order }
-import ./plan { Plan, is_within_loom, is_woven }
+import ./plan { Plan, Refusal, is_issuable, is_within_loom }
 import ./salvage
-import ./weaves { is_cloth }
 
 pub type Ticket {
   pub readonly number: Int,
@@ -62,24 +61,11 @@ pub type Book {
   claim every method except [remove] {
     every ticket in old @tickets { @tickets.has(ticket) }
   }
-  // Every new ticket weaves a cloth. These three only take in tickets that were issued before.
+  // Every new ticket fits its loom, weaves a cloth and isn't turned inside out. These three methods
+  // only take in tickets that were issued before.
   claim every method except [read_set_aside, put_back, catch_up_with] {
-    every ticket in @tickets {
-      (old @tickets).has(ticket) or is_cloth(ticket.plan.order.weave, ticket.plan.order.threading)
-    }
+    every ticket in @tickets { (old @tickets).has(ticket) or is_issuable(ticket.plan) }
   }
-  // It does so however few of its threading's ends it has, and isn't turned inside out.
-  claim every method except [read_set_aside, put_back, catch_up_with] {
-    every ticket in @tickets {
-      (old @tickets).has(ticket) or (is_woven(ticket.plan) and keeps_its_design(ticket.plan))
-    }
-  }
-
-// Symmetrical stripes have a whole repeat in the cloth, so what's at their edges never meets itself
-// in place of their middle.
-spec fn keeps_its_design(plan: Plan) -> Bool {
-  not plan.order.colors.is_symmetrical or plan.warp.stripes.whole > 0
-}
 
 pub Ticket is Json
 pub Book is Json
@@ -255,14 +241,11 @@ pub fn Book.without(self, numbers: [Int]) -> Book {
 }
 
 // An order that's issued twice in one day is taken for a slip, and gets the ticket that it has.
-pub type Outcome = issued(Int) | already_issued(Int) | set_aside(Int) | refused
+pub type Outcome = issued(Int) | already_issued(Int) | set_aside(Int) | refused(Refusal)
 
 pub fn Book.issue(edit self, plan: Plan, today: time.Date) -> Outcome {
-  claim (result == :refused)
-    == not (plan.fits()
-      and is_cloth(plan.order.weave, plan.order.threading)
-      and is_woven(plan)
-      and keeps_its_design(plan))
+  claim (result is :refused(_)) == not is_issuable(plan)
+  claim if result is :refused(reason) { plan.refusal() == reason }
   claim match result {
     :issued(number) => number == old @last_number + 1
       and number == @last_number
@@ -281,10 +264,10 @@ pub fn Book.issue(edit self, plan: Plan, today: time.Date) -> Outcome {
     }
     :set_aside(number) => not has_listed_twin
       and any ticket in unlisted { ticket.number == number and is_twin(ticket, plan, today) }
-    :refused => true
+    :refused(_) => true
   }
 
-  if not plan.can_be_issued() { return :refused }
+  if plan.refusal() is some(reason) { return :refused(reason) }
   if find_twin(@tickets, plan, today) is some(number) { return :already_issued(number) }
   if find_twin(@tickets_set_aside(), plan, today) is some(number) { return :set_aside(number) }
 

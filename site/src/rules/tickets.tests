@@ -4,6 +4,7 @@ import ./examples { bordered_ribbon, marked_ribbon, ribbon, snug_loom }
 import ./loom { Loom }
 import ./measures { Width }
 import ./order { Order }
+import ./weaves { LoosePick }
 
 fn day(text: Str) -> time.Date { time.Date.parse(text) else panic("not a date") }
 
@@ -12,14 +13,16 @@ fn named(name: Str) -> Plan { Plan(Order { ..ribbon(), name }, snug_loom()) }
 test "an order that doesn't fit gets no ticket" {
   var book = Book()
   expect book.issue(Plan(Order { ..ribbon(), width: 11 }, snug_loom()), day("2027-01-09"))
-    == :refused
+    == :refused(:over_limit(:reed))
   expect book.tickets.is_empty()
 }
 
 test "nor does one that fits and weaves no cloth" {
   plan = Plan(Order { ..ribbon(), threading: [0, 1, 2, 3], weave: :satin }, snug_loom())
   var book = Book()
-  expect plan.fits() and book.issue(plan, day("2027-01-09")) == :refused
+  expect plan.fits()
+  expect book.issue(plan, day("2027-01-09"))
+    == :refused(:loose_threading(LoosePick { pick: 2, lifts_all: true }))
 }
 
 // With 3 ends in each selvedge, a width of 2.4 cm has none between them, and each 0.4 adds one.

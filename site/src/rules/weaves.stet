@@ -39,24 +39,29 @@ pub fn Weave.is_lifted(self, frame: Size, pick: Size) -> Bool {
 fn Weave.picks(self) -> Size { @lifts.words().list().size }
 
 // However long the weaving goes on, each pick goes under some of these ends and over the others.
-pub spec fn is_cloth(weave: Weave, frames: [Size]) -> Bool {
+pub spec fn binds_every_pick(weave: Weave, frames: [Size]) -> Bool {
   every pick: Size {
     (any frame in frames { weave.is_lifted(frame, pick) })
       and (any frame in frames { not weave.is_lifted(frame, pick) })
   }
 }
 
-// The first pick that lifts all of these ends or none, so that its weft lies loose.
-pub fn Weave.loose_pick(self, frames: [Size]) -> Size? {
+// A pick that lifts all of some ends or none of them, so that its weft lies loose.
+pub data LoosePick { pick: Size, lifts_all: Bool }
+
+// The first such pick for the ends on these frames.
+pub fn Weave.loose_pick(self, frames: [Size]) -> LoosePick? {
   require not frames.is_empty()
-  claim (result is none) == is_cloth(self, frames)
-  claim if result is some(pick) {
-    every frame in frames { @is_lifted(frame, pick) == @is_lifted(frames[0], pick) }
+  claim (result is none) == binds_every_pick(self, frames)
+  claim if result is some(loose) {
+    every frame in frames { @is_lifted(frame, loose.pick) == loose.lifts_all }
   }
 
   for pick in 0..@picks() {
-    is_first_lifted = @is_lifted(frames[0], pick)
-    if frames.all(frame => @is_lifted(frame, pick) == is_first_lifted) { return pick }
+    lifts_all = @is_lifted(frames[0], pick)
+    if frames.all(frame => @is_lifted(frame, pick) == lifts_all) {
+      return LoosePick { pick, lifts_all }
+    }
   }
 
   // The later picks only repeat those.

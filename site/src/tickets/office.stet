@@ -83,10 +83,7 @@ pub fn issue(plan: Plan) {
     :set_aside(number) => toasts.show(
       "This order already got ticket {number} today, which is set aside since its number is taken."
     )
-    :refused => {
-      (headline, _) = findings.refusal(plan) else panic("an order is refused only for a reason")
-      toasts.show(headline, kind: :error)
-    }
+    :refused(reason) => toasts.show(findings.refusal(plan, reason).0, kind: :error)
   }
 }
 
