@@ -39,9 +39,15 @@ pub proof fn has_whole_stripes_and_borders(ticket: Ticket) {
 pub type Book {
   pub readonly tickets: List<Ticket>,
   pub readonly last_number: Int,
-  pub readonly set_aside: List<Text> = [],  // What was saved and can't be read, just as it was.
-  pub readonly has_warned: Bool = false,    // Whether someone has seen the warning about that.
-  has_lost_tickets: Bool = false,           // It's false again once that warning is dismissed.
+
+  // What was saved and isn't listed, as text. Either it can't be read, or it's a ticket whose
+  // number another has taken.
+  pub readonly set_aside: List<Text> = [],
+
+  // What the book remembers of its warning, for tickets/warning.stet. It takes two fields, since
+  // the releases that don't know the second still read the first.
+  is_set_aside_dismissed: Bool = false,
+  is_loss_undismissed: Bool = false,
 
   // The last number of the other copy, when this one last caught up with it. An earlier release
   // drops this as it saves, and the book's own last number then has to do.
@@ -56,8 +62,8 @@ pub type Book {
   claim every method { @last_number >= old @last_number }
   claim every method except [read_set_aside, catch_up_with] { @set_aside == old @set_aside }
   // A warning stays until it's dismissed, or what was set aside is back.
-  claim every method except [note_warning, read_set_aside] {
-    if old @should_warn() { @should_warn() }
+  claim every method except [dismiss_warning, read_set_aside] {
+    if old @holds_warning() { @holds_warning() }
   }
   // Nothing changes a ticket, and only `remove` takes one away.
   claim every method except [remove] {
@@ -70,7 +76,12 @@ pub type Book {
   }
 
 pub Ticket is Json
-pub Book is Json
+
+// These are the names that every release saves them under.
+pub Book is Json {
+  is_set_aside_dismissed as "has_warned"
+  is_loss_undismissed as "has_lost_tickets"
+}
 
 pub fn Book.new() -> Book { Book { tickets: [], last_number: 0 } }
 
@@ -101,8 +112,8 @@ fn Book.tickets_set_aside(self) -> List<Ticket> {
 fn Book.put_back(edit self, ticket: Ticket) {
   proved require not @has_number(ticket.number)
   claim @tickets.has(ticket)
-  claim @set_aside == old @set_aside and @has_warned == old @has_warned
-  claim @has_lost_tickets == old @has_lost_tickets and @caught_up_to == old @caught_up_to
+  claim @set_aside == old @set_aside and @is_set_aside_dismissed == old @is_set_aside_dismissed
+  claim @is_loss_undismissed == old @is_loss_undismissed and @caught_up_to == old @caught_up_to
 
   position = @tickets.find_where(other => other.number > ticket.number) else @tickets.size
   @last_number = max(@last_number, ticket.number)

@@ -150,10 +150,19 @@ test "nor can a release without the mark read a ticket that has one, with border
 
 test "what's set aside outlasts more damage, which is warned of afresh" {
   var book = Book.read(spoiled(json.encode(book_of(["A", "B", "C"])), "A"))
-  book.note_warning()
+  book.dismiss_warning()
   expect Book.read(json.encode(book)) == book
   worse = Book.read(spoiled(json.encode(book), "C"))
-  expect numbers(worse) == [2] and worse.set_aside.size == 2 and not worse.has_warned
+  expect numbers(worse) == [2] and worse.set_aside.size == 2 and not worse.is_set_aside_dismissed
+}
+
+test "a book's warning is saved under the names that earlier releases use" {
+  var book = Book()
+  book.skip_past(3)
+  expect json.encode(book)
+    == `{"tickets":[],"last_number":3,"set_aside":[],"has_warned":false,"has_lost_tickets":true}`
+  book.dismiss_warning()
+  expect json.encode(book).ends_with(`"has_warned":true,"has_lost_tickets":false}`)
 }
 
 test "tickets that are out of order are sorted, and the second with a number is set aside" {

@@ -21,7 +21,7 @@ pub view TicketList() {
           <Icon name={icons.x}/>
         </button>
       </header>
-      if office.has_unreadable {
+      if office.has_set_aside {
         <p class="alert warning">"What couldn't be read isn't listed, but is still saved."</p>
       } else if office.tickets.is_empty() {
         <p class="empty">"None yet. When an order fits its loom, press Issue ticket."</p>

@@ -43,9 +43,9 @@ task note_highest {
 }
 
 pub live tickets = @book.tickets
-pub live has_unreadable = not @book.set_aside.is_empty()
+pub live has_set_aside = not @book.set_aside.is_empty()
 
-pub live should_warn = @book.should_warn() or @book.last_number < @highest_seen.value
+pub live should_warn = @book.should_warn(@highest_seen.value)
 
 pub var is_list_open = false
 
@@ -87,7 +87,7 @@ pub fn issue(plan: Plan) {
   }
 }
 
-pub fn dismiss_warning() { change_book(it => it.note_warning()) }
+pub fn dismiss_warning() { change_book(it => it.dismiss_warning()) }
 
 pub fn open(number: Int) { @open_number = number }
 

@@ -10,7 +10,7 @@ pub fn Book.read(saved: Str) -> Book {
       and every piece in whole.set_aside { result.keeps(piece) }
       and (not whole.set_aside.is_empty() or result == whole)
     none => result.last_number >= salvage.highest_number(saved)
-      and not result.has_warned
+      and not result.is_set_aside_dismissed
       and every piece in salvage.pieces(saved) { result.keeps(piece) }
   }
 
@@ -31,7 +31,8 @@ spec fn Book.keeps(self, piece: Str) -> Bool {
 
 fn Book.read_set_aside(edit self) {
   claim every piece in old @set_aside { @keeps(piece) }
-  claim @has_warned == old @has_warned and @has_lost_tickets == old @has_lost_tickets
+  claim @is_set_aside_dismissed == old @is_set_aside_dismissed
+    and @is_loss_undismissed == old @is_loss_undismissed
   claim if (old @set_aside).is_empty() { self == old self }
 
   // All that's left is unreadable, or has the number of a ticket in the book.

@@ -7,7 +7,11 @@ pub fn Book.catch_up_with(edit self, other: Book) {
   claim @last_number == max(old @last_number, other.last_number)
   claim @caught_up_to == some(max(old @caught_up_to else 0, other.last_number))
   claim every piece in old @set_aside { @set_aside.has(piece) }
-  claim if @set_aside == old @set_aside { @has_warned == old @has_warned } else { not @has_warned }
+  claim if @set_aside == old @set_aside {
+    @is_set_aside_dismissed == old @is_set_aside_dismissed
+  } else {
+    not @is_set_aside_dismissed
+  }
 
   // Just those are listed that it hasn't met before, and whose numbers are free.
   spec met = old @caught_up_to else old @last_number
@@ -42,7 +46,7 @@ pub fn Book.catch_up_with(edit self, other: Book) {
 
   if not rivals.is_empty() {
     @set_aside += rivals.map(ticket => json.encode(ticket))
-    @has_warned = false
+    @is_set_aside_dismissed = false
   }
 
   @last_number = max(@last_number, other.last_number)
