@@ -20,8 +20,10 @@ import ./report/workings { Workings }
 import ./report/yarn_table { YarnTable }
 import ./rules/plan { Plan }
 import ./rules/tickets { Book }
+import ./tickets/earlier_book
 import ./tickets/list { TicketList }
 import ./tickets/office
+import ./tickets/saved_book
 import ./tickets/ticket { TicketDialog }
 import ./undoing
 import ./verdict { Verdict }
@@ -29,18 +31,18 @@ import ./warnings { Warnings }
 
 // Whichever handler does it, a ticket is removed only after a yes to a question about its number.
 claim before Book.remove(_, number) { office.confirm_delete(number) returned true }
-claim before office.note_deleted(number) { office.confirm_delete(number) returned true }
+claim before earlier_book.note_deleted(number) { office.confirm_delete(number) returned true }
 
 // Nor does a handler go around that, by making another book or by saving in some other way.
-claim never uses Book.new except [office.earlier]
-claim never uses Book.read except [office.earlier, office.saved]
-claim never uses Book.without except [office.inherited]
+claim never uses Book.new except [earlier_book.slot]
+claim never uses Book.read except [earlier_book.slot, saved_book.slot]
+claim never uses Book.without except [earlier_book.without_deleted]
 
 claim never uses Storage.set except [
   storage.slot,
-  office.change_book,
-  office.note_deleted,
-  office.note_highest,
+  saved_book.change,
+  earlier_book.note_deleted,
+  saved_book.note_highest,
   desk.save,
   desk.dismiss_warning,
 ]

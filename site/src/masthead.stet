@@ -4,6 +4,7 @@ import ./desk
 import ./samples { Sample }
 import ./swatch { RepeatBar }
 import ./tickets/office
+import ./tickets/saved_book
 
 pub view Masthead() {
   <header class="masthead">
@@ -30,7 +31,7 @@ pub view Masthead() {
       </button>
       <SampleMenu/>
       <button class="ghost open-list" on.click={office.show_list()}>
-        "Tickets ({office.tickets.size})"
+        "Tickets ({saved_book.tickets.size})"
       </button>
     </div>
   </header>

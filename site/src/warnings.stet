@@ -1,15 +1,15 @@
 import ./desk
-import ./tickets/office
+import ./tickets/saved_book
 
 // Says so when something that was saved in this browser can't be read.
 pub view Warnings() {
-  if office.should_warn {
+  if saved_book.should_warn {
     <div class="alert warning saved-warning" role="alert">
       <p>
         <strong>"Not every saved ticket can be read."</strong>
         " Whatever is left of them has been kept, and the numbering goes on."
       </p>
-      <button type="button" on.click={office.dismiss_warning()}>"Dismiss"</button>
+      <button type="button" on.click={saved_book.dismiss_warning()}>"Dismiss"</button>
     </div>
   }
   if desk.should_warn {

@@ -5,6 +5,7 @@ import ../rules/tickets { Ticket }
 import ../swatch { RepeatBar }
 import ../words
 import ./office
+import ./saved_book
 
 // The tickets that have been issued, newest first.
 pub view TicketList() {
@@ -21,13 +22,13 @@ pub view TicketList() {
           <Icon name={icons.x}/>
         </button>
       </header>
-      if office.has_set_aside {
+      if saved_book.has_set_aside {
         <p class="alert warning">"What couldn't be read isn't listed, but is still saved."</p>
-      } else if office.tickets.is_empty() {
+      } else if saved_book.tickets.is_empty() {
         <p class="empty">"None yet. When an order fits its loom, press Issue ticket."</p>
       }
       <ul tabindex="-1">
-        for ticket in office.tickets.reversed() key ticket.number { <Stub ticket={ticket}/> }
+        for ticket in saved_book.tickets.reversed() key ticket.number { <Stub ticket={ticket}/> }
       </ul>
       <p class="hint">"Tickets are kept in this browser only."</p>
     </dialog.Sheet>

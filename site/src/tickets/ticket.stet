@@ -12,6 +12,7 @@ import ../rules/winding
 import ../swatch { RepeatBar, Swatch }
 import ../words
 import ./office
+import ./saved_book
 
 // A click outside leaves it open, or a double click on Issue ticket would close it at once.
 pub view TicketDialog() {
@@ -63,7 +64,7 @@ view Paper(ticket: Ticket) {
       </div>
       <p class="stamp">"No. {ticket.number.zero_pad(4)}"</p>
     </header>
-    if office.unsaved_numbers.has(ticket.number) {
+    if saved_book.unsaved_numbers.has(ticket.number) {
       <p class="alert warning unsaved">
         "This browser couldn't save this ticket, so its number may be given to another."
       </p>
