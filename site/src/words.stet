@@ -3,6 +3,7 @@
 import unicode
 import ./rules/colorway { Colorway }
 import ./rules/loom { Loom }
+import ./rules/names { at_a_glance }
 import ./rules/order { Order }
 
 pub const no_break_space = "\u{a0}"
@@ -34,7 +35,7 @@ pub fn ends(count: Int) -> Text { counted(count, "end") }
 pub fn yarn_names(colorway: Colorway) -> List<Text> {
   names = colorway.yarns.map(yarn => Text(unicode.trim(yarn.name)))
   numbered = List.filled_by(names.size, yarn => with_place(names[yarn], yarn))
-  looks = (names + numbered).map(look_of)
+  looks = (names + numbered).map(at_a_glance)
   List.filled_by(names.size, yarn => {
     is_unclear = names[yarn].is_empty() or looks.count(look => look == looks[yarn]) > 1
     if is_unclear { numbered[yarn] } else { names[yarn] }
@@ -45,11 +46,6 @@ pub fn yarn_name(colorway: Colorway, yarn: Size) -> Text { yarn_names(colorway)[
 
 fn with_place(name: Str, yarn: Size) -> Text {
   if name.is_empty() { "Yarn {yarn + 1}" } else { "{name} (yarn {yarn + 1})" }
-}
-
-// Labels that read alike give the same text. A browser draws several spaces as one.
-fn look_of(label: Str) -> Text {
-  unicode.name_key(label.replace(no_break_space, " ").words().list().join(" "))
 }
 
 // Every gram is shown, so that a column of weights adds up to its total.

@@ -1,9 +1,9 @@
 import icons { Icon }
 import widgets/dialog
 import ../desk
-import ../rules/colorway { Name }
 import ../rules/loom { BeamLoad, Edits, Heddles, Loom, Waste, max_frames }
 import ../rules/measures { Width }
+import ../rules/names { Name }
 import ../rules/plan { Plan }
 import ../undoing
 import ../words

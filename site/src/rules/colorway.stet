@@ -1,19 +1,15 @@
 // The yarns of an order, and where each of them goes.
 import colors { Color }
 import json { Json }
-import unicode
+import ./names { Name }
 import ./repeats { is_palindrome }
 
 pub const max_yarns = 12
 pub const max_stripes = 60
 
-pub type Name = Text where it.char_count() <= 60, "Keep it to 60 characters."
 pub type StripeEnds = Int where 1 <= it <= 2000
 pub type LeastBorder = Int where 0 <= it <= 2000
 pub type MarkEnds = Int where 1 <= it <= 20
-
-// Nobody can see extra spaces in a name, or whether an accent was typed apart from its letter.
-pub fn as_read(name: Str) -> Text { unicode.nfc(unicode.words(name).list().join(" ")) }
 
 // The metric count, Nm, which is how many meters of the yarn weigh a gram.
 pub type Count = Decimal(1) where 0.5 <= it <= 200

@@ -1,7 +1,7 @@
 // What a loom can take.
 import json { Json }
-import ./colorway { Name, as_read }
 import ./measures { Width }
+import ./names { Name, as_read, as_typed }
 
 pub const max_frames = 32
 
@@ -45,9 +45,11 @@ pub fn find(looms: [Loom], wanted: Loom) -> Size? {
   }
 
   if looms.find(wanted) is some(position) { return position }
-  if looms.count(loom => loom.name == wanted.name) > 1 { return none }
-  looms.find_where(loom => loom.name == wanted.name)
+  if looms.count(loom => loom.is_namesake_of(wanted)) > 1 { return none }
+  looms.find_where(loom => loom.is_namesake_of(wanted))
 }
+
+fn Loom.is_namesake_of(self, other: Loom) -> Bool { as_typed(@name) == as_typed(other.name) }
 
 // A loom as it was when someone began to edit it, and as they left it.
 pub data Edits { before: Loom, after: Loom }

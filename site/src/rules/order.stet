@@ -1,7 +1,8 @@
 // What a designer fills in. Every figure on the page is worked out from this and a loom.
 import json { Json }
-import ./colorway { Colorway, Name, Stripe, Yarn, as_read }
+import ./colorway { Colorway, Stripe, Yarn }
 import ./measures { Density, Length, Shrinkage, Width }
+import ./names { Name, as_read }
 import ./weaves { LoosePick, Threading, Weave, binds_every_pick }
 
 pub type SelvedgeEnds = Int where 0 <= it <= 200
