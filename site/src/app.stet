@@ -9,7 +9,7 @@ import ./form/entries
 import ./form/looms { LoomDialog }
 import ./form/size { SizeFields }
 import ./form/stripes { StripeFields }
-import ./form/weave { WeaveFields }
+import ./form/weave { WeaveSection }
 import ./form/yarns { YarnFields }
 import ./masthead { Masthead }
 import ./report/edges { Edges }
@@ -81,7 +81,7 @@ view OrderForm() {
     <StripeFields/>
     <BorderFields/>
     <YarnFields/>
-    <WeaveFields/>
+    <WeaveSection/>
   </form>
 }
 

@@ -1,7 +1,7 @@
 import ../desk
 import ./entries
 import ./field { Field }
-import ./stripes { YarnSelect }
+import ./yarn_choice { YarnField }
 
 pub view BorderFields() {
   colors = desk.order.colors
@@ -25,15 +25,12 @@ pub view BorderFields() {
     </header>
     if colors.borders is some(plain) {
       <div class="pairs">
-        <label>
-          "Border yarn"
-          <YarnSelect
-            label="Border yarn"
-            colors={colors}
-            yarn={plain.yarn}
-            on.choose={desk.change_colors(it => it.set_border_yarn(value))}
-          />
-        </label>
+        <YarnField
+          label="Border yarn"
+          colors={colors}
+          yarn={plain.yarn}
+          on.choose={desk.change_colors(it => it.set_border_yarn(value))}
+        />
         <Field label="Least border" unit="ends">
           <input
             inputmode="numeric"

@@ -1,7 +1,7 @@
 import ../desk
 import ./entries
 import ./field { Field }
-import ./stripes { YarnSelect }
+import ./yarn_choice { YarnField }
 
 pub view MarkFields() {
   colors = desk.order.colors
@@ -17,15 +17,12 @@ pub view MarkFields() {
   </label>
   if colors.mark is some(line) {
     <div class="pairs">
-      <label>
-        "Mark yarn"
-        <YarnSelect
-          label="Mark yarn"
-          colors={colors}
-          yarn={line.yarn}
-          on.choose={desk.change_colors(it => it.set_mark_yarn(value))}
-        />
-      </label>
+      <YarnField
+        label="Mark yarn"
+        colors={colors}
+        yarn={line.yarn}
+        on.choose={desk.change_colors(it => it.set_mark_yarn(value))}
+      />
       <Field label="Mark width" unit="ends">
         <input
           inputmode="numeric"

@@ -2,9 +2,10 @@ import icons { Icon }
 import extra/sortable { Sortable }
 import ../desk
 import ../rules/colorway { Colorway, Stripe, max_stripes }
-import ../swatch { RepeatBar, Swatch }
+import ../swatch { RepeatBar }
 import ../words
 import ./entries
+import ./yarn_choice { YarnSelect }
 
 pub view StripeFields() {
   colors = desk.order.colors
@@ -92,15 +93,4 @@ view StripeRow(colors: Colorway, stripe: Stripe) {
       <Icon name={icons.x}/>
     </button>
   </div>
-}
-
-pub view YarnSelect(label: Str, colors: Colorway, yarn: Size, on.choose: Size) {
-  <span class="yarn-select">
-    <Swatch color={colors.yarns[yarn].color}/>
-    <select aria-label={label} value={yarn} on.change={on.choose(value)}>
-      for position, name in words.yarn_names(colors) key position {
-        <option value="{position}">{name}</option>
-      }
-    </select>
-  </span>
 }
