@@ -51,7 +51,7 @@ h2 { font: 600 1.25rem / 1.3 var(--font-heading); letter-spacing: 0 }
   border-top: 1px solid var(--rule);
   box-shadow: 0 -4px 12px #0000000d;
 }
-.verdict .mark { font-size: 1.375rem }
+.verdict .tone-icon { font-size: 1.375rem }
 .verdict p { flex: 1 }
 .verdict p span { display: block; color: var(--muted-foreground) }
 .toasts { --toasts-inset: auto 1rem 5rem auto }
@@ -125,10 +125,10 @@ input:invalid { color: var(--bad) }
 .finding { display: grid; grid-template-columns: auto 4.75rem minmax(0, 1fr); align-items: start; gap: 0.5rem; margin: 0 }
 .said { text-wrap: pretty }
 .finding.tone-bad { color: var(--bad) }
-.mark { display: inline-flex; flex: none; align-items: center; height: 1lh }
-.mark.tone-good { color: var(--good) }
-.mark.tone-cut, .mark.tone-doubtful { color: var(--cut) }
-.mark.tone-bad { color: var(--bad) }
+.tone-icon { display: inline-flex; flex: none; align-items: center; height: 1lh }
+.tone-icon.tone-good { color: var(--good) }
+.tone-icon.tone-cut, .tone-icon.tone-doubtful { color: var(--cut) }
+.tone-icon.tone-bad { color: var(--bad) }
 
 .yarn-table { --row-background: var(--sheet) }
 .yarn-table .swatch { margin-right: 0.5rem }

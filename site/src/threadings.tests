@@ -63,7 +63,7 @@ test "a threading that spoils its structure is warned of, and still gets widths 
 
   tab = open_blazer("2/2 twill", "1 2 3 4 5 6")
   expect verdict(tab) == [unsuited_verdict, "Check the threading, or issue it as it is."]
-  expect tab.name_of(css(".verdict .mark")) == "Warning"
+  expect tab.name_of(css(".verdict .tone-icon")) == "Warning"
   expect tab.texts(css(".fit .tone-doubtful .said")) == [warning]
   expect offered(tab) == ["133.86 cm", "142.14 cm", "150.42 cm", "158.7 cm", "166.98 cm"]
 
@@ -83,7 +83,7 @@ test "the verdict warns of it ahead of a cut repeat, and the report even if it d
   ]
 
   enter(tab, "Finished width cm", each("1", "300"))
-  expect tab.is_disabled("Issue ticket") and tab.name_of(css(".verdict .mark")) == "Problem"
+  expect tab.is_disabled("Issue ticket") and tab.name_of(css(".verdict .tone-icon")) == "Problem"
   expect tab.count(css(".fit .finding.tone-doubtful")) == 1
 }
 
@@ -136,7 +136,7 @@ test "any threading is warned of everywhere if it doesn't suit, and nowhere if i
   // At a width that balances, only the threading can keep the verdict from being good.
   tab.click(css(".offer:first-child"))
   expect tab.count(css(".verdict"), showing: "doesn't suit") == warnings
-  expect tab.name_of(css(".verdict .mark")) == if warnings == 0 { "Fine" } else { "Warning" }
+  expect tab.name_of(css(".verdict .tone-icon")) == if warnings == 0 { "Fine" } else { "Warning" }
   tab.click("Issue ticket")
   expect tab.is_visible("No. 0001") and ticket_warnings(tab).size == warnings
 }

@@ -1,7 +1,7 @@
 import icons { Icon }
 import ./findings
 import ./form/entries
-import ./report/finding { Mark, Tone }
+import ./report/tones { Tone, ToneIcon }
 import ./rules/plan { Plan }
 
 // Stays in sight with the answer, and the button that sends the order's form.
@@ -12,7 +12,7 @@ pub view Verdict(plan: Plan) {
   }
 
   <footer class="verdict">
-    <Mark tone={tone}/>
+    <ToneIcon tone={tone}/>
     <p role="status"><strong>{headline}</strong> " " <span>{detail}</span></p>
     <button class="primary" form="order" disabled={not plan.can_be_issued()}>
       <Icon name={icons.ticket}/>

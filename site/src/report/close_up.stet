@@ -20,7 +20,7 @@ pub view CloseUp(plan: Plan, side: Side) {
     >
       <Block class="draft" span={shown} top={-1 - rows} height={rows}/>
       <Block class="cut-weave" span={cut_weave} top={-1 - rows} height={rows}/>
-      <path class="threading" d={interlacing.threading_marks(plan, shown)}/>
+      <path class="threading" d={interlacing.threading_squares(plan, shown)}/>
       <Block class="shadow" span={shown} top={0} height={picks_shown}/>
       <Floats plan={plan} shown={shown}/>
       <Block class="cut-stripes" span={cut_stripes} top={picks_shown + 1} height={1}/>

@@ -4,7 +4,7 @@ import ../rules/balance
 import ../rules/plan { Plan }
 import ../rules/selvedges
 import ./close_up { CloseUp }
-import ./finding { Finding, Tone }
+import ./tones { Finding, Tone }
 
 // How the repeats meet the selvedges.
 pub view Edges(plan: Plan) {

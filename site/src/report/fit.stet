@@ -1,7 +1,7 @@
 import ../findings
 import ../rules/plan { Limit, Plan }
-import ./finding { Finding }
 import ./frames { FrameLoads }
+import ./tones { Finding }
 
 // The order against each of the loom's limits, after anything that's wrong with its threading.
 pub view Fit(plan: Plan) {

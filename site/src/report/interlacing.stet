@@ -96,7 +96,7 @@ pub fn weft_floats(plan: Plan, shown: Span) -> Text {
 }
 
 // A square for each end, in its frame's row. As in a weaver's draft, frame 1 is nearest the cloth.
-pub fn threading_marks(plan: Plan, shown: Span) -> Text {
+pub fn threading_squares(plan: Plan, shown: Span) -> Text {
   var path = ""
   for end in shown.from..shown.to { path.add("M{end} {-2 - plan.warp.frames[end]}h1v1h-1z") }
   path

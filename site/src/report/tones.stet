@@ -1,3 +1,4 @@
+// How good or bad a finding is, and how that's drawn.
 import icons { Icon }
 
 // A cut repeat or a doubtful threading or mark is worth a second look, and a failed check stops the
@@ -11,14 +12,14 @@ pub table Tone | label: Str {
 
 pub view Finding(tone: Tone, subject: Str, text: Str) {
   <li class="finding tone-{tone.name}">
-    <Mark tone={tone}/>
+    <ToneIcon tone={tone}/>
     <strong>{subject}</strong>
     <span class="said">{text}</span>
   </li>
 }
 
-pub view Mark(tone: Tone) {
-  <span class="mark tone-{tone.name}" role="img" aria-label={tone.label}>
+pub view ToneIcon(tone: Tone) {
+  <span class="tone-icon tone-{tone.name}" role="img" aria-label={tone.label}>
     match tone {
       :good => <Icon name={icons.circle_check}/>
       :cut => <Icon name={icons.scissors}/>
